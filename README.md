@@ -1,0 +1,3 @@
+# instep
+
+Records commentary in several languages, and keeps the tracks in step through a crash.

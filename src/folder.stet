@@ -1,0 +1,78 @@
+// A match's folder: its settings, and where each of its files is.
+import error
+import file_details
+import io
+import json { Json }
+import ./timeline { Format }
+import ./wav
+
+// A language names its files and its pipe.
+pub type Language = Text
+  where is_language(it), "has to be lower-case letters, digits and dashes, and not `markers`"
+
+fn is_language(name: Str) -> Bool {
+  name != "markers"
+    and not name.is_empty()
+    and name.bytes.all(byte => byte is 'a'..='z' | '0'..='9' | '-')
+}
+
+pub data Settings { languages: List<Language>, format: Format }
+
+pub Settings is Json { is_saved = true }
+
+// Returns why a match can't be recorded with these settings, if it can't.
+fn Settings.problem(self) -> LogLine? {
+  if @languages.is_empty() { return "a match needs at least one language" }
+  if Set.of(@languages).size < @languages.size { return "a language is named twice" }
+
+  // WAV would want a byte of padding after an odd number of bytes.
+  if @format.block_bytes() % 2 != 0 { return "a block has to be an even number of bytes" }
+  none
+}
+
+pub type Folder { top: Path, pub readonly languages: List<Language>, pub readonly format: Format }
+
+// Sets up a new match in a folder that's missing or empty.
+pub fn create(top: Path, settings: Settings) {
+  if settings.problem() is some(problem) { fail error.other(problem) }
+  folder = Folder { top, languages: settings.languages, format: settings.format }
+  io.make_folders(top)
+  _lock = folder.lock()
+  if not io.list_names(top).is_empty() { fail io.error(top, :not_empty) }
+
+  for language in folder.languages {
+    io.save_new(folder.track(language), wav.header(folder.format, 0))
+    io.save_new(folder.ledger(language), [])
+    folder.make_pipe(language)
+  }
+
+  // This comes last, so a folder that has settings has all its other files.
+  io.save_new("{top}/match.json", json.pretty(json.encode(settings)) + "\n")
+}
+
+pub fn open(top: Path) -> Folder {
+  path: Path = "{top}/match.json"
+  settings = json.decode_saved<Settings>(io.read(path)) catch json.Error(e) {
+    fail error.other("{path.display()}: {e}")
+  }
+
+  if settings.problem() is some(problem) { fail error.other("{path.display()}: {problem}") }
+  Folder { top, languages: settings.languages, format: settings.format }
+}
+
+// Keeps other writers out. The system releases the lock however this process ends.
+pub fn Folder.lock(self) -> io.Lock {
+  io.lock("{@top}/", 0s) catch io.Error { reason: :busy, .. } {
+    fail error.other("another recorder or recovery is using {@top.display()}")
+  }
+}
+
+pub fn Folder.track(self, language: Str) -> Path { "{@top}/{language}.wav" }
+pub fn Folder.ledger(self, language: Str) -> Path { "{@top}/{language}.ledger" }
+pub fn Folder.pipe(self, name: Str) -> Path { "{@top}/pipes/{name}" }
+
+// Makes a feed's named pipe, unless something has that name already.
+pub fn Folder.make_pipe(self, name: Str) {
+  io.make_folders("{@top}/pipes")
+  file_details.make_pipe(@pipe(name), 0o666) catch io.Error { reason: :exists, .. } {}
+}

@@ -2,11 +2,13 @@
 import cli
 import io
 import ./folder { Language, Settings }
+import ./packets
 import ./timeline { Format }
 
 // Records commentary in several languages, and keeps the tracks in step through a crash.
 type Command =
   | init(dir: cli.File, languages: List<Language>, InitOptions)  // set up a match's folder
+  | number(dir: cli.File, NumberOptions)  // turn raw samples into packets for a pipe
 
 Command is cli.Cli
 
@@ -18,12 +20,34 @@ data InitOptions {
   max_hours: timeline.Hours = 168,              // refuse anything later than this in the match
 }
 
+data NumberOptions {
+  first_block: Size,  // the number of the block that the input starts with
+}
+
+// Copies raw samples from standard input to standard output, as numbered blocks.
+fn number_blocks(format: Format, first_block: Size) {
+  size = format.block_bytes()
+  var input = io.stdin(), number = u64(first_block)
+  while input.fill(size) >= size {
+    io.write_stdout(packets.encode(number, input.buffered()[..size]))
+    input.skip(size)
+    number += 1
+  }
+
+  // Padding these to a block would pass silence off as sound.
+  left_over = input.buffered().size
+  if left_over > 0 {
+    Log.line("left out the last {left_over} bytes, which don't fill a block")
+  }
+}
+
 fn run(command: Command) {
   match command {
     :init(dir, languages, InitOptions { rate, channels, bits, block_samples, max_hours }) => {
       format = Format { rate, channels, bits, block_samples, max_hours }
       folder.create(dir.path(), Settings { languages, format })
     }
+    :number(dir, options) => number_blocks(folder.open(dir.path()).format, options.first_block)
   }
 }
 

@@ -1,5 +1,8 @@
 // These tests run the real main on a simulated machine.
-import server/scenarios { CommandResult, read_file, read_file_bytes, run_command, write_file }
+import server/scenarios {
+  CommandResult, read_file, read_file_bytes, run_command, start_command, write_file,
+}
+import ./packets
 
 with scenarios
 
@@ -38,5 +41,28 @@ test "init refuses settings that can't be recorded" {
     }
 
     expect read_file("m/match.json") is none
+  })
+}
+
+test "number makes a packet of each whole block, and pads none" {
+  on_empty_disk(() => {
+    _ = run_command("init m en --block-samples 2")
+    process = start_command("number m --first-block 7", piped_input: "aaaabbbbcc")
+    expect process.wait_for_exit(1m) == 0
+    expect process.stdout_bytes() == packets.encode(7, "aaaa") + packets.encode(8, "bbbb")
+    expect process.stderr() == "left out the last 2 bytes, which don't fill a block\n"
+  })
+}
+
+test "settings that are missing or damaged are reported" {
+  on_empty_disk(() => {
+    expect run_command("number m --first-block 0")
+      == refusal(`"m/match.json": no such file or folder`)
+
+    _ = run_command("init m en")
+    settings = read_file("m/match.json") else panic("init saves its settings")
+    write_file("m/match.json", settings.replace("48000", "0"))
+    expect run_command("number m --first-block 0")
+      == refusal(`"m/match.json": "format.rate": must be 1 to 768000`)
   })
 }

@@ -1,0 +1,96 @@
+// Adds blocks to one language's track.
+import io
+import ./folder { Folder }
+import ./ledger { Entry }
+import ./packets { Packet }
+import ./timeline { Format }
+import ./wav
+
+pub type Track { format: Format, file: io.File, ledger_file: io.File, entries: List<Entry> }
+
+pub data Block { number: Size, samples: List<u8> }
+
+// The numbers of the packets that weren't stored.
+pub data Refused { repeated: List<u64> = [], past_the_end: List<u64> = [] }
+
+// The track has to be in good repair, so that its file ends where its ledger does.
+pub fn open(folder: Folder, language: Str) -> Track {
+  file = io.open_to_write(folder.track(language), create: false)
+  ledger_file = io.open_to_write(folder.ledger(language), create: false)
+  entries = ledger.decode(ledger_file.read_all())
+  Track { format: folder.format, file, ledger_file, entries }
+}
+
+// Picks the packets to store, which is the first one for each block that has no sound yet.
+fn admit(entries: [Entry], max_blocks: Size, take arrived: List<Packet>) -> (List<Block>, Refused) {
+  // Nothing is admitted in the place of sound, or past the end.
+  claim every block in result.0 {
+    block.number < max_blocks and not ledger.has_sound(entries, block.number)
+  }
+
+  // A block is a packet's samples, under that packet's number.
+  claim every block in result.0 {
+    any packet in old arrived {
+      packet.number == block.number and packet.samples == block.samples
+    }
+  }
+
+  var admitted = List<Block>(), taken = Set<Int>(), refused = Refused {}
+  for packet in take arrived {
+    if packet.number >= u64(max_blocks) {
+      refused.past_the_end.push(packet.number)
+      continue
+    }
+
+    number = Int(packet.number)
+    if ledger.has_sound(entries, number) or not taken.add(number) {
+      refused.repeated.push(packet.number)
+    } else {
+      admitted.push(Block { number, samples: take packet.samples })
+    }
+  }
+
+  (admitted, refused)
+}
+
+// Stores each packet at the place that its number gives, in any order. Blocks that are skipped
+// become declared silence. When this returns, all of that survives a power cut.
+pub fn Track.store(edit self, take arrived: List<Packet>) -> Refused {
+  // Sound that's in the ledger is never written over, and keeps its entry.
+  claim before Track.write_block(_, block) { not ledger.has_sound(old @entries, block.number) }
+  claim every block, entry in old @entries {
+    if entry is :sound(_) { @entries.get(block) == entry }
+  }
+
+  (blocks, refused) = admit(@entries, @format.max_blocks(), arrived)
+  last = blocks.map(block => block.number).max() else return refused
+
+  for block in blocks { @write_block(block) }
+
+  @file.write_at(0, wav.header(@format, max(@entries.size, last + 1)))
+  @file.sync()
+
+  @declare(blocks)
+  refused
+}
+
+fn Track.write_block(self, block: Block) {
+  @file.write_at(wav.offset(@format, block.number), block.samples)
+}
+
+// Enters these blocks in the ledger as sound, and any that they skip as silence.
+fn Track.declare(edit self, blocks: [Block]) {
+  old_size = @entries.size
+  for block in blocks {
+    @entries.grow_to(block.number + 1, :silence)
+    @entries[block.number] = :sound(packets.checksum(u64(block.number), block.samples))
+    if block.number < old_size { @write_entries(block.number, block.number + 1) }
+  }
+
+  @write_entries(old_size, @entries.size)
+  @ledger_file.sync()
+}
+
+fn Track.write_entries(self, from: Size, to: Size) {
+  @ledger_file.write_at(from * ledger.line_size, ledger.encode(@entries[from..to]))
+}

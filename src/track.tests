@@ -1,0 +1,50 @@
+import system { FakeDisk }
+import ./helpers { new_match, packet, shown, shown_ledger, tiny }
+
+with Fs, Disk, FileInfo, FileControl = FakeDisk.new()
+
+fn expect_track(samples: Str, marks: Str) {
+  track = io.read("m/en.wav")
+  expect shown(track) == samples and shown_ledger(io.read("m/en.ledger")) == marks
+  expect track[..4096] == wav.header(tiny, marks.size)
+}
+
+test "a block goes where its number says, and skipped blocks are declared silence" {
+  var track = open(new_match(), "en")
+  expect track.store([packet(1, "bbbb")]) == Refused {}
+  expect track.store([packet(5, "ffff"), packet(3, "dddd")]) == Refused {}
+  Disk.restart(each(0..5))
+  expect_track("....bbbb....dddd....ffff", ".#.#.#")
+}
+
+test "a late block replaces silence, but never sound" {
+  var track = open(new_match(), "en")
+  _ = track.store([packet(2, "cccc")])
+  expect track.store([packet(2, "XXXX"), packet(0, "aaaa"), packet(0, "YYYY")])
+    == Refused { repeated: [2, 0] }
+  expect_track("aaaa....cccc", "#.#")
+}
+
+test "a quiet moment from the feed is sound" {
+  var track = open(new_match(), "en")
+  _ = track.store([packet(0, "\0\0\0\0")])
+  expect track.store([packet(0, "XXXX")]) == Refused { repeated: [0] }
+  expect_track("....", "#")
+}
+
+test "the match's last block is stored, and none after it" {
+  var track = open(new_match(), "en")
+  expect track.store([packet(1800, "XXXX"), packet(u64.max_value(), "YYYY")])
+    == Refused { past_the_end: [1800, u64.max_value()] }
+  expect_track("", "")
+
+  expect track.store([packet(1799, "zzzz")]) == Refused {}
+  expect_track(".".repeat(1799 * 4) + "zzzz", ".".repeat(1799) + "#")
+}
+
+test "samples that couldn't be synced aren't entered as sound" {
+  var track = open(new_match(), "en")
+  Disk.failing_syncs = 1
+  expect track.store([packet(0, "aaaa")]) fails io.Error { .. }
+  expect io.read("m/en.ledger").is_empty()
+}

@@ -1,0 +1,49 @@
+import system { FakeDisk }
+import ./helpers { new_match, packet }
+import ./track
+
+with Fs, Disk, FileInfo, FileControl = FakeDisk.new()
+
+fn match_with_a_gap() -> Folder {
+  folder = new_match()
+  var english = track.open(folder, "en")
+  _ = english.store([packet(0, "aaaa"), packet(2, "cccc"), packet(3, "dddd")])
+  folder
+}
+
+fn marks(found: Survey) -> Text {
+  found.findings
+    .map(finding => match finding {
+      :sound(_) => "#"
+      :empty => "."
+      :unverified => "?"
+    })
+    .join("")
+}
+
+test "a header that's wiped hides no sound" {
+  folder = match_with_a_gap()
+  Fs.files["m/en.wav"][..4096].fill(0)
+  found = survey(folder, "en")
+  expect marks(found) == "#.##" and found.lost().is_empty()
+}
+
+test "a damaged block costs none of the sound after it" {
+  folder = match_with_a_gap()
+  Fs.files["m/en.wav"][4096] = 'X'
+  found = survey(folder, "en")
+  expect marks(found) == "?.##" and found.lost() == [repair.Run { first: 0, last: 0 }]
+}
+
+test "a file may end before its ledger does, or after it" {
+  folder = match_with_a_gap()
+  Fs.files["m/en.wav"].extend("eeeeff")
+  expect marks(survey(folder, "en")) == "#.##??"
+
+  Fs.files["m/en.wav"].truncate(4096 + 10)
+  found = survey(folder, "en")
+  expect marks(found) == "#.?." and found.lost() == [repair.Run { first: 2, last: 3 }]
+
+  Fs.files["m/en.wav"].truncate(100)
+  expect marks(survey(folder, "en")) == "...."
+}

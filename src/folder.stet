@@ -76,3 +76,15 @@ pub fn Folder.make_pipe(self, name: Str) {
   io.make_folders("{@top}/pipes")
   file_details.make_pipe(@pipe(name), 0o666) catch io.Error { reason: :exists, .. } {}
 }
+
+// Returns a name that's still free, for bytes that recovery is about to take out of the match.
+pub fn Folder.new_unverified_file(self, stem: Str) -> Path {
+  io.make_folders("{@top}/unverified")
+  var name = "{stem}.raw", attempt = 1
+  while io.exists("{@top}/unverified/{name}") {
+    attempt += 1
+    name = "{stem}~{attempt}.raw"
+  }
+
+  "{@top}/unverified/{name}"
+}

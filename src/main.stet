@@ -1,14 +1,17 @@
 // instep: records commentary in several languages, and keeps the tracks in step through a crash.
 import cli
 import io
-import ./folder { Language, Settings }
+import ./folder { Folder, Language, Settings }
 import ./packets
+import ./recovery
+import ./report
 import ./timeline { Format }
 
 // Records commentary in several languages, and keeps the tracks in step through a crash.
 type Command =
   | init(dir: cli.File, languages: List<Language>, InitOptions)  // set up a match's folder
   | number(dir: cli.File, NumberOptions)  // turn raw samples into packets for a pipe
+  | recover(dir: cli.File, RecoverOptions)  // repair the tracks after a crash
 
 Command is cli.Cli
 
@@ -22,6 +25,16 @@ data InitOptions {
 
 data NumberOptions {
   first_block: Size,  // the number of the block that the input starts with
+}
+
+data RecoverOptions {
+  restart_at: Size = 0,  // insert silence up to this block, at least
+}
+
+fn recover(folder: Folder, restart_at: Size) {
+  _lock = folder.lock()
+  (restart, surveys) = recovery.recover(folder, restart_at)
+  io.write_stdout(report.repairs(folder.format, restart, surveys))
 }
 
 // Copies raw samples from standard input to standard output, as numbered blocks.
@@ -48,6 +61,7 @@ fn run(command: Command) {
       folder.create(dir.path(), Settings { languages, format })
     }
     :number(dir, options) => number_blocks(folder.open(dir.path()).format, options.first_block)
+    :recover(dir, options) => recover(folder.open(dir.path()), options.restart_at)
   }
 }
 

@@ -66,3 +66,17 @@ test "settings that are missing or damaged are reported" {
       == refusal(`"m/match.json": "format.rate": must be 1 to 768000`)
   })
 }
+
+test "recover gives the restart point, and declares each track's silence" {
+  on_empty_disk(() => {
+    _ = run_command("init m en hi --block-samples 2")
+    expect run_command("recover m")
+      == CommandResult { stdout: "restart at block 0 (sample 0)\nen: no silence\nhi: no silence\n" }
+    expect run_command("recover m --restart-at 3").stdout == """
+      restart at block 3 (sample 6)
+      en: silence in blocks 0-2
+      hi: silence in blocks 0-2
+
+      """
+  })
+}

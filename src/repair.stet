@@ -67,7 +67,7 @@ pub data Run { first: Size, last: Size }
 
 pub Run is Shown {
   fn text(self) -> LogLine {
-    if @first == @last { "{@first}" } else { "{@first}-{@last}" }
+    if @first == @last { "block {@first}" } else { "blocks {@first}-{@last}" }
   }
 }
 

@@ -6,7 +6,17 @@ import ./repair { Finding }
 import ./wav
 
 // There's a finding for each block that the ledger or the file has, whole or in part.
-pub data Survey { language: Text, entries: List<Entry>, findings: List<Finding> }
+pub type Survey {
+  pub readonly language: Text,
+  pub readonly entries: List<Entry>,
+  pub readonly findings: List<Finding>,
+}
+  claim @findings.size >= @entries.size
+  claim every block, finding in @findings {
+    if finding is :sound(checksum) {
+      block < @entries.size and @entries[block] == :sound(checksum)
+    }
+  }
 
 // The header may be stale or torn, so it isn't read.
 pub fn survey(folder: Folder, language: Str) -> Survey {

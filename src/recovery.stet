@@ -1,0 +1,88 @@
+// Brings every track of a match to the same length, with only verified sound and declared silence.
+// A crash at any point leaves files that the next recovery repairs to the same result.
+import error
+import io
+import ./folder { Folder }
+import ./ledger
+import ./repair { Finding, Run }
+import ./survey { Survey }
+import ./timeline { Format }
+import ./wav
+
+// Returns the restart point, which is at least `at_least`, and what was found in each track. The
+// caller has to hold the folder's lock.
+pub fn recover(folder: Folder, at_least: Size) -> (Size, List<Survey>) {
+  // The restart point is past the sound of every track.
+  claim if succeeds {
+    result.0 >= at_least and every found in result.1 { found.entries.size <= result.0 }
+  }
+
+  if at_least > folder.format.max_blocks() {
+    fail error.other("the match ends at block {folder.format.max_blocks()}")
+  }
+
+  // Nothing changes until every track has been read.
+  surveys = folder.languages.map(language => survey.survey(folder, language))
+  restart = repair.restart_point(surveys.map(found => found.entries.size), at_least)
+  for found in surveys {
+    for run in found.lost() { Log.line("{found.language}: {run} no longer verified") }
+    set_aside_unverified(folder, found)
+    mend(folder, found.language, found.findings, restart)
+  }
+
+  (restart, surveys)
+}
+
+// Samples that can't be verified may still be worth hearing, so they're copied before they're
+// silenced.
+fn set_aside_unverified(folder: Folder, found: Survey) {
+  file = io.open(folder.track(found.language))
+  for run in repair.runs_where(found.findings.size, block => found.findings[block] is :unverified) {
+    start = wav.offset(folder.format, run.first)
+    size = wav.offset(folder.format, run.last + 1) - start
+    path = folder.new_unverified_file("{found.language}.{run.first}")
+    io.save_with(path, add => file.read_with(at: start, max_bytes: size, piece => add(piece)))
+    Log.line("{found.language}: set aside {run} in {path.display()}")
+  }
+}
+
+// Whether the bytes from `start` to `end` of a track's file are clear of all its sound.
+spec fn spares_sound(format: Format, findings: [Finding], start: Int, end: Int) -> Bool {
+  size = format.block_bytes()
+  every block, finding in findings {
+    if finding is :sound(_) {
+      end <= 4096 + block * size or 4096 + block * size + size <= start
+    }
+  }
+}
+
+fn mend(folder: Folder, language: Str, findings: [Finding], restart: Size) {
+  proved require every block, finding in findings {
+    if finding is :sound(_) { block < restart }
+  }
+
+  // No cut and no write reaches a byte of verified sound.
+  claim before io.File.resize(_, size) { spares_sound(folder.format, findings, size, 1 << 63) }
+  claim before io.File.write_at(_, at, bytes) {
+    spares_sound(folder.format, findings, at, at + bytes.size)
+  }
+
+  format = folder.format
+  file = io.open_to_write(folder.track(language), create: false)
+  sound_end = repair.sound_end(findings)
+  zeros = List.filled(format.block_bytes(), u8(0))
+  for block in 0..sound_end {
+    if findings[block] is :unverified { file.write_at(wav.offset(format, block), zeros) }
+  }
+
+  // The tail is cut and not zeroed, since only that frees what a failed sync left there.
+  file.resize(wav.offset(format, sound_end))
+  file.sync()
+
+  // The ledger is a new copy, because after a failed sync the old one may only be in memory. It's
+  // saved before the file grows, so no inserted silence ever sits under a lost block's entry.
+  io.save(folder.ledger(language), ledger.encode(repair.repaired_entries(findings, restart)))
+  file.resize(wav.offset(format, restart))
+  file.write_at(0, wav.header(format, restart))
+  file.sync()
+}

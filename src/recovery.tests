@@ -1,0 +1,126 @@
+import system { FakeDisk, FakeLog }
+import ./helpers { new_match, packet, shown, shown_ledger, tiny }
+import ./track
+
+with Fs, Disk, FileInfo, FileControl = FakeDisk.new(), Log = FakeLog.new()
+
+fn store(folder: Folder, language: Str, blocks: [(u64, Str)]) {
+  var opened = track.open(folder, language)
+  _ = opened.store(blocks.map(((number, samples)) => packet(number, samples)))
+}
+
+fn expect_track(language: Str, samples: Str, marks: Str) {
+  bytes = io.read("m/{language}.wav")
+  expect shown(bytes) == samples and shown_ledger(io.read("m/{language}.ledger")) == marks
+  expect bytes[..4096] == wav.header(tiny, marks.size)
+}
+
+fn unequal_match() -> Folder {
+  folder = new_match()
+  store(folder, "en", [(0, "aaaa"), (1, "bbbb"), (2, "cccc")])
+  store(folder, "hi", [(0, "AAAA")])
+  folder
+}
+
+test "the shorter track is padded, and the longer one keeps all its sound" {
+  expect recover(unequal_match(), 0).0 == 3
+  Disk.restart(each(0..5))
+  expect_track("en", "aaaabbbbcccc", "###")
+  expect_track("hi", "AAAA........", "#..")
+  expect not io.exists("m/unverified")
+}
+
+test "the restart point can be moved later, and never moves back" {
+  folder = unequal_match()
+  expect recover(folder, 4).0 == 4
+  expect recover(folder, each(0, 1)).0 == 4
+  expect_track("en", "aaaabbbbcccc....", "###.")
+  expect recover(folder, 1801) fails error.Error { .. }
+}
+
+test "samples that don't verify are set aside, and become silence" {
+  folder = unequal_match()
+  Fs.files["m/en.wav"][4096 + 5] = 'X'
+  Fs.files["m/hi.wav"].extend("BBBBCCCCDD")
+  _ = recover(folder, 0)
+  expect_track("en", "aaaa....cccc", "#.#")
+  expect_track("hi", "AAAA........", "#..")
+  expect io.read("m/unverified/en.1.raw") == "bXbb"
+  expect io.read("m/unverified/hi.1.raw") == "BBBBCCCCDD"
+  expect Log.lines.has(`"en": block 1 no longer verified`)
+}
+
+test "a second crash at the same block doesn't replace what the first set aside" {
+  folder = unequal_match()
+  for samples in ["xx", "yy"] {
+    Fs.files["m/en.wav"].extend(samples)
+    _ = recover(folder, 0)
+  }
+
+  expect io.read("m/unverified/en.3.raw") == "xx" and io.read("m/unverified/en.3~2.raw") == "yy"
+}
+
+test "a missing file stops recovery before it changes anything" {
+  folder = unequal_match()
+  Fs.files["m/en.wav"].extend("xx")
+  io.remove(if each(true, false) { "m/hi.ledger" } else { "m/hi.wav" })
+  before = copy Fs.files
+  expect recover(folder, 9) fails io.Error { reason: :missing, .. }
+  expect Fs.files == before
+}
+
+type Place = Int where 0 <= it < 6
+
+// Something that happens to one track. Damage is at a byte of the given block.
+type Event =
+  | stored(Place)
+  | samples_damaged(Place)
+  | entry_damaged(Place)
+  | file_cut(Place)
+  | ledger_cut(Place)
+
+// The model only knows which blocks are still intact in each track.
+test "whatever was damaged, exactly the intact blocks are left, each in its place" (
+  events: List<(Bool, Event)>,
+) {
+  folder = new_match()
+  var intact = Set<(Text, Int)>()
+  for (is_english, event) in events {
+    language = if is_english { "en" } else { "hi" }
+    if event is :stored(block) {
+      store(folder, language, [(u64(block), "{language}:{block}")])
+      intact.add((language, block))
+    }
+  }
+
+  for (is_english, event) in events {
+    language = if is_english { "en" } else { "hi" }
+    (path, at, first, last) = match event {
+      :stored(_) => continue
+      :samples_damaged(block) => ("m/{language}.wav", 4096 + block * 4 + 1, block, block)
+      :entry_damaged(block) => ("m/{language}.ledger", block * 16 + 9, block, block)
+      :file_cut(block) => ("m/{language}.wav", 4096 + block * 4 + 3, block, 5)
+      :ledger_cut(block) => ("m/{language}.ledger", block * 16 + 15, block, 5)
+    }
+
+    if event is :file_cut(_) | :ledger_cut(_) {
+      Fs.files[path].truncate(at)
+    } else if at < Fs.files[path].size {
+      Fs.files[path][at] = '!'
+    }
+
+    for block in first..=last { intact.swap_remove((language, block)) }
+  }
+
+  restart = recover(folder, 0).0
+  expect intact.all(((_, block)) => block < restart)
+  for language in ["en", "hi"] {
+    var samples = "", marks = ""
+    for block in 0..restart {
+      samples.add(if intact.has((language, block)) { "{language}:{block}" } else { "...." })
+      marks.add(if intact.has((language, block)) { "#" } else { "." })
+    }
+
+    expect_track(language, samples, marks)
+  }
+}

@@ -43,8 +43,9 @@ pub fn create(top: Path, settings: Settings) {
   for language in folder.languages {
     io.save_new(folder.track(language), wav.header(folder.format, 0))
     io.save_new(folder.ledger(language), [])
-    folder.make_pipe(language)
   }
+
+  folder.make_pipes()
 
   // This comes last, so a folder that has settings has all its other files.
   io.save_new("{top}/match.json", json.pretty(json.encode(settings)) + "\n")
@@ -69,12 +70,22 @@ pub fn Folder.lock(self) -> io.Lock {
 
 pub fn Folder.track(self, language: Str) -> Path { "{@top}/{language}.wav" }
 pub fn Folder.ledger(self, language: Str) -> Path { "{@top}/{language}.ledger" }
-pub fn Folder.pipe(self, name: Str) -> Path { "{@top}/pipes/{name}" }
 
-// Makes a feed's named pipe, unless something has that name already.
-pub fn Folder.make_pipe(self, name: Str) {
+// By default, a name that comes from data can't open a pipe. The program's limits still keep this
+// one inside the folder.
+pub fn Folder.pipe(self, language: Language) -> Path {
+  path: Path = "{@top}/pipes/{language}"
+  path.any_links()
+}
+
+// Makes the named pipes that are missing.
+pub fn Folder.make_pipes(self) {
   io.make_folders("{@top}/pipes")
-  file_details.make_pipe(@pipe(name), 0o666) catch io.Error { reason: :exists, .. } {}
+  for language in @languages { make_pipe(@pipe(language)) }
+}
+
+fn make_pipe(path: Path) {
+  file_details.make_pipe(path, 0o666) catch io.Error { reason: :exists, .. } {}
 }
 
 // Returns a name that's still free, for bytes that recovery is about to take out of the match.

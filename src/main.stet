@@ -1,8 +1,10 @@
 // instep: records commentary in several languages, and keeps the tracks in step through a crash.
 import cli
 import io
+import sockets
 import ./folder { Folder, Language, Settings }
 import ./packets
+import ./recorder
 import ./recovery
 import ./report
 import ./timeline { Format }
@@ -11,6 +13,7 @@ import ./timeline { Format }
 type Command =
   | init(dir: cli.File, languages: List<Language>, InitOptions)  // set up a match's folder
   | number(dir: cli.File, NumberOptions)  // turn raw samples into packets for a pipe
+  | record(dir: cli.File)  // record from the pipes, until a signal
   | recover(dir: cli.File, RecoverOptions)  // repair the tracks after a crash
 
 Command is cli.Cli
@@ -29,6 +32,23 @@ data NumberOptions {
 
 data RecoverOptions {
   restart_at: Size = 0,  // insert silence up to this block, at least
+}
+
+// How long the recorder has, after a signal, to store what it has read.
+const grace = 60s
+
+fn record(folder: Folder) {
+  _lock = folder.lock()
+  folder.make_pipes()
+  (restart, _) = recovery.recover(folder, 0)
+  _ = sockets.until_signal([:int, :term, :hup], grace, () => {
+    Log.line("recording from block {restart}")
+    recorder.record(folder)
+  })
+
+  // The feeds seldom stop at the same block.
+  (end, _) = recovery.recover(folder, 0)
+  Log.line("stopped at block {end}")
 }
 
 fn recover(folder: Folder, restart_at: Size) {
@@ -61,6 +81,7 @@ fn run(command: Command) {
       folder.create(dir.path(), Settings { languages, format })
     }
     :number(dir, options) => number_blocks(folder.open(dir.path()).format, options.first_block)
+    :record(dir) => record(folder.open(dir.path()))
     :recover(dir, options) => recover(folder.open(dir.path()), options.restart_at)
   }
 }

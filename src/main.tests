@@ -1,7 +1,9 @@
 // These tests run the real main on a simulated machine.
 import server/scenarios {
-  CommandResult, read_file, read_file_bytes, run_command, start_command, write_file,
+  CommandResult, main_host, read_file, read_file_bytes, run_command, set_disk_fault, start_command,
+  wait, write_file,
 }
+import ./helpers { shown }
 import ./packets
 
 with scenarios
@@ -78,5 +80,76 @@ test "recover gives the restart point, and declares each track's silence" {
       hi: silence in blocks 0-2
 
       """
+  })
+}
+
+// Two languages, with blocks of 2 samples, which are 4 bytes.
+fn with_match(scene: fn()) {
+  on_empty_disk(() => {
+    expect run_command("init m en hi --block-samples 2") == CommandResult {}
+    for name in ["en", "hi"] { set_feed(name, "") }
+    scene()
+  })
+}
+
+// The simulated disk can't carry bytes through a named pipe, so a file stands in for it. The
+// scripts in test/ use real pipes.
+fn set_feed(name: Str, bytes: [u8]) {
+  main_host().run_function(() => io.remove("m/pipes/{name}") catch e { panic("{e}") })
+  write_file("m/pipes/{name}", bytes)
+}
+
+fn stream(blocks: [(u64, Str)]) -> List<u8> {
+  blocks.flat_map(((number, samples)) => packets.encode(number, samples))
+}
+
+fn samples_of(language: Str) -> Text {
+  shown(read_file_bytes("m/{language}.wav") else panic("init makes every track"))
+}
+
+test "record keeps the languages in step, through gaps and an early end" {
+  with_match(() => {
+    set_feed("en", stream([(0, "aaaa"), (1, "bbbb"), (3, "dddd")]))
+    set_feed("hi", stream([(1, "BBBB")]))
+    expect run_command("record m")
+      == CommandResult { stderr: "recording from block 0\nstopped at block 4\n" }
+    expect samples_of("en") == "aaaabbbb....dddd" and samples_of("hi") == "....BBBB........"
+
+    set_feed("en", stream([(5, "ffff")]))
+    set_feed("hi", stream([(2, "CCCC"), (4, "EEEE")]))
+    expect run_command("record m").stderr == "recording from block 4\nstopped at block 6\n"
+    expect samples_of("en") == "aaaabbbb....dddd....ffff"
+    expect samples_of("hi") == "....BBBBCCCC....EEEE...."
+  })
+}
+
+test "record says what it refuses, and carries on" {
+  with_match(() => {
+    blocks = stream([(0, "aaaa"), (0, "XXXX"), (1 << 40, "YYYY"), (1 << 41, "ZZZZ"), (1, "bbbb")])
+    set_feed("en", concat(["noise", blocks, "BLOK"]))
+    expect run_command("record m").stderr == """
+      recording from block 0
+      "en": skipped 5 bytes that aren't a packet
+      "en": refused block 0: already recorded
+      "en": refused block 1099511627776 and 1 more: past the end of the match
+      "en": skipped the last 4 bytes, which aren't a packet
+      stopped at block 2
+
+      """
+    expect samples_of("en") == "aaaabbbb"
+  })
+}
+
+test "a recorder keeps other writers out" {
+  with_match(() => {
+    set_feed("en", stream([(0, "aaaa")]))
+    set_disk_fault(:slow(1s))
+    recorder = start_command("record m")
+    wait(500ms)
+    for command in ["record m", "recover m"] {
+      expect run_command(command) == refusal("another recorder or recovery is using m")
+    }
+
+    expect recorder.wait_for_exit(5m) == 0 and samples_of("en") == "aaaa"
   })
 }

@@ -1,0 +1,42 @@
+// Records every feed of a match at once. The feeds share no state, so one that stalls or ends has
+// no effect on the others.
+import tasks
+import ./feed
+import ./folder { Folder, Language }
+import ./packets
+import ./track
+
+// Records until the task is canceled. If a file fails, every feed stores what it has and stops. The
+// caller has to hold the folder's lock, and to have run a recovery.
+pub fn record(folder: Folder) {
+  _ = tasks.map(folder.languages, language => record_language(folder, language))
+}
+
+fn record_language(folder: Folder, language: Language) {
+  var decoder = packets.Decoder.new(folder.format.block_bytes())
+  var opened = tasks.uncanceled(forever, () => track.open(folder, language))
+
+  // The checksums show where a writer broke off, so a hang-up needs no attention.
+  feed.follow(folder.pipe(language), (bytes, _) => {
+    decoded = decoder.add(bytes)
+    if decoded.skipped_bytes > 0 {
+      Log.line("{language}: skipped {decoded.skipped_bytes} bytes that aren't a packet")
+    }
+
+    refused = opened.store(take decoded.packets)
+    log_refused(language, refused.repeated, "already recorded")
+    log_refused(language, refused.past_the_end, "past the end of the match")
+  })
+
+  if decoder.pending_bytes() > 0 {
+    Log.line("{language}: skipped the last {decoder.pending_bytes()} bytes, which aren't a packet")
+  }
+}
+
+fn log_refused(language: Str, numbers: [u64], why: LogLine) {
+  match numbers {
+    [] => {}
+    [only] => Log.line("{language}: refused block {only}: {why}")
+    [first, ..] => Log.line("{language}: refused block {first} and {numbers.size - 1} more: {why}")
+  }
+}

@@ -1,0 +1,41 @@
+#!/usr/bin/env python3
+"""Records through real named pipes, whose writers come, go, stall and die."""
+import signal
+
+from rig import *
+
+run("init", "m", "en", "hi", "ta")
+recorder = Recorder("m")
+
+# A feed that stalls partway through a packet holds up no other.
+with open("m/pipes/hi", "wb", buffering=0) as stalled:
+    stalled.write(packets("hi", [0, 1])[:-100])
+    send("m", "en", packets("en", range(50)))
+    wait_until(lambda: len(stored_blocks("m", "en")) == 50)
+
+# The header follows the growing file.
+assert blocks_of("m", "en") == [sound("en", number) for number in range(50)]
+
+# Its successor is heard, even though it opens the pipe again for each block.
+for number in range(3, 200):
+    send("m", "hi", packets("hi", [number]))
+
+# What's still in a pipe when the signal comes is recorded too.
+with open("m/pipes/en", "wb", buffering=0) as pipe:
+    recorder.process.send_signal(signal.SIGSTOP)
+    pipe.write(packets("en", range(50, 55)))
+    recorder.process.send_signal(signal.SIGTERM)
+    log = recorder.stop(signal.SIGCONT)
+
+assert log.endswith("stopped at block 200\n"), log
+for language, heard in [("en", range(55)), ("hi", [0, *range(3, 200)]), ("ta", [])]:
+    expected = [sound(language, number) if number in heard else SILENCE for number in range(200)]
+    assert blocks_of("m", language) == expected, language
+    assert stored_blocks("m", language) == set(heard), language
+
+# A pipe that's missing, as after a copy of the folder, is made again.
+os.remove("m/pipes/ta")
+recorder = Recorder("m")
+assert recorder.restart == 200
+send("m", "ta", packets("ta", [200]))
+assert recorder.stop(signal.SIGINT) == "stopped at block 201\n"

@@ -45,6 +45,7 @@ pub fn create(top: Path, settings: Settings) {
     io.save_new(folder.ledger(language), [])
   }
 
+  io.save_new(folder.markers(), [])
   folder.make_pipes()
 
   // This comes last, so a folder that has settings has all its other files.
@@ -70,6 +71,8 @@ pub fn Folder.lock(self) -> io.Lock {
 
 pub fn Folder.track(self, language: Str) -> Path { "{@top}/{language}.wav" }
 pub fn Folder.ledger(self, language: Str) -> Path { "{@top}/{language}.ledger" }
+pub fn Folder.markers(self) -> Path { "{@top}/markers.txt" }
+pub fn Folder.marker_pipe(self) -> Path { "{@top}/pipes/markers" }
 
 // By default, a name that comes from data can't open a pipe. The program's limits still keep this
 // one inside the folder.
@@ -82,6 +85,7 @@ pub fn Folder.pipe(self, language: Language) -> Path {
 pub fn Folder.make_pipes(self) {
   io.make_folders("{@top}/pipes")
   for language in @languages { make_pipe(@pipe(language)) }
+  make_pipe(@marker_pipe())
 }
 
 fn make_pipe(path: Path) {

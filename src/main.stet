@@ -40,21 +40,21 @@ const grace = 60s
 fn record(folder: Folder) {
   _lock = folder.lock()
   folder.make_pipes()
-  (restart, _) = recovery.recover(folder, 0)
+  restart = recovery.recover(folder, 0).restart
   _ = sockets.until_signal([:int, :term, :hup], grace, () => {
     Log.line("recording from block {restart}")
     recorder.record(folder)
   })
 
   // The feeds seldom stop at the same block.
-  (end, _) = recovery.recover(folder, 0)
+  end = recovery.recover(folder, 0).restart
   Log.line("stopped at block {end}")
 }
 
 fn recover(folder: Folder, restart_at: Size) {
   _lock = folder.lock()
-  (restart, surveys) = recovery.recover(folder, restart_at)
-  io.write_stdout(report.repairs(folder.format, restart, surveys))
+  recovered = recovery.recover(folder, restart_at)
+  io.write_stdout(report.repairs(folder.format, recovered.restart, recovered.surveys))
 }
 
 // Copies raw samples from standard input to standard output, as numbered blocks.

@@ -4,6 +4,7 @@ import server/scenarios {
   wait, write_file,
 }
 import ./helpers { shown }
+import ./markers
 import ./packets
 
 with scenarios
@@ -87,7 +88,7 @@ test "recover gives the restart point, and declares each track's silence" {
 fn with_match(scene: fn()) {
   on_empty_disk(() => {
     expect run_command("init m en hi --block-samples 2") == CommandResult {}
-    for name in ["en", "hi"] { set_feed(name, "") }
+    for name in ["en", "hi", "markers"] { set_feed(name, "") }
     scene()
   })
 }
@@ -151,5 +152,25 @@ test "a recorder keeps other writers out" {
     }
 
     expect recorder.wait_for_exit(5m) == 0 and samples_of("en") == "aaaa"
+  })
+}
+
+test "each marker is saved once, and a ball that's bowled again gets another" {
+  with_match(() => {
+    set_feed("markers", "0.1 0 3\n0.1 0 3\nwide\n0.1 4 7\n9.9 0 999999999999\n0.2 8 1")
+    for restart in [0, 4] {
+      expect run_command("record m").stderr == """
+        recording from block {restart}
+        markers: refused wide: not a whole `BALL START END` line
+        markers: refused ball 9.9: past the end of the match
+        markers: refused "0.2 8 1": not a whole `BALL START END` line
+        stopped at block 4
+
+        """
+    }
+
+    saved = markers.decode(read_file("m/markers.txt") else panic("init makes the file"))
+    expect saved.markers.map(marker => "{marker.ball} {marker.start} {marker.end}")
+      == ["0.1 0 3", "0.1 4 7"]
   })
 }

@@ -1,15 +1,46 @@
 // Records every feed of a match at once. The feeds share no state, so one that stalls or ends has
 // no effect on the others.
+import io
 import tasks
 import ./feed
 import ./folder { Folder, Language }
+import ./markers { Marker }
 import ./packets
 import ./track
 
 // Records until the task is canceled. If a file fails, every feed stores what it has and stops. The
 // caller has to hold the folder's lock, and to have run a recovery.
 pub fn record(folder: Folder) {
-  _ = tasks.map(folder.languages, language => record_language(folder, language))
+  _ = tasks.all(
+    () => record_markers(folder),
+    () => tasks.map(folder.languages, language => record_language(folder, language)),
+  )
+}
+
+fn record_markers(folder: Folder) {
+  file = tasks.uncanceled(forever, () => io.open_to_write(folder.markers(), create: false))
+  var known = Set.of(markers.decode(tasks.uncanceled(forever, () => file.read_all())).markers)
+  var decoder = markers.Decoder.new()
+  feed.follow(folder.marker_pipe(), (bytes, has_hung_up) => {
+    decoded = decoder.add(bytes, has_hung_up)
+    for line in decoded.bad_lines {
+      Log.line("markers: refused {line}: not a whole `BALL START END` line")
+    }
+
+    var fresh = List<Marker>()
+    for marker in decoded.markers {
+      if marker.end > folder.format.max_blocks() * folder.format.block_samples {
+        Log.line("markers: refused ball {marker.ball}: past the end of the match")
+      } else if known.add(marker) {
+        fresh.push(marker)
+      }
+    }
+
+    if not fresh.is_empty() {
+      file.add(markers.encode(fresh))
+      file.sync()
+    }
+  })
 }
 
 fn record_language(folder: Folder, language: Language) {

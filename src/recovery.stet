@@ -4,33 +4,56 @@ import error
 import io
 import ./folder { Folder }
 import ./ledger
+import ./markers { Marker }
 import ./repair { Finding, Run }
 import ./survey { Survey }
 import ./timeline { Format }
 import ./wav
 
-// Returns the restart point, which is at least `at_least`, and what was found in each track. The
-// caller has to hold the folder's lock.
-pub fn recover(folder: Folder, at_least: Size) -> (Size, List<Survey>) {
-  // The restart point is past the sound of every track.
+// Every track now ends at the block `restart`. The surveys are from before the repairs.
+pub data Recovered { restart: Size, surveys: List<Survey>, markers: List<Marker> }
+
+// Repairs the match, up to the block `at_least` or beyond. The caller has to hold the folder's
+// lock.
+pub fn recover(folder: Folder, at_least: Size) -> Recovered {
+  // The restart point is past the sound of every track, and past every marker.
   claim if succeeds {
-    result.0 >= at_least and every found in result.1 { found.entries.size <= result.0 }
+    result.restart >= at_least
+      and (every found in result.surveys { found.entries.size <= result.restart })
+      and every marker in result.markers {
+        marker.end <= result.restart * folder.format.block_samples
+      }
   }
 
   if at_least > folder.format.max_blocks() {
     fail error.other("the match ends at block {folder.format.max_blocks()}")
   }
 
-  // Nothing changes until every track has been read.
+  // Nothing changes until every file has been read.
+  saved = markers.decode(io.read(folder.markers()))
   surveys = folder.languages.map(language => survey.survey(folder, language))
-  restart = repair.restart_point(surveys.map(found => found.entries.size), at_least)
+  marked = markers.blocks_reached(saved.markers, folder.format.block_samples)
+  restart = repair.restart_point(surveys.map(found => found.entries.size), max(at_least, marked))
+
+  mend_markers(folder, saved)
   for found in surveys {
     for run in found.lost() { Log.line("{found.language}: {run} no longer verified") }
     set_aside_unverified(folder, found)
     mend(folder, found.language, found.findings, restart)
   }
 
-  (restart, surveys)
+  Recovered { restart, surveys, markers: saved.markers }
+}
+
+// The file is always a new copy, for the same reason as a ledger is.
+fn mend_markers(folder: Folder, saved: markers.Saved) {
+  if not saved.damaged.is_empty() {
+    path = folder.new_unverified_file("markers")
+    io.save(path, saved.damaged)
+    Log.line("markers: set aside damaged lines in {path.display()}")
+  }
+
+  io.save(folder.markers(), markers.encode(saved.markers))
 }
 
 // Samples that can't be verified may still be worth hearing, so they're copied before they're

@@ -23,7 +23,7 @@ fn unequal_match() -> Folder {
 }
 
 test "the shorter track is padded, and the longer one keeps all its sound" {
-  expect recover(unequal_match(), 0).0 == 3
+  expect recover(unequal_match(), 0).restart == 3
   Disk.restart(each(0..5))
   expect_track("en", "aaaabbbbcccc", "###")
   expect_track("hi", "AAAA........", "#..")
@@ -32,8 +32,8 @@ test "the shorter track is padded, and the longer one keeps all its sound" {
 
 test "the restart point can be moved later, and never moves back" {
   folder = unequal_match()
-  expect recover(folder, 4).0 == 4
-  expect recover(folder, each(0, 1)).0 == 4
+  expect recover(folder, 4).restart == 4
+  expect recover(folder, each(0, 1)).restart == 4
   expect_track("en", "aaaabbbbcccc....", "###.")
   expect recover(folder, 1801) fails error.Error { .. }
 }
@@ -58,6 +58,16 @@ test "a second crash at the same block doesn't replace what the first set aside"
   }
 
   expect io.read("m/unverified/en.3.raw") == "xx" and io.read("m/unverified/en.3~2.raw") == "yy"
+}
+
+test "a marker that points past the end is kept, and the tracks grow to reach it" {
+  folder = unequal_match()
+  kept = markers.encode([Marker { ball: "0.1", start: 4, end: 9 }])
+  io.save("m/markers.txt", kept + "0.2 12 1")
+  expect recover(folder, 0).restart == 5
+  expect_track("en", "aaaabbbbcccc........", "###..")
+  expect io.read_text("m/markers.txt") == kept
+  expect io.read_text("m/unverified/markers.raw") == "0.2 12 1\n"
 }
 
 test "a missing file stops recovery before it changes anything" {
@@ -112,7 +122,7 @@ test "whatever was damaged, exactly the intact blocks are left, each in its plac
     for block in first..=last { intact.swap_remove((language, block)) }
   }
 
-  restart = recover(folder, 0).0
+  restart = recover(folder, 0).restart
   expect intact.all(((_, block)) => block < restart)
   for language in ["en", "hi"] {
     var samples = "", marks = ""

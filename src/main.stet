@@ -3,10 +3,12 @@ import cli
 import io
 import sockets
 import ./folder { Folder, Language, Settings }
+import ./markers
 import ./packets
 import ./recorder
 import ./recovery
 import ./report
+import ./survey
 import ./timeline { Format }
 
 // Records commentary in several languages, and keeps the tracks in step through a crash.
@@ -15,6 +17,7 @@ type Command =
   | number(dir: cli.File, NumberOptions)  // turn raw samples into packets for a pipe
   | record(dir: cli.File)  // record from the pipes, until a signal
   | recover(dir: cli.File, RecoverOptions)  // repair the tracks after a crash
+  | clips(dir: cli.File)  // list which languages have each ball complete
 
 Command is cli.Cli
 
@@ -54,7 +57,20 @@ fn record(folder: Folder) {
 fn recover(folder: Folder, restart_at: Size) {
   _lock = folder.lock()
   recovered = recovery.recover(folder, restart_at)
-  io.write_stdout(report.repairs(folder.format, recovered.restart, recovered.surveys))
+  repairs = report.repairs(folder.format, recovered.restart, recovered.surveys)
+  balls = report.balls(folder.format, recovered.markers, recovered.surveys)
+  io.write_stdout("{repairs}\n{balls}")
+}
+
+// This needs no lock, since it only reads, and verifies all that it calls complete.
+fn list_clips(folder: Folder) {
+  saved = markers.decode(io.read(folder.markers()))
+  if not saved.damaged.is_empty() {
+    Log.line("markers: left out lines that are damaged or unfinished")
+  }
+
+  surveys = folder.languages.map(language => survey.survey(folder, language))
+  io.write_stdout(report.balls(folder.format, saved.markers, surveys))
 }
 
 // Copies raw samples from standard input to standard output, as numbered blocks.
@@ -82,6 +98,7 @@ fn run(command: Command) {
     }
     :number(dir, options) => number_blocks(folder.open(dir.path()).format, options.first_block)
     :record(dir) => record(folder.open(dir.path()))
+    :clips(dir) => list_clips(folder.open(dir.path()))
     :recover(dir, options) => recover(folder.open(dir.path()), options.restart_at)
   }
 }

@@ -73,12 +73,20 @@ test "settings that are missing or damaged are reported" {
 test "recover gives the restart point, and declares each track's silence" {
   on_empty_disk(() => {
     _ = run_command("init m en hi --block-samples 2")
-    expect run_command("recover m")
-      == CommandResult { stdout: "restart at block 0 (sample 0)\nen: no silence\nhi: no silence\n" }
+    expect run_command("recover m").stdout == """
+      restart at block 0 (sample 0)
+      en: no silence
+      hi: no silence
+
+      ball  start  end  en  hi
+
+      """
     expect run_command("recover m --restart-at 3").stdout == """
       restart at block 3 (sample 6)
       en: silence in blocks 0-2
       hi: silence in blocks 0-2
+
+      ball  start  end  en  hi
 
       """
   })
@@ -172,5 +180,52 @@ test "each marker is saved once, and a ball that's bowled again gets another" {
     saved = markers.decode(read_file("m/markers.txt") else panic("init makes the file"))
     expect saved.markers.map(marker => "{marker.ball} {marker.start} {marker.end}")
       == ["0.1 0 3", "0.1 4 7"]
+  })
+}
+
+test "after a crash, each ball is complete in just the languages that have all of it" {
+  with_match(() => {
+    set_feed("en", stream([(0, "aaaa"), (1, "bbbb"), (2, "cccc"), (3, "dddd")]))
+    set_feed("hi", stream([(0, "AAAA"), (1, "BBBB"), (2, "CCCC"), (3, "DDDD")]))
+    set_feed("markers", "0.2 3 6\n0.1 0 4\n0.3 7 9\n")
+    _ = run_command("record m")
+
+    // Hindi ends partway through a block, under a header and a ledger that promise more.
+    hindi = read_file_bytes("m/hi.wav") else panic("init makes every track")
+    write_file("m/hi.wav", hindi[..4096 + 10])
+
+    balls = """
+      ball  start  end  en        hi
+      0.1   0      4    complete  complete
+      0.2   3      6    complete  -
+      0.3   7      9    -         -
+
+      """
+    expect run_command("clips m") == CommandResult { stdout: balls }
+    expect samples_of("hi") == "AAAABBBBCC"
+
+    expect run_command("recover m --restart-at 6") == CommandResult {
+      stdout: """
+        restart at block 6 (sample 12)
+        en: silence in blocks 4-5
+        hi: silence in blocks 2-5
+
+        {balls}
+        """,
+      stderr: """
+        "hi": blocks 2-3 no longer verified
+        "hi": set aside block 2 in m/unverified/hi.2.raw
+
+        """,
+    }
+
+    expect samples_of("en") == "aaaabbbbccccdddd........"
+    expect samples_of("hi") == "AAAABBBB................"
+    expect run_command("clips m") == CommandResult { stdout: balls }
+
+    // The feed sends one of the lost blocks again.
+    set_feed("hi", stream([(2, "CCCC")]))
+    _ = run_command("record m")
+    expect run_command("clips m").stdout.contains("0.2   3      6    complete  complete\n")
   })
 }

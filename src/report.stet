@@ -1,4 +1,7 @@
-// Words what recovery found.
+// Words what was found in a match.
+import unicode
+import ./clips
+import ./markers { Marker }
 import ./repair
 import ./survey { Survey }
 import ./timeline { Format }
@@ -14,4 +17,20 @@ pub fn repairs(format: Format, restart: Size, surveys: [Survey]) -> Text {
   }
 
   out
+}
+
+// Returns a table with a row for each ball, and a column for each language.
+pub fn balls(format: Format, markers: [Marker], surveys: [Survey]) -> Text {
+  heading: List<Text> = ["ball", "start", "end"]
+  var rows: List<List<Text>> = [heading + surveys.map(found => found.language)]
+  for clip in clips.clips(markers, surveys, format.block_samples) {
+    marker: List<Text> = [clip.marker.ball, "{clip.marker.start}", "{clip.marker.end}"]
+    rows.push(marker + clip.is_complete.map(is_complete => verdict(is_complete)))
+  }
+
+  unicode.format_table(rows, [])
+}
+
+fn verdict(is_complete: Bool) -> Text {
+  if is_complete { "complete" } else { "-" }
 }

@@ -1,9 +1,9 @@
 // These tests run the real main on a simulated machine.
 import server/scenarios {
-  CommandResult, main_host, read_file, read_file_bytes, run_command, set_disk_fault, start_command,
-  wait, write_file,
+  CommandResult, main_host, power_loss, read_file, read_file_bytes, run_command, set_disk_fault,
+  start_command, wait, write_file,
 }
-import ./helpers { shown }
+import ./helpers { shown, shown_ledger }
 import ./markers
 import ./packets
 
@@ -227,5 +227,95 @@ test "after a crash, each ball is complete in just the languages that have all o
     set_feed("hi", stream([(2, "CCCC")]))
     _ = run_command("record m")
     expect run_command("clips m").stdout.contains("0.2   3      6    complete  complete\n")
+  })
+}
+
+fn ledger_of(language: Str) -> Text {
+  shown_ledger(read_file_bytes("m/{language}.ledger") else panic("init makes every ledger"))
+}
+
+// Has each feed send these blocks, whose samples name their language and their place.
+fn feed_blocks(english: [u64], hindi: [u64]) {
+  set_feed("en", english.flat_map(block => packets.encode(block, "en:{block}")))
+  set_feed("hi", hindi.flat_map(block => packets.encode(block, "hi:{block}")))
+}
+
+// Checks that the tracks are level, and that each block is its own sound or declared silence.
+fn expect_in_step() {
+  for language in ["en", "hi"] {
+    marks = ledger_of(language)
+    var expected = ""
+    for block, mark in marks.bytes {
+      expected.add(if mark == '#' { "{language}:{block}" } else { "...." })
+    }
+
+    expect samples_of(language) == expected and not marks.has('?')
+    expect marks.size == ledger_of("en").size
+    expect read_file_bytes("m/{language}.wav")?.le32(4092) == u32(marks.size * 4)
+  }
+}
+
+test "whatever fails while recording, old sound stays, and the rest can be sent again" {
+  set_time_limit(300s)
+  with_match(() => {
+    feed_blocks([0, 2], [0])
+    set_feed("markers", "0.1 0 2\n")
+    expect run_command("record m").exit_code == 0
+
+    feed_blocks([1, 3, 5], [2, 3])
+    set_feed("markers", "0.2 4 8\n")
+    outcome = simulate(() => run_command("record m"))
+
+    feed_blocks([], [])
+    set_feed("markers", "")
+    expect run_command(each("recover m", "record m")).exit_code == 0
+    power_loss()
+    expect_in_step()
+    expect ledger_of("en").get(0) == '#' and ledger_of("en").get(2) == '#'
+    expect run_command("clips m").stdout.contains("0.1   0      2    complete  complete\n")
+    if outcome.exit_code == 0 {
+      expect ledger_of("en") == "####.#" and ledger_of("hi") == "#.##.."
+      expect run_command("clips m").stdout.contains("0.2   4      8    complete  complete\n")
+    }
+
+    feed_blocks([1, 3, 5], [2, 3])
+    expect run_command("record m").exit_code == 0
+    power_loss()
+    expect_in_step()
+    expect ledger_of("en") == "####.#" and ledger_of("hi") == "#.##.."
+  })
+}
+
+test "whatever fails during recovery, running it again gives the same match" {
+  set_time_limit(300s)
+  with_match(() => {
+    feed_blocks([0, 1, 2, 3], [0, 1, 2])
+    set_feed("markers", "0.1 0 2\n")
+    expect run_command("record m").exit_code == 0
+    main_host().edit_disk(disk => {
+      disk.files["m/en.wav"][4096 + 4] = 'X'
+      disk.files["m/en.wav"].extend("torn")
+      disk.files["m/hi.wav"].truncate(4096 + 6)
+      disk.files["m/markers.txt"].extend("0.2 4")
+    })
+
+    outcome = simulate(() => run_command("recover m --restart-at 5"))
+    if outcome.exit_code != 0 {
+      expect run_command("recover m --restart-at 5").exit_code == 0
+    }
+
+    power_loss()
+    expect_in_step()
+    expect ledger_of("en") == "#.##." and ledger_of("hi") == "#...."
+    expect read_file("m/markers.txt")
+      == markers.encode([markers.Marker { ball: "0.1", start: 0, end: 2 }])
+    for (name, bytes) in [
+      ("en.1", "Xn:1"),
+      ("en.4", "torn"),
+      ("hi.1", "hi"),
+      ("markers", "0.2 4\n"),
+    ] {
+      expect read_file("m/unverified/{name}.raw") == bytes
+    }
   })
 }

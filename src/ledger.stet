@@ -4,7 +4,7 @@
 pub type Entry =
   | sound(checksum: u32)  // a feed's samples, which were on the disk before this entry was written
   | silence               // inserted zeros
-  | unknown               // a line that was never written, or is damaged
+  | unknown               // about to be written, or a line that's damaged
 
 pub const line_size = 16
 

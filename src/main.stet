@@ -43,20 +43,20 @@ const grace = 60s
 fn record(folder: Folder) {
   _lock = folder.lock()
   folder.make_pipes()
-  restart = recovery.recover(folder, 0).restart
+  restart = recovery.recover(folder, 0, :quick).restart
   _ = sockets.until_signal([:int, :term, :hup], grace, () => {
     Log.line("recording from block {restart}")
     recorder.record(folder)
   })
 
   // The feeds seldom stop at the same block.
-  end = recovery.recover(folder, 0).restart
+  end = recovery.recover(folder, 0, :quick).restart
   Log.line("stopped at block {end}")
 }
 
 fn recover(folder: Folder, restart_at: Size) {
   _lock = folder.lock()
-  recovered = recovery.recover(folder, restart_at)
+  recovered = recovery.recover(folder, restart_at, :full)
   repairs = report.repairs(folder.format, recovered.restart, recovered.surveys)
   balls = report.balls(folder.format, recovered.markers, recovered.surveys)
   io.write_stdout("{repairs}\n{balls}")
@@ -69,7 +69,7 @@ fn list_clips(folder: Folder) {
     Log.line("markers: left out lines that are damaged or unfinished")
   }
 
-  surveys = folder.languages.map(language => survey.survey(folder, language))
+  surveys = survey.of_all(folder, :sound)
   io.write_stdout(report.balls(folder.format, saved.markers, surveys))
 }
 

@@ -319,3 +319,14 @@ test "whatever fails during recovery, running it again gives the same match" {
     }
   })
 }
+
+test "sound that rots on the disk is never called complete" {
+  with_match(() => {
+    feed_blocks([0], [0])
+    set_feed("markers", "0.1 0 2\n")
+    _ = run_command("record m")
+    main_host().edit_disk(disk => { disk.files["m/hi.wav"][4096] = 'X' })
+    _ = run_command("record m")
+    expect run_command(each("clips m", "recover m")).stdout.ends_with("2    complete  -\n")
+  })
+}

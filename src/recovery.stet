@@ -6,7 +6,7 @@ import ./folder { Folder }
 import ./ledger
 import ./markers { Marker }
 import ./repair { Finding, Run }
-import ./survey { Survey }
+import ./survey { Depth, Survey }
 import ./timeline { Format }
 import ./wav
 
@@ -15,7 +15,7 @@ pub data Recovered { restart: Size, surveys: List<Survey>, markers: List<Marker>
 
 // Repairs the match, up to the block `at_least` or beyond. The caller has to hold the folder's
 // lock.
-pub fn recover(folder: Folder, at_least: Size) -> Recovered {
+pub fn recover(folder: Folder, at_least: Size, depth: Depth) -> Recovered {
   // The restart point is past the sound of every track, and past every marker.
   claim if succeeds {
     result.restart >= at_least
@@ -31,7 +31,7 @@ pub fn recover(folder: Folder, at_least: Size) -> Recovered {
 
   // Nothing changes until every file has been read.
   saved = markers.decode(io.read(folder.markers()))
-  surveys = folder.languages.map(language => survey.survey(folder, language))
+  surveys = survey.of_all(folder, depth)
   marked = markers.blocks_reached(saved.markers, folder.format.block_samples)
   restart = repair.restart_point(surveys.map(found => found.entries.size), max(at_least, marked))
 

@@ -23,7 +23,7 @@ fn unequal_match() -> Folder {
 }
 
 test "the shorter track is padded, and the longer one keeps all its sound" {
-  expect recover(unequal_match(), 0).restart == 3
+  expect recover(unequal_match(), 0, :full).restart == 3
   Disk.restart(each(0..5))
   expect_track("en", "aaaabbbbcccc", "###")
   expect_track("hi", "AAAA........", "#..")
@@ -32,17 +32,17 @@ test "the shorter track is padded, and the longer one keeps all its sound" {
 
 test "the restart point can be moved later, and never moves back" {
   folder = unequal_match()
-  expect recover(folder, 4).restart == 4
-  expect recover(folder, each(0, 1)).restart == 4
+  expect recover(folder, 4, :full).restart == 4
+  expect recover(folder, each(0, 1), :full).restart == 4
   expect_track("en", "aaaabbbbcccc....", "###.")
-  expect recover(folder, 1801) fails error.Error { .. }
+  expect recover(folder, 1801, :full) fails error.Error { .. }
 }
 
 test "samples that don't verify are set aside, and become silence" {
   folder = unequal_match()
   Fs.files["m/en.wav"][4096 + 5] = 'X'
   Fs.files["m/hi.wav"].extend("BBBBCCCCDD")
-  _ = recover(folder, 0)
+  _ = recover(folder, 0, :full)
   expect_track("en", "aaaa....cccc", "#.#")
   expect_track("hi", "AAAA........", "#..")
   expect io.read("m/unverified/en.1.raw") == "bXbb"
@@ -54,7 +54,7 @@ test "a second crash at the same block doesn't replace what the first set aside"
   folder = unequal_match()
   for samples in ["xx", "yy"] {
     Fs.files["m/en.wav"].extend(samples)
-    _ = recover(folder, 0)
+    _ = recover(folder, 0, :full)
   }
 
   expect io.read("m/unverified/en.3.raw") == "xx" and io.read("m/unverified/en.3~2.raw") == "yy"
@@ -64,7 +64,7 @@ test "a marker that points past the end is kept, and the tracks grow to reach it
   folder = unequal_match()
   kept = markers.encode([Marker { ball: "0.1", start: 4, end: 9 }])
   io.save("m/markers.txt", kept + "0.2 12 1")
-  expect recover(folder, 0).restart == 5
+  expect recover(folder, 0, :full).restart == 5
   expect_track("en", "aaaabbbbcccc........", "###..")
   expect io.read_text("m/markers.txt") == kept
   expect io.read_text("m/unverified/markers.raw") == "0.2 12 1\n"
@@ -75,7 +75,7 @@ test "a missing file stops recovery before it changes anything" {
   Fs.files["m/en.wav"].extend("xx")
   io.remove(if each(true, false) { "m/hi.ledger" } else { "m/hi.wav" })
   before = copy Fs.files
-  expect recover(folder, 9) fails io.Error { reason: :missing, .. }
+  expect recover(folder, 9, :full) fails io.Error { reason: :missing, .. }
   expect Fs.files == before
 }
 
@@ -122,7 +122,7 @@ test "whatever was damaged, exactly the intact blocks are left, each in its plac
     for block in first..=last { intact.swap_remove((language, block)) }
   }
 
-  restart = recover(folder, 0).restart
+  restart = recover(folder, 0, :full).restart
   expect intact.all(((_, block)) => block < restart)
   for language in ["en", "hi"] {
     var samples = "", marks = ""

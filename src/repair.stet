@@ -23,7 +23,8 @@ pub fn judge(entry: Entry, block: Size, bytes: [u8], block_bytes: Int) -> Findin
     return :sound(checksum)
   }
 
-  if bytes.all(byte => byte == 0) { :empty } else { :unverified }
+  // Counting is several times faster than a search that stops early, and a night's silence is long.
+  if bytes.count(byte => byte != 0) == 0 { :empty } else { :unverified }
 }
 
 // Returns the block that recording resumes at, given the length of each ledger.

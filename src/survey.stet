@@ -1,4 +1,5 @@
 // Checks a track's file against its ledger, and changes neither.
+import cores
 import io
 import ./folder { Folder }
 import ./ledger { Entry }
@@ -18,18 +19,38 @@ pub type Survey {
     }
   }
 
+// Which entries are checked against the samples. The others are trusted, since they're only ever
+// written when they're true, so a crash can't make them false. A bad disk or another program can.
+pub table Depth | checks_sound: Bool | checks_silence: Bool {
+  quick         | false              | false  // a live recorder can't wait for days of sound to be read
+  sound         | true               | false
+  full          | true               | true
+}
+
+// Surveys every track, on several cores.
+pub fn of_all(folder: Folder, depth: Depth) -> List<Survey> {
+  cores.map(folder.languages, language => survey(folder, language, depth))
+}
+
 // The header may be stale or torn, so it isn't read.
-pub fn survey(folder: Folder, language: Str) -> Survey {
+fn survey(folder: Folder, language: Str, depth: Depth) -> Survey {
   entries = ledger.decode(io.read(folder.ledger(language)))
   file = io.open(folder.track(language))
   block_bytes = folder.format.block_bytes()
-  blocks_in_file = max(file.size() - wav.header_size, 0).ceil_div(block_bytes)
+  sample_bytes = max(file.size() - wav.header_size, 0)
 
   var findings = List<Finding>(), buffer = List.filled(block_bytes, u8(0))
-  for block in 0..max(entries.size, blocks_in_file) {
-    size = file.read_at(wav.offset(folder.format, block), edit buffer)
+  for block in 0..max(entries.size, sample_bytes.ceil_div(block_bytes)) {
     entry = entries.get(block) else :unknown
-    findings.push(repair.judge(entry, block, buffer[..size], block_bytes))
+    is_whole = block < sample_bytes / block_bytes
+    findings.push(match entry {
+      :sound(checksum) if is_whole and not depth.checks_sound => :sound(checksum)
+      :silence if not depth.checks_silence => :empty
+      else => {
+        size = file.read_at(wav.offset(folder.format, block), edit buffer)
+        repair.judge(entry, block, buffer[..size], block_bytes)
+      }
+    })
   }
 
   Survey { language, entries, findings }

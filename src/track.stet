@@ -65,6 +65,7 @@ pub fn Track.store(edit self, take arrived: List<Packet>) -> Refused {
   (blocks, refused) = admit(@entries, @format.max_blocks(), arrived)
   last = blocks.map(block => block.number).max() else return refused
 
+  @withdraw_silence(blocks)
   for block in blocks { @write_block(block) }
 
   @file.write_at(0, wav.header(@format, max(@entries.size, last + 1)))
@@ -72,6 +73,16 @@ pub fn Track.store(edit self, take arrived: List<Packet>) -> Refused {
 
   @declare(blocks)
   refused
+}
+
+// A restart trusts the ledger's silence, so a block stops being silence before samples go into it.
+fn Track.withdraw_silence(self, blocks: [Block]) {
+  late = blocks.filter_map(block => if block.number < @entries.size { block.number } else { none })
+  for number in late {
+    @ledger_file.write_at(number * ledger.line_size, ledger.encode([:unknown]))
+  }
+
+  if not late.is_empty() { @ledger_file.sync() }
 }
 
 fn Track.write_block(self, block: Block) {

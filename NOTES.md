@@ -16,3 +16,21 @@ SPEC.md is a brief, so these were decided here. The owner may want them otherwis
 5. A ball whose marker was saved is always listed.
 6. A crash during recovery does no harm: running it again gives the same tracks.
 7. Only one recorder or recovery changes a match at a time.
+
+## Other rules
+- Blocks may arrive in any order. The first one for each number is kept, and a repeat is logged and refused.
+- Zeros that a feed sent are sound. Only zeros that the program inserted are silence.
+- A block is verified whole or not at all, so one torn sample turns its whole block into silence.
+- Bytes in a pipe that aren't a packet are logged and skipped, up to the next packet.
+- `number` leaves out a last block that isn't full, and says so. Padding it would hide silence.
+- A block or a marker past `--max-hours`, a week by default, is logged and refused.
+- A marker may come before its sound. It stays listed even if the sound never comes.
+- The restart point never moves back. A mistaken marker or `--restart-at` leaves a long silence, which later blocks can still fill.
+- The same marker twice counts once. The same ball at other positions, as after a wide, is another row. Rows are in the order of their starts.
+- A marker's line needs its newline, and with that can be 4,096 bytes long. Any other is logged and refused.
+- While recording, a track whose feed is idle is shorter than the others, until its next block or the next recovery.
+- If any file or pipe fails, all the feeds stop and `record` exits with 1. The next `record` or `recover` levels the tracks.
+- After a signal, the recorder reads its pipes for 200 ms more, and stores that too. A feed that writes later gets a broken pipe.
+- A regular file in place of a pipe is read once. If there are only such files, `record` ends when they do.
+- No crash removes a file, so a missing track, ledger or markers.txt is an error. To go on without one, put an empty file there.
+- `init` only uses a folder that's missing or empty.

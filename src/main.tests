@@ -330,3 +330,63 @@ test "sound that rots on the disk is never called complete" {
     expect run_command(each("clips m", "recover m")).stdout.ends_with("2    complete  -\n")
   })
 }
+
+// The disk loses or keeps a page of 4,096 bytes at a time, and all the tiny blocks above share one
+// page. Blocks of the default size each have a page of their own, and share two more.
+fn with_full_size_match(scene: fn()) {
+  on_empty_disk(() => {
+    expect run_command("init m en") == CommandResult {}
+    set_feed("markers", "")
+    scene()
+  })
+}
+
+const full_size = 9600
+
+fn full_size_block(letter: Str) -> Text { letter.replace(".", "\0").repeat(full_size) }
+
+// Has the feed send a block that's full of each letter, except where there's a space.
+fn feed_letters(letters: Str) {
+  var bytes = List<u8>()
+  for block, letter in letters.bytes {
+    if letter != ' ' {
+      bytes.extend(packets.encode(u64(block), full_size_block("{Char(letter)}")))
+    }
+  }
+
+  set_feed("en", bytes)
+}
+
+// Shows the letter that fills each block of the track, or ? for a block that's mixed or cut short.
+fn letters_heard() -> Text {
+  var letters = ""
+  track = samples_of("en")
+  for block in track.bytes.chunks(full_size) {
+    letters.push(if block == List.filled(full_size, block[0]) { block[0] } else { '?' })
+  }
+
+  letters
+}
+
+test "whatever fails while recovery silences full-size blocks, they end up as declared zeros" {
+  set_time_limit(300s)
+  with_full_size_match(() => {
+    feed_letters("ab .e")
+    expect run_command("record m").exit_code == 0
+
+    (damaged, letters, marks) = each(
+      (1, "a...e", "#..##"),  // sound
+      (2, "ab..e", "##.##"),  // declared silence
+      (3, "ab..e", "##..#"),  // zeros that the feed sent
+      (4, "ab...", "##.#."),  // the last sound
+    )
+    at = 4096 + damaged * full_size + full_size / 2
+    main_host().edit_disk(disk => { disk.files["m/en.wav"][at] = 'X' })
+
+    outcome = simulate(() => run_command("recover m"))
+    if outcome.exit_code != 0 { expect run_command("recover m").exit_code == 0 }
+
+    power_loss()
+    expect letters_heard() == letters and ledger_of("en") == marks
+  })
+}

@@ -3,7 +3,7 @@
 import error
 import io
 import ./folder { Folder }
-import ./ledger
+import ./ledger { Entry }
 import ./markers { Marker }
 import ./repair { Finding, Run }
 import ./survey { Depth, Survey }
@@ -39,7 +39,7 @@ pub fn recover(folder: Folder, at_least: Size, depth: Depth) -> Recovered {
   for found in surveys {
     for run in found.lost() { Log.line("{found.language}: {run} no longer verified") }
     set_aside_unverified(folder, found)
-    mend(folder, found.language, found.findings, restart)
+    mend(folder, found, restart)
   }
 
   Recovered { restart, surveys, markers: saved.markers }
@@ -79,33 +79,45 @@ spec fn spares_sound(format: Format, findings: [Finding], start: Int, end: Int) 
   }
 }
 
-fn mend(folder: Folder, language: Str, findings: [Finding], restart: Size) {
-  proved require every block, finding in findings {
-    if finding is :sound(_) { block < restart }
-  }
+fn mend(folder: Folder, found: Survey, restart: Size) {
+  proved require found.entries.size <= restart
 
   // No cut and no write reaches a byte of verified sound.
-  claim before io.File.resize(_, size) { spares_sound(folder.format, findings, size, 1 << 63) }
+  claim before io.File.resize(_, size) {
+    spares_sound(folder.format, found.findings, size, 1 << 63)
+  }
+
   claim before io.File.write_at(_, at, bytes) {
-    spares_sound(folder.format, findings, at, at + bytes.size)
+    spares_sound(folder.format, found.findings, at, at + bytes.size)
   }
 
   format = folder.format
-  file = io.open_to_write(folder.track(language), create: false)
-  sound_end = repair.sound_end(findings)
+  file = io.open_to_write(folder.track(found.language), create: false)
+  to_zero = repair.blocks_to_zero(found.entries, found.findings)
+  if not to_zero.is_empty() { withdraw_entries(folder, found, to_zero) }
+
   zeros = List.filled(format.block_bytes(), u8(0))
-  for block in 0..sound_end {
-    if findings[block] is :unverified { file.write_at(wav.offset(format, block), zeros) }
-  }
+  for block in to_zero { file.write_at(wav.offset(format, block), zeros) }
 
   // The tail is cut and not zeroed, since only that frees what a failed sync left there.
-  file.resize(wav.offset(format, sound_end))
+  file.resize(wav.offset(format, repair.sound_end(found.findings)))
   file.sync()
 
   // The ledger is a new copy, because after a failed sync the old one may only be in memory. It's
   // saved before the file grows, so no inserted silence ever sits under a lost block's entry.
-  io.save(folder.ledger(language), ledger.encode(repair.repaired_entries(findings, restart)))
+  save_ledger(folder, found.language, repair.repaired_entries(found.findings, restart))
   file.resize(wav.offset(format, restart))
   file.write_at(0, wav.header(format, restart))
   file.sync()
+}
+
+// If the repair is cut short, the next one finds these blocks unknown, and so zeros them again.
+fn withdraw_entries(folder: Folder, found: Survey, blocks: [Size]) {
+  var entries = copy found.entries
+  for block in blocks { entries[block] = :unknown }
+  save_ledger(folder, found.language, entries)
+}
+
+fn save_ledger(folder: Folder, language: Str, entries: [Entry]) {
+  io.save(folder.ledger(language), ledger.encode(entries))
 }

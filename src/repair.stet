@@ -63,6 +63,27 @@ pub fn sound_end(findings: [Finding]) -> Size {
   last + 1
 }
 
+// Returns the blocks before the last sound that have to be filled with zeros. Only declared silence
+// is left as it is, since other zeros may be from a repair whose sync failed, and only in memory.
+pub fn blocks_to_zero(entries: [Entry], findings: [Finding]) -> List<Size> {
+  claim every block in result {
+    block < sound_end(findings) and findings[block] is not :sound(_)
+  }
+
+  var blocks = List<Size>()
+  for block in 0..sound_end(findings) {
+    needs_zeros = match findings[block] {
+      :sound(_) => false
+      :empty => entries.get(block) is not some(:silence)
+      :unverified => true
+    }
+
+    if needs_zeros { blocks.push(block) }
+  }
+
+  blocks
+}
+
 // Consecutive blocks, including both ends.
 pub data Run { first: Size, last: Size }
 

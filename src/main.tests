@@ -368,6 +368,36 @@ fn letters_heard() -> Text {
   letters
 }
 
+test "whatever fails while recording full-size blocks, those that are sent again are kept" {
+  set_time_limit(300s)
+  with_full_size_match(() => {
+    feed_letters("a c")
+    expect run_command("record m").exit_code == 0
+
+    feed_letters("XbX e")
+    outcome = simulate(() => run_command("record m"))
+
+    feed_letters("")
+    expect run_command(each("recover m", "record m")).exit_code == 0
+    power_loss()
+    marks = ledger_of("en")
+    expect marks.get(0) == '#' and marks.get(2) == '#' and not marks.has('?')
+
+    // After a signal the recorder exits with 0 too, and then says where it broke off.
+    if outcome.exit_code == 0 and not outcome.stderr.contains("skipped the last") {
+      expect marks == "###.#"
+    }
+
+    expect letters_heard().bytes
+      == List.filled_by(marks.size, block => if marks[block] == '#' { "abcde"[block] } else { '.' })
+
+    feed_letters("XbX e")
+    expect run_command("record m").exit_code == 0
+    power_loss()
+    expect letters_heard() == "abc.e" and ledger_of("en") == "###.#"
+  })
+}
+
 test "whatever fails while recovery silences full-size blocks, they end up as declared zeros" {
   set_time_limit(300s)
   with_full_size_match(() => {

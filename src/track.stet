@@ -6,7 +6,13 @@ import ./packets { Packet }
 import ./timeline { Format }
 import ./wav
 
-pub type Track { format: Format, file: io.File, ledger_file: io.File, entries: List<Entry> }
+pub type Track {
+  format: Format,
+  path: Path,
+  file: io.File,
+  ledger_file: io.File,
+  entries: List<Entry>,
+}
 
 pub data Block { number: Size, samples: List<u8> }
 
@@ -15,10 +21,11 @@ pub data Refused { repeated: List<u64> = [], past_the_end: List<u64> = [] }
 
 // The track has to be in good repair, so that its file ends where its ledger does.
 pub fn open(folder: Folder, language: Str) -> Track {
-  file = io.open_to_write(folder.track(language), create: false)
+  path = folder.track(language)
+  file = io.open_to_write(path, create: false)
   ledger_file = io.open_to_write(folder.ledger(language), create: false)
   entries = ledger.decode(ledger_file.read_all())
-  Track { format: folder.format, file, ledger_file, entries }
+  Track { format: folder.format, path, file, ledger_file, entries }
 }
 
 // Picks the packets to store, which is the first one for each block that has no sound yet.
@@ -69,7 +76,7 @@ pub fn Track.store(edit self, take arrived: List<Packet>) -> Refused {
   for block in blocks { @write_block(block) }
 
   @file.write_at(0, wav.header(@format, max(@entries.size, last + 1)))
-  @file.sync()
+  @sync_samples(blocks)
 
   @declare(blocks)
   refused
@@ -87,6 +94,22 @@ fn Track.withdraw_silence(self, blocks: [Block]) {
 
 fn Track.write_block(self, block: Block) {
   @file.write_at(wav.offset(@format, block.number), block.samples)
+}
+
+// If a sync fails, the space that the file had just gained may lose all that's ever written to it,
+// though later syncs succeed. Recovery frees such space by cutting the file at its last sound. In a
+// gap before that, only a new copy of the file frees it.
+fn Track.sync_samples(self, blocks: [Block]) {
+  @file.sync() catch e {
+    if @entries.find_last_where(entry => entry is :sound(_)) is some(last_sound)
+        and blocks.any(block => block.number < last_sound) {
+      io.copy_file(@path, @path) catch copy_error {
+        Log.line("replace the track with a copy of itself before recording again: {copy_error}")
+      }
+    }
+
+    fail e
+  }
 }
 
 // Enters these blocks in the ledger as sound, and any that they skip as silence.

@@ -1,7 +1,7 @@
-import system { FakeDisk }
+import system { FakeDisk, FakeLog }
 import ./helpers { new_match, packet, shown, shown_ledger, tiny }
 
-with Fs, Disk, FileInfo, FileControl = FakeDisk.new()
+with Fs, Disk, FileInfo, FileControl = FakeDisk.new(), Log = FakeLog.new()
 
 fn expect_track(samples: Str, marks: Str) {
   track = io.read("m/en.wav")
@@ -47,4 +47,16 @@ test "samples that couldn't be synced aren't entered as sound" {
   Disk.failing_syncs = 1
   expect track.store([packet(0, "aaaa")]) fails io.Error { .. }
   expect io.read("m/en.ledger").is_empty()
+}
+
+test "a failed sync only costs a copy of the track if it was filling a gap" {
+  var track = open(new_match(), "en")
+  _ = track.store([packet(1, "bbbb")])
+  (number, fills_a_gap) = each((u64(0), true), (u64(2), false))
+
+  // A gap's entry is withdrawn and synced first. From then on every sync fails, even the copy's.
+  Disk.syncs_before_failure = if fills_a_gap { 1 } else { 0 }
+  expect track.store([packet(number, "late")]) fails io.Error { .. }
+  expect Log.lines.any(line => line.starts_with("replace the track with a copy")) == fills_a_gap
+  expect io.read("m/en.wav")[4100..4104] == "bbbb"
 }

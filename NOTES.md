@@ -7,12 +7,15 @@ SPEC.md is a brief, so these were decided here. The owner may want them otherwis
 - **What is a ball's clip?** Its marker gives both ends, as sample positions. The other reading, from one marker to the next, would let a lost marker change its neighbor's clip.
 - **Where is the restart point?** At the furthest block that any ledger or marker reaches, or later if the operator says so.
 - **May sound replace inserted silence?** Yes. A feed that lagged, or that sends again what a crash lost, would otherwise lose good sound because another track ran longer.
+- **Should `record` check every sample before it starts?** It doesn't, since live sound would be lost while it read days of it. So sound that has rotted on the disk can only be sent again after a `recover`.
 
 ## Rules that must always hold
 1. The same sample position is the same match moment in every language.
 2. Good sound is never cut or written over, whatever happens to another track.
 3. A clip is called complete only if all of it is verified sound, and every such clip is called complete.
-4. After recovery, every track is as long as the others and has a true header, no marker points past the end, and whatever isn't verified sound is declared silence.
+4. After either repair, every track is as long as the others and has a true header, no marker points past the end, and each block is entered as sound or as silence.
+   - After `recover`, whatever isn't verified sound is declared silence, and all zeros, whatever had damaged it.
+   - After the repair that `record` makes as it starts and stops, the same holds for all that a crash or a failed write can leave. It doesn't read a whole block that's entered as sound, or one that's declared silence. If a bad disk or another program has changed one, it keeps its entry until `recover`, though damaged sound is never called complete.
 5. A ball whose marker was saved is always listed.
 6. A crash during recovery does no harm: running it again gives the same tracks.
 7. Only one recorder or recovery changes a match at a time.

@@ -420,3 +420,23 @@ test "whatever fails while recovery silences full-size blocks, they end up as de
     expect letters_heard() == letters and ledger_of("en") == marks
   })
 }
+
+test "record leaves rot under its old entry, and the block can be sent again after recover" {
+  with_match(() => {
+    feed_blocks([0, 2], [0])
+    _ = run_command("record m")
+    main_host().edit_disk(disk => {
+      for block in [0, 1] { disk.files["m/en.wav"][4096 + block * 4] = 'X' }
+    })
+
+    feed_blocks([0], [])
+    expect run_command("record m").stderr.contains("refused block 0: already recorded")
+    expect samples_of("en") == "Xn:0X...en:2" and ledger_of("en") == "#.#"
+
+    expect run_command("recover m").exit_code == 0
+    expect samples_of("en") == "........en:2" and ledger_of("en") == "..#"
+
+    expect run_command("record m").exit_code == 0
+    expect samples_of("en") == "en:0....en:2" and ledger_of("en") == "#.#"
+  })
+}

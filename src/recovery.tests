@@ -64,7 +64,7 @@ test "a marker that points past the end is kept, and the tracks grow to reach it
   folder = unequal_match()
   kept = markers.encode([Marker { ball: "0.1", start: 4, end: 9 }])
   io.save("m/markers.txt", kept + "0.2 12 1")
-  expect recover(folder, 0, :full).restart == 5
+  expect recover(folder, 0, each(Depth.quick, Depth.full)).restart == 5
   expect_track("en", "aaaabbbbcccc........", "###..")
   expect io.read_text("m/markers.txt") == kept
   expect io.read_text("m/unverified/markers.raw") == "0.2 12 1\n"
@@ -89,11 +89,8 @@ type Event =
   | file_cut(Place)
   | ledger_cut(Place)
 
-// The model only knows which blocks are still intact in each track.
-test "whatever was damaged, exactly the intact blocks are left, each in its place" (
-  events: List<(Bool, Event)>,
-) {
-  folder = new_match()
+// Stores the blocks, does the damage, and returns the blocks that are still intact.
+fn play(folder: Folder, events: [(Bool, Event)]) -> Set<(Text, Int)> {
   var intact = Set<(Text, Int)>()
   for (is_english, event) in events {
     language = if is_english { "en" } else { "hi" }
@@ -122,6 +119,18 @@ test "whatever was damaged, exactly the intact blocks are left, each in its plac
     for block in first..=last { intact.swap_remove((language, block)) }
   }
 
+  intact
+}
+
+test "whatever was damaged, exactly the intact blocks are left, each in its place" (
+  events: List<(Bool, Event)>,
+) {
+  folder = new_match()
+  intact = play(folder, events)
+
+  // What the recorder's quick repair leaves is still put right by a full one.
+  if each(false, true) { _ = recover(folder, 0, :quick) }
+
   restart = recover(folder, 0, :full).restart
   expect intact.all(((_, block)) => block < restart)
   for language in ["en", "hi"] {
@@ -132,5 +141,55 @@ test "whatever was damaged, exactly the intact blocks are left, each in its plac
     }
 
     expect_track(language, samples, marks)
+  }
+}
+
+test "a quick repair believes each entry that's readable, and zeros every other block" (
+  events: List<(Bool, Event)>,
+) {
+  folder = new_match()
+  _ = play(folder, events)
+  before = copy Fs.files
+  restart = max(before["m/en.ledger"].size, before["m/hi.ledger"].size) / 16
+  expect recover(folder, 0, :quick).restart == restart
+
+  for language in ["en", "hi"] {
+    var samples = "", marks = ""
+    for block in reverse 0..restart {
+      line = before["m/{language}.ledger"].slice(block * 16, block * 16 + 16) else "!".bytes
+      held = shown(before["m/{language}.wav"]).slice(block * 4, block * 4 + 4)
+
+      // Silence after the last sound is cut off and made again.
+      is_believed = not line.has('!') and (line.starts_with("sound") or marks.has('#'))
+      if is_believed and held is some(kept) {
+        (samples, marks) = (kept + samples, shown_ledger(line) + marks)
+      } else {
+        (samples, marks) = ("...." + samples, "." + marks)
+      }
+    }
+
+    expect_track(language, samples, marks)
+  }
+}
+
+test "a full repair destroys nothing: what it takes out can be put back from unverified/" (
+  events: List<(Bool, Event)>,
+) {
+  folder = new_match()
+  _ = play(folder, events)
+  before = copy Fs.files
+  _ = recover(folder, 0, :full)
+
+  for language in ["en", "hi"] {
+    original = before["m/{language}.wav"]
+    var rebuilt = io.read("m/{language}.wav")
+    rebuilt.grow_to(original.size, 0)
+    for block in 0..6 {
+      if Fs.files.get("m/unverified/{language}.{block}.raw") is some(bytes) {
+        for at, byte in bytes { rebuilt[4096 + block * 4 + at] = byte }
+      }
+    }
+
+    expect shown(rebuilt[..original.size]) == shown(original)
   }
 }

@@ -28,6 +28,14 @@ pub fn open(folder: Folder, language: Str) -> Track {
   Track { format: folder.format, path, file, ledger_file, entries }
 }
 
+// Whether the packet at this index is the first for a block of the match that has no sound yet.
+spec fn is_due(entries: [Entry], max_blocks: Int, arrived: [Packet], index: Int) -> Bool {
+  arrived.get(index) is some(packet)
+    and packet.number < max_blocks
+    and entries.get(Int(packet.number)) is not some(:sound(_))
+    and every earlier in 0..index { arrived[earlier].number != packet.number }
+}
+
 // Picks the packets to store, which is the first one for each block that has no sound yet.
 fn admit(entries: [Entry], max_blocks: Size, take arrived: List<Packet>) -> (List<Block>, Refused) {
   // Nothing is admitted in the place of sound, or past the end.
@@ -35,15 +43,42 @@ fn admit(entries: [Entry], max_blocks: Size, take arrived: List<Packet>) -> (Lis
     block.number < max_blocks and not ledger.has_sound(entries, block.number)
   }
 
-  // A block is a packet's samples, under that packet's number.
+  // The blocks are exactly the packets that are due, each under its own number, and each once.
   claim every block in result.0 {
-    any packet in old arrived {
-      packet.number == block.number and packet.samples == block.samples
+    any index, packet in old arrived {
+      is_due(entries, max_blocks, old arrived, index)
+        and packet.number == block.number
+        and packet.samples == block.samples
     }
   }
 
+  claim every index, packet in old arrived {
+    if is_due(entries, max_blocks, old arrived, index) {
+      any block in result.0 {
+        packet.number == block.number and packet.samples == block.samples
+      }
+    }
+  }
+
+  claim every index, block in result.0 {
+    every earlier in 0..index { result.0[earlier].number != block.number }
+  }
+
+  // Every other packet is reported.
+  claim result.0.size + result.1.repeated.size + result.1.past_the_end.size == (old arrived).size
+
   var admitted = List<Block>(), taken = Set<Int>(), refused = Refused {}
-  for packet in take arrived {
+  for index, packet in take arrived {
+    invariant every block in admitted { taken.has(block.number) }
+    invariant every number in taken {
+      any earlier in 0..index { (old arrived)[earlier].number == number }
+    }
+
+    invariant every earlier in 0..index {
+      number = (old arrived)[earlier].number
+      number >= max_blocks or ledger.has_sound(entries, Int(number)) or taken.has(Int(number))
+    }
+
     if packet.number >= u64(max_blocks) {
       refused.past_the_end.push(packet.number)
       continue

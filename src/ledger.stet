@@ -18,9 +18,25 @@ pub fn has_sound(entries: [Entry], block: Int) -> Bool {
   entries.get(block) is some(:sound(_))
 }
 
+// What a ledger's file says about a block.
+pub spec fn entry_in(bytes: [u8], block: Int) -> Entry? {
+  if block < 0 or block * 16 + 16 > bytes.size { return none }
+  decode_line(bytes[block * 16..block * 16 + 16]) else :unknown
+}
+
+// Whether these bytes are a line for each of these entries, and nothing else.
+pub spec fn spells(bytes: [u8], entries: [Entry]) -> Bool {
+  bytes.size == entries.size * 16
+    and every block, entry in entries { entry_in(bytes, block) == entry }
+}
+
 pub fn encode(entries: [Entry]) -> List<u8> {
+  claim spells(result, entries)
+
   var out = List<u8>()
-  for entry in entries {
+  for done, entry in entries {
+    invariant spells(out, entries[..done])
+
     match entry {
       :sound(checksum) => out.extend("{sound_prefix}{checksum.hex(8)}\n")
       :silence => out.extend(silence_line)
@@ -33,6 +49,9 @@ pub fn encode(entries: [Entry]) -> List<u8> {
 
 // Reads whatever a crash has left. A last line that's cut short isn't an entry.
 pub fn decode(bytes: [u8]) -> List<Entry> {
+  claim result.size == bytes.size / 16
+  claim every block, entry in result { entry_in(bytes, block) == entry }
+
   List.filled_by(bytes.size / line_size, block => {
     decode_line(bytes[block * line_size..][..line_size]) else :unknown
   })
@@ -43,3 +62,5 @@ fn decode_line(line: [u8]) -> Entry? {
   digits = try (try line.strip_prefix(sound_prefix)).strip_suffix("\n")
   :sound(try u32.of(try digits.parse_digits(16)))
 }
+
+pub proof fn reads_back(entries: [Entry]) { claim decode(encode(entries)) == entries }

@@ -18,6 +18,19 @@ pub fn offset(format: Format, block: Size) -> Int {
 pub fn header(format: Format, blocks: Size) -> List<u8> {
   claim result.size == header_size
 
+  // A player finds the length of exactly this many blocks.
+  spec length = blocks * format.block_bytes()
+  claim if 4088 + length < 0xffff_ffff {
+    result.starts_with("RIFF") and result.le32(4) == 4088 + length and result.le32(4092) == length
+  }
+
+  claim if 4088 + length >= 0xffff_ffff {
+    result.starts_with("RF64")
+      and result.le64(20) == 4088 + length
+      and result.le64(28) == length
+      and result.le64(36) == blocks * format.block_samples
+  }
+
   data_size = blocks * format.block_bytes()
   riff_size = header_size - 8 + data_size
   is_large = riff_size >= 0xffff_ffff
@@ -27,7 +40,9 @@ pub fn header(format: Format, blocks: Size) -> List<u8> {
   out.extend("WAVE")
   put_chunk_start(edit out, if is_large { "ds64" } else { "JUNK" }, ds64_size)
   if is_large {
-    for size in [riff_size, data_size, blocks * format.block_samples] { out.put_le64(u64(size)) }
+    out.put_le64(u64(riff_size))
+    out.put_le64(u64(data_size))
+    out.put_le64(u64(blocks * format.block_samples))
   }
 
   out.grow_to(20 + ds64_size, 0)

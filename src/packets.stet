@@ -17,7 +17,7 @@ pub fn encode(number: u64, samples: [u8]) -> List<u8> {
 }
 
 // Finds the packets in a stream that may start, stop or be damaged anywhere.
-pub type Decoder { block_bytes: Size, pending: List<u8> = [] }
+pub type Decoder { pub readonly block_bytes: Size, pending: List<u8> = [] }
 
 pub data Decoded { packets: List<Packet> = [], skipped_bytes: Int = 0 }
 
@@ -28,6 +28,8 @@ pub fn Decoder.pending_bytes(self) -> Int { @pending.size }
 
 // Takes the stream's next bytes, and returns the packets that they complete.
 pub fn Decoder.add(edit self, bytes: [u8]) -> Decoded {
+  claim every packet in result.packets { packet.samples.size == @block_bytes }
+
   @pending.extend(bytes)
   packet_size = header_size + @block_bytes
   var decoded = Decoded {}, at = 0

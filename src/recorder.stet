@@ -6,7 +6,7 @@ import ./feed
 import ./folder { Folder, Language }
 import ./markers { Marker }
 import ./packets
-import ./track
+import ./track { Track }
 
 // Records until the task is canceled. If a file fails, every feed stores what it has and stops. The
 // caller has to hold the folder's lock, and to have run a recovery.
@@ -43,24 +43,35 @@ fn record_markers(folder: Folder) {
   })
 }
 
+// One language's way from its pipe to its track.
+type Intake { language: Language, decoder: packets.Decoder, track: Track }
+  claim @decoder.block_bytes == @track.format.block_bytes()
+
+fn Intake.open(folder: Folder, language: Language) -> Intake {
+  decoder = packets.Decoder.new(folder.format.block_bytes())
+  Intake { language, decoder, track: track.open(folder, language) }
+}
+
+fn Intake.add(edit self, bytes: [u8]) {
+  decoded = @decoder.add(bytes)
+  if decoded.skipped_bytes > 0 {
+    Log.line("{@language}: skipped {decoded.skipped_bytes} bytes that aren't a packet")
+  }
+
+  refused = @track.store(take decoded.packets)
+  log_refused(@language, refused.repeated, "already recorded")
+  log_refused(@language, refused.past_the_end, "past the end of the match")
+}
+
 fn record_language(folder: Folder, language: Language) {
-  var decoder = packets.Decoder.new(folder.format.block_bytes())
-  var opened = tasks.uncanceled(forever, () => track.open(folder, language))
+  var intake = tasks.uncanceled(forever, () => Intake.open(folder, language))
 
   // The checksums show where a writer broke off, so a hang-up needs no attention.
-  feed.follow(folder.pipe(language), (bytes, _) => {
-    decoded = decoder.add(bytes)
-    if decoded.skipped_bytes > 0 {
-      Log.line("{language}: skipped {decoded.skipped_bytes} bytes that aren't a packet")
-    }
+  feed.follow(folder.pipe(language), (bytes, _) => intake.add(bytes))
 
-    refused = opened.store(take decoded.packets)
-    log_refused(language, refused.repeated, "already recorded")
-    log_refused(language, refused.past_the_end, "past the end of the match")
-  })
-
-  if decoder.pending_bytes() > 0 {
-    Log.line("{language}: skipped the last {decoder.pending_bytes()} bytes, which aren't a packet")
+  left_over = intake.decoder.pending_bytes()
+  if left_over > 0 {
+    Log.line("{language}: skipped the last {left_over} bytes, which aren't a packet")
   }
 }
 

@@ -7,7 +7,7 @@ import ./timeline { Format }
 import ./wav
 
 pub type Track {
-  format: Format,
+  pub readonly format: Format,
   path: Path,
   file: io.File,
   ledger_file: io.File,
@@ -21,6 +21,15 @@ pub data Refused { repeated: List<u64> = [], past_the_end: List<u64> = [] }
 
 // The track has to be in good repair, so that its file ends where its ledger does.
 pub fn open(folder: Folder, language: Str) -> Track {
+  claim if succeeds {
+    result.format == folder.format
+      and result.file.name == folder.track(language).display()
+      and result.ledger_file.name == folder.ledger(language).display()
+      and any io.File.read_all(opened, _) returned bytes {
+        opened.name == result.ledger_file.name and result.entries == ledger.decode(bytes)
+      }
+  }
+
   path = folder.track(language)
   file = io.open_to_write(path, create: false)
   ledger_file = io.open_to_write(folder.ledger(language), create: false)
@@ -95,21 +104,61 @@ fn admit(entries: [Entry], max_blocks: Size, take arrived: List<Packet>) -> (Lis
   (admitted, refused)
 }
 
+// Whether this write puts exactly this packet's samples at the moment that its number gives.
+spec fn places(format: Format, packet: Packet, at: Int, bytes: [u8]) -> Bool {
+  at == 4096 + packet.number * format.block_bytes() and bytes == packet.samples
+}
+
+// Whether a write misses all sound, in a file that has `size` bytes for each block from `start` on.
+spec fn spares_sound(entries: [Entry], start: Int, size: Int, at: Int, bytes: [u8]) -> Bool {
+  every block, entry in entries {
+    if entry is :sound(_) {
+      at + bytes.size <= start + block * size or start + block * size + size <= at
+    }
+  }
+}
+
 // Stores each packet at the place that its number gives, in any order. Blocks that are skipped
 // become declared silence. When this returns, all of that survives a power cut.
 pub fn Track.store(edit self, take arrived: List<Packet>) -> Refused {
-  // Sound that's in the ledger is never written over, and keeps its entry.
-  claim before Track.write_block(_, block) { not ledger.has_sound(old @entries, block.number) }
+  proved require every packet in arrived { packet.samples.size == @format.block_bytes() }
+  spec format = old @format
+  spec entries = old @entries
+  spec sent = old arrived
+
+  claim never uses files except [io.File.write_at, io.File.sync, io.copy_file]
+
+  // Apart from its header, the track only gets packets that are due, each at its own moment.
+  claim before io.File.write_at(file, at, bytes) {
+    file.name == old @ledger_file.name
+      or (at == 0 and bytes.size == 4096)
+      or any index, packet in sent {
+        is_due(entries, format.max_blocks(), sent, index) and places(format, packet, at, bytes)
+      }
+  }
+
+  // No write reaches the samples or the ledger's line of a block that already has sound.
+  claim before io.File.write_at(file, at, bytes) {
+    (file.name == old @file.name and spares_sound(entries, 4096, format.block_bytes(), at, bytes))
+      or (file.name == old @ledger_file.name and spares_sound(entries, 0, 16, at, bytes))
+  }
+
   claim every block, entry in old @entries {
     if entry is :sound(_) { @entries.get(block) == entry }
+  }
+
+  // Every packet that's due is written.
+  claim every index, packet in sent {
+    if succeeds and is_due(entries, format.max_blocks(), sent, index) {
+      @has_written(packet.number, packet.samples)
+    }
   }
 
   (blocks, refused) = admit(@entries, @format.max_blocks(), arrived)
   last = blocks.map(block => block.number).max() else return refused
 
   @withdraw_silence(blocks)
-  for block in blocks { @write_block(block) }
-
+  @write_blocks(blocks)
   @file.write_at(0, wav.header(@format, max(@entries.size, last + 1)))
   @sync_samples(blocks)
 
@@ -127,8 +176,23 @@ fn Track.withdraw_silence(self, blocks: [Block]) {
   if not late.is_empty() { @ledger_file.sync() }
 }
 
-fn Track.write_block(self, block: Block) {
-  @file.write_at(wav.offset(@format, block.number), block.samples)
+// Whether these samples have been written to the track, at the moment that the number gives.
+spec fn Track.has_written(self, number: Int, samples: [u8]) -> Bool {
+  any io.File.write_at(file, at, bytes) returned _ {
+    file.name == @file.name and at == 4096 + number * @format.block_bytes() and bytes == samples
+  }
+}
+
+fn Track.write_blocks(self, blocks: [Block]) {
+  claim if succeeds {
+    every block in blocks { @has_written(block.number, block.samples) }
+  }
+
+  for done, block in blocks {
+    invariant every earlier in blocks[..done] { @has_written(earlier.number, earlier.samples) }
+
+    @file.write_at(wav.offset(@format, block.number), block.samples)
+  }
 }
 
 // If a sync fails, the space that the file had just gained may lose all that's ever written to it,

@@ -16,6 +16,8 @@ pub type Track {
 
 pub data Block { number: Size, samples: List<u8> }
 
+fn Block.entry(self) -> Entry { :sound(packets.checksum(u64(@number), @samples)) }
+
 // The numbers of the packets that weren't stored.
 pub data Refused { repeated: List<u64> = [], past_the_end: List<u64> = [] }
 
@@ -118,6 +120,13 @@ spec fn spares_sound(entries: [Entry], start: Int, size: Int, at: Int, bytes: [u
   }
 }
 
+// Whether each write so far has been followed by a sync of its file.
+spec fn is_all_synced() -> Bool {
+  after io.File.write_at(written, _, _) returned _ {
+    any io.File.sync(synced) returned _ { synced.name == written.name }
+  }
+}
+
 // Stores each packet at the place that its number gives, in any order. Blocks that are skipped
 // become declared silence. When this returns, all of that survives a power cut.
 pub fn Track.store(edit self, take arrived: List<Packet>) -> Refused {
@@ -147,29 +156,66 @@ pub fn Track.store(edit self, take arrived: List<Packet>) -> Refused {
     if entry is :sound(_) { @entries.get(block) == entry }
   }
 
-  // Every packet that's due is written.
+  // Every packet that's due is written and entered as sound, and nothing else is entered as sound.
   claim every index, packet in sent {
     if succeeds and is_due(entries, format.max_blocks(), sent, index) {
       @has_written(packet.number, packet.samples)
+        and @entries.get(Int(packet.number))
+          == :sound(packets.checksum(packet.number, packet.samples))
     }
   }
+
+  claim every block, entry in @entries {
+    entry == (entries.get(block) else :silence) or any packet in sent { packet.number == block }
+  }
+
+  // The header follows the ledger's length.
+  claim if succeeds and @entries.size != entries.size {
+    any io.File.write_at(file, at, bytes) returned _ {
+      file.name == @file.name and at == 0 and bytes == wav.header(format, @entries.size)
+    }
+  }
+
+  // Each step is on the disk before the next begins: silence is withdrawn, the samples are written,
+  // and they're entered as sound. That's why a restart can believe the ledger.
+  claim before Track.write_blocks(_, blocks, _) {
+    is_all_synced() and every block in blocks {
+      block.number >= entries.size or has_entered(old @ledger_file, block.number, :unknown)
+    }
+  }
+
+  claim before Track.declare(_, blocks) {
+    every block in blocks { (old self).has_written(block.number, block.samples) }
+  }
+
+  claim before Track.declare(_, _) { is_all_synced() }
+  claim if succeeds { is_all_synced() }
 
   (blocks, refused) = admit(@entries, @format.max_blocks(), arrived)
   last = blocks.map(block => block.number).max() else return refused
 
   @withdraw_silence(blocks)
-  @write_blocks(blocks)
-  @file.write_at(0, wav.header(@format, max(@entries.size, last + 1)))
-  @sync_samples(blocks)
-
+  @write_blocks(blocks, max(@entries.size, last + 1))
   @declare(blocks)
   refused
 }
 
 // A restart trusts the ledger's silence, so a block stops being silence before samples go into it.
 fn Track.withdraw_silence(self, blocks: [Block]) {
+  claim if succeeds { is_all_synced() }
+  claim every block in blocks {
+    if succeeds and block.number < @entries.size {
+      has_entered(@ledger_file, block.number, :unknown)
+    }
+  }
+
   late = blocks.filter_map(block => if block.number < @entries.size { block.number } else { none })
-  for number in late {
+  for done, number in late {
+    invariant every earlier in late[..done] { has_entered(@ledger_file, earlier, :unknown) }
+    invariant every io.File.write_at(file, _, _) returned _ {
+      done > 0 and file.name == @ledger_file.name
+    }
+
     @ledger_file.write_at(number * ledger.line_size, ledger.encode([:unknown]))
   }
 
@@ -183,16 +229,21 @@ spec fn Track.has_written(self, number: Int, samples: [u8]) -> Bool {
   }
 }
 
-fn Track.write_blocks(self, blocks: [Block]) {
+// Writes the samples, and the header of a track that has `length` blocks.
+fn Track.write_blocks(self, blocks: [Block], length: Size) {
   claim if succeeds {
-    every block in blocks { @has_written(block.number, block.samples) }
+    is_all_synced() and every block in blocks { @has_written(block.number, block.samples) }
   }
 
   for done, block in blocks {
     invariant every earlier in blocks[..done] { @has_written(earlier.number, earlier.samples) }
+    invariant every io.File.write_at(file, _, _) returned _ { file.name == @file.name }
 
     @file.write_at(wav.offset(@format, block.number), block.samples)
   }
+
+  @file.write_at(0, wav.header(@format, length))
+  @sync_samples(blocks)
 }
 
 // If a sync fails, the space that the file had just gained may lose all that's ever written to it,
@@ -211,12 +262,67 @@ fn Track.sync_samples(self, blocks: [Block]) {
   }
 }
 
+// Whether this entry has been written to this block's line of the ledger.
+spec fn has_entered(ledger_file: io.File, block: Int, entry: Entry) -> Bool {
+  any io.File.write_at(file, at, bytes) returned _ {
+    file.name == ledger_file.name
+      and at % 16 == 0
+      and ledger.entry_in(bytes, block - at / 16) == entry
+  }
+}
+
+spec fn is_true_entry(blocks: [Block], number: Int, entry: Entry?) -> Bool {
+  (any block in blocks { block.number == number and entry == block.entry() })
+    or (entry == :silence and every block in blocks { block.number != number })
+}
+
 // Enters these blocks in the ledger as sound, and any that they skip as silence.
 fn Track.declare(edit self, blocks: [Block]) {
+  proved require every index, block in blocks {
+    every earlier in 0..index { blocks[earlier].number != block.number }
+  }
+
+  claim if succeeds {
+    every block in blocks { @entries.get(block.number) == block.entry() }
+  }
+
+  claim @entries.size == old @entries.size
+    or any block in blocks { @entries.size == block.number + 1 }
+  claim @entries.size >= old @entries.size and every number, entry in @entries {
+    entry == ((old @entries).get(number) else :silence)
+      or any block in blocks { block.number == number }
+  }
+
+  // Each entry that's new has been written to its own line of the file.
+  claim every number, entry in @entries {
+    if succeeds and (old @entries).get(number) != entry { has_entered(@ledger_file, number, entry) }
+  }
+
+  claim if succeeds { is_all_synced() }
+
+  // No line is written that isn't true.
+  claim before io.File.write_at(_, at, bytes) {
+    at % 16 == 0 and bytes.size % 16 == 0 and every line in 0..(bytes.size / 16) {
+      is_true_entry(blocks, at / 16 + line, ledger.entry_in(bytes, line))
+    }
+  }
+
   old_size = @entries.size
-  for block in blocks {
+  for done, block in blocks {
+    invariant every earlier in blocks[..done] { @entries.get(earlier.number) == earlier.entry() }
+    invariant old_size <= @entries.size
+    invariant every number in old_size..@entries.size {
+      @entries[number] == :silence or any earlier in blocks { earlier.number == number }
+    }
+
+    invariant every io.File.write_at(file, _, _) returned _ { file.name == @ledger_file.name }
+    invariant every number in 0..old_size {
+      @entries[number] == (old @entries)[number]
+        or has_entered(@ledger_file, number, @entries[number])
+    }
+
     @entries.grow_to(block.number + 1, :silence)
-    @entries[block.number] = :sound(packets.checksum(u64(block.number), block.samples))
+    @entries[block.number] = block.entry()
     if block.number < old_size { @write_entries(block.number, block.number + 1) }
   }
 
@@ -225,5 +331,9 @@ fn Track.declare(edit self, blocks: [Block]) {
 }
 
 fn Track.write_entries(self, from: Size, to: Size) {
+  claim if succeeds {
+    every block in from..to { has_entered(@ledger_file, block, @entries[block]) }
+  }
+
   @ledger_file.write_at(from * ledger.line_size, ledger.encode(@entries[from..to]))
 }

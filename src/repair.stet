@@ -13,9 +13,7 @@ pub fn judge(entry: Entry, block: Size, bytes: [u8], block_bytes: Int) -> Findin
   claim (result is :sound(_))
     == (bytes.size == block_bytes and entry == :sound(packets.checksum(u64(block), bytes)))
   claim if result is :sound(checksum) { entry == :sound(checksum) }
-  claim if result is :empty {
-    every byte in bytes { byte == 0 }
-  }
+  claim result is :sound(_) or (result is :empty) == every byte in bytes { byte == 0 }
 
   if entry is :sound(checksum)
       and bytes.size == block_bytes

@@ -4,11 +4,14 @@ import io
 import ./folder { Folder }
 import ./ledger { Entry }
 import ./repair { Finding }
+import ./packets
+import ./timeline { Format }
 import ./wav
 
 // There's a finding for each block that the ledger or the file has, whole or in part.
 pub type Survey {
   pub readonly language: Text,
+  pub readonly depth: Depth,
   pub readonly entries: List<Entry>,
   pub readonly findings: List<Finding>,
 }
@@ -27,13 +30,79 @@ pub table Depth | checks_sound: Bool | checks_silence: Bool {
   full          | true               | true
 }
 
+// As much of a block as a track's file has.
+spec fn bytes_of(format: Format, contents: [u8], block: Size) -> [u8] {
+  start = 4096 + block * format.block_bytes()
+  contents[min(start, contents.size)..min(start + format.block_bytes(), contents.size)]
+}
+
+// What a survey has to find in a block, if the track's file has these contents.
+spec fn true_finding(
+  format: Format,
+  contents: [u8],
+  depth: Depth,
+  entry: Entry,
+  block: Size,
+) -> Finding {
+  bytes = bytes_of(format, contents, block)
+  if entry is :sound(checksum)
+      and bytes.size == format.block_bytes()
+      and (depth == :quick or checksum == packets.checksum(u64(block), bytes)) {
+    return :sound(checksum)
+  }
+
+  if entry == :silence and depth != :full { return :empty }
+  if every byte in bytes { byte == 0 } { :empty } else { :unverified }
+}
+
+spec fn Survey.describes(self, format: Format, contents: [u8]) -> Bool {
+  contents.size <= 4096 + @findings.size * format.block_bytes()
+    and every block, finding in @findings {
+      finding == true_finding(format, contents, @depth, @entries.get(block) else :unknown, block)
+    }
+}
+
 // Surveys every track, on several cores.
 pub fn of_all(folder: Folder, depth: Depth) -> List<Survey> {
+  claim never uses files except [files.read]
+  claim if succeeds {
+    result.size == folder.languages.size and every at, found in result {
+      found.language == folder.languages[at] and found.depth == depth
+    }
+  }
+
+  claim every contents: List<u8> {
+    if succeeds {
+      every found in result {
+        if io.holds(folder.track(found.language).display(), contents) {
+          found.describes(folder.format, contents)
+        }
+      }
+    }
+  }
+
   cores.map(folder.languages, language => survey(folder, language, depth))
 }
 
 // The header may be stale or torn, so it isn't read.
 fn survey(folder: Folder, language: Str, depth: Depth) -> Survey {
+  claim never uses files except [files.read]
+  claim if succeeds { result.language == language and result.depth == depth }
+
+  // The entries are those of this language's ledger.
+  claim if succeeds {
+    any io.read(path, _) returned bytes {
+      path.display() == folder.ledger(language).display() and result.entries == ledger.decode(bytes)
+    }
+  }
+
+  // The findings cover all of this language's track, and each comes from its own block's bytes.
+  claim every contents: List<u8> {
+    if succeeds and io.holds(folder.track(language).display(), contents) {
+      result.describes(folder.format, contents)
+    }
+  }
+
   entries = ledger.decode(io.read(folder.ledger(language)))
   file = io.open(folder.track(language))
   block_bytes = folder.format.block_bytes()
@@ -41,6 +110,16 @@ fn survey(folder: Folder, language: Str, depth: Depth) -> Survey {
 
   var findings = List<Finding>(), buffer = List.filled(block_bytes, u8(0))
   for block in 0..max(entries.size, sample_bytes.ceil_div(block_bytes)) {
+    invariant findings.size == block and buffer.size == block_bytes
+    invariant every contents: List<u8> {
+      if io.holds(file.name, contents) {
+        sample_bytes == max(contents.size - 4096, 0) and every done, finding in findings {
+          finding
+            == true_finding(folder.format, contents, depth, entries.get(done) else :unknown, done)
+        }
+      }
+    }
+
     entry = entries.get(block) else :unknown
     is_whole = block < sample_bytes / block_bytes
     findings.push(match entry {
@@ -53,7 +132,7 @@ fn survey(folder: Folder, language: Str, depth: Depth) -> Survey {
     })
   }
 
-  Survey { language, entries, findings }
+  Survey { language, depth, entries, findings }
 }
 
 // Returns the blocks that were stored as sound, and no longer verify.

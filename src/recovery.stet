@@ -79,6 +79,17 @@ spec fn spares_sound(format: Format, findings: [Finding], start: Int, end: Int) 
   }
 }
 
+spec fn has_zeroed(format: Format, block: Int) -> Bool {
+  any io.File.write_at(_, at, bytes) returned _ {
+    at == 4096 + block * format.block_bytes() and bytes == repeated_byte(0, format.block_bytes())
+  }
+}
+
+spec fn is_all_synced() -> Bool {
+  (after io.File.write_at(_, _, _) returned _ { io.File.sync returned _ })
+    and after io.File.resize(_, _) returned _ { io.File.sync returned _ }
+}
+
 fn mend(folder: Folder, found: Survey, restart: Size) {
   proved require found.entries.size <= restart
 
@@ -91,13 +102,71 @@ fn mend(folder: Folder, found: Survey, restart: Size) {
     spares_sound(folder.format, found.findings, at, at + bytes.size)
   }
 
+  // It changes this language's track and ledger, and nothing else.
+  claim never uses files except [
+    io.open_to_write,
+    io.File.write_at,
+    io.File.resize,
+    io.File.sync,
+    io.save,
+  ]
+  claim before io.open_to_write(path, _, _) {
+    path.display() == folder.track(found.language).display()
+  }
+
+  claim before io.save(path, _, _) { path.display() == folder.ledger(found.language).display() }
+
+  // Wherever it stops, the ledger still has all of the sound, and is no shorter.
+  claim before io.save(_, bytes, _) {
+    found.entries.size * 16 <= bytes.size <= restart * 16
+      and every block, finding in found.findings {
+        if finding is :sound(checksum) { ledger.entry_in(bytes, block) == :sound(checksum) }
+      }
+  }
+
+  // What isn't sound is zeroed, or cut off.
+  claim if succeeds {
+    (every block in repair.blocks_to_zero(found.entries, found.findings) {
+      has_zeroed(folder.format, block)
+    })
+      and any io.File.resize(_, size) returned _ {
+        size == wav.offset(folder.format, repair.sound_end(found.findings))
+      }
+  }
+
+  // The track ends at the restart point, with that header and that ledger, all on the disk.
+  claim if succeeds {
+    last io.File.resize(_, size) returned _ and size == 4096 + restart * folder.format.block_bytes()
+  }
+
+  claim if succeeds {
+    last io.File.write_at(_, at, bytes) returned _
+      and at == 0
+      and bytes == wav.header(folder.format, restart)
+  }
+
+  claim if succeeds {
+    last io.save(_, bytes, durable) returned _
+      and durable
+      and ledger.spells(bytes, repair.repaired_entries(found.findings, restart))
+  }
+
+  claim if succeeds { is_all_synced() }
+
+  // A block is entered as unknown before it's zeroed, and no ledger is saved ahead of the track.
+  claim before write_zeros(_, _, blocks) {
+    blocks.is_empty()
+      or (last io.save(_, bytes, _) returned _
+        and every block in blocks { ledger.entry_in(bytes, block) == :unknown })
+  }
+
+  claim before io.save(_, _, _) { is_all_synced() }
+
   format = folder.format
   file = io.open_to_write(folder.track(found.language), create: false)
   to_zero = repair.blocks_to_zero(found.entries, found.findings)
   if not to_zero.is_empty() { withdraw_entries(folder, found, to_zero) }
-
-  zeros = List.filled(format.block_bytes(), u8(0))
-  for block in to_zero { file.write_at(wav.offset(format, block), zeros) }
+  write_zeros(file, format, to_zero)
 
   // The tail is cut and not zeroed, since only that frees what a failed sync left there.
   file.resize(wav.offset(format, repair.sound_end(found.findings)))
@@ -116,6 +185,19 @@ fn withdraw_entries(folder: Folder, found: Survey, blocks: [Size]) {
   var entries = copy found.entries
   for block in blocks { entries[block] = :unknown }
   save_ledger(folder, found.language, entries)
+}
+
+fn write_zeros(file: io.File, format: Format, blocks: [Size]) {
+  claim if succeeds {
+    every block in blocks { has_zeroed(format, block) }
+  }
+
+  zeros = List.filled(format.block_bytes(), u8(0))
+  for done, block in blocks {
+    invariant every earlier in blocks[..done] { has_zeroed(format, earlier) }
+
+    file.write_at(wav.offset(format, block), zeros)
+  }
 }
 
 fn save_ledger(folder: Folder, language: Str, entries: [Entry]) {

@@ -68,6 +68,12 @@ pub fn blocks_to_zero(entries: [Entry], findings: [Finding]) -> List<Size> {
     block < sound_end(findings) and findings[block] is not :sound(_)
   }
 
+  claim every block in 0..sound_end(findings) {
+    findings[block] is :sound(_)
+      or (findings[block] is :empty and entries.get(block) == :silence)
+      or result.has(block)
+  }
+
   var blocks = List<Size>()
   for block in 0..sound_end(findings) {
     needs_zeros = match findings[block] {

@@ -33,6 +33,9 @@ fn checksum(line: [u8]) -> Text { crc.crc32(0, line).hex(8) }
 pub data Saved { markers: List<Marker> = [], damaged: List<u8> = [] }
 
 pub fn decode(bytes: [u8]) -> Saved {
+  // Every good line counts, whatever damage is around it.
+  claim result.markers == bytes.parts('\n').filter_map(line => decode_line(line))
+
   var saved = Saved {}
   for line in bytes.split('\n') {
     if decode_line(line) is some(marker) {

@@ -13,6 +13,16 @@ import ./wav
 // Every track now ends at the block `restart`. The surveys are from before the repairs.
 pub data Recovered { restart: Size, surveys: List<Survey>, markers: List<Marker> }
 
+spec fn has_mended(found: Survey, restart: Int) -> Bool {
+  any mend(_, mended, end) returned _ { mended == found and end == restart }
+}
+
+pub spec fn is_every_marker(folder: Folder, listed: [Marker]) -> Bool {
+  any io.read(path, _) returned bytes {
+    path.display() == folder.markers().display() and listed == markers.decode(bytes).markers
+  }
+}
+
 // Repairs the match, up to the block `at_least` or beyond. The caller has to hold the folder's
 // lock.
 pub fn recover(folder: Folder, at_least: Size, depth: Depth) -> Recovered {
@@ -25,6 +35,30 @@ pub fn recover(folder: Folder, at_least: Size, depth: Depth) -> Recovered {
       }
   }
 
+  // It goes no further than one of those asks.
+  claim if succeeds {
+    result.restart == at_least
+      or (any found in result.surveys { found.entries.size == result.restart })
+      or any marker in result.markers {
+        marker.end > (result.restart - 1) * folder.format.block_samples
+      }
+  }
+
+  // Every language is surveyed to this depth, and mended up to that one point.
+  claim if succeeds { survey.covers(result.surveys, folder, depth) }
+  claim if succeeds {
+    every found in result.surveys { has_mended(found, result.restart) }
+  }
+
+  // The markers are all the good ones in the file, and those are what's saved in its place.
+  claim if succeeds { is_every_marker(folder, result.markers) }
+  claim if succeeds { mend_markers returned _ }
+  claim before mend_markers(_, saved) { is_every_marker(folder, saved.markers) }
+
+  // Nothing is silenced until it has been set aside.
+  claim before mend(_, found, _) { set_aside_unverified(found: found) returned _ }
+  claim never uses files except [files.read, mend_markers, set_aside_unverified, mend]
+
   if at_least > folder.format.max_blocks() {
     fail error.other("the match ends at block {folder.format.max_blocks()}")
   }
@@ -36,7 +70,9 @@ pub fn recover(folder: Folder, at_least: Size, depth: Depth) -> Recovered {
   restart = repair.restart_point(surveys.map(found => found.entries.size), max(at_least, marked))
 
   mend_markers(folder, saved)
-  for found in surveys {
+  for done, found in surveys {
+    invariant every earlier in surveys[..done] { has_mended(earlier, restart) }
+
     for run in found.lost() { Log.line("{found.language}: {run} no longer verified") }
     set_aside_unverified(folder, found)
     mend(folder, found, restart)
@@ -47,6 +83,13 @@ pub fn recover(folder: Folder, at_least: Size, depth: Depth) -> Recovered {
 
 // The file is always a new copy, for the same reason as a ledger is.
 fn mend_markers(folder: Folder, saved: markers.Saved) {
+  claim if succeeds {
+    last io.save(path, bytes, durable) returned _
+      and durable
+      and path.display() == folder.markers().display()
+      and bytes == markers.encode(saved.markers).bytes
+  }
+
   if not saved.damaged.is_empty() {
     path = folder.new_unverified_file("markers")
     io.save(path, saved.damaged)

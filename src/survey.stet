@@ -62,15 +62,17 @@ spec fn Survey.describes(self, format: Format, contents: [u8]) -> Bool {
     }
 }
 
+// Whether there's one survey to this depth for each language, in the match's order.
+pub spec fn covers(surveys: [Survey], folder: Folder, depth: Depth) -> Bool {
+  surveys.size == folder.languages.size and every at, found in surveys {
+    found.language == folder.languages[at] and found.depth == depth
+  }
+}
+
 // Surveys every track, on several cores.
 pub fn of_all(folder: Folder, depth: Depth) -> List<Survey> {
   claim never uses files except [files.read]
-  claim if succeeds {
-    result.size == folder.languages.size and every at, found in result {
-      found.language == folder.languages[at] and found.depth == depth
-    }
-  }
-
+  claim if succeeds { covers(result, folder, depth) }
   claim every contents: List<u8> {
     if succeeds {
       every found in result {

@@ -9,7 +9,7 @@ spec fn is_heard(findings: [Finding], block_samples: BlockSamples, sample: Int) 
   findings.get(sample / block_samples) is some(:sound(_))
 }
 
-spec fn is_all_heard(findings: [Finding], block_samples: BlockSamples, marker: Marker) -> Bool {
+pub spec fn is_all_heard(findings: [Finding], block_samples: BlockSamples, marker: Marker) -> Bool {
   every sample in marker.start..marker.end { is_heard(findings, block_samples, sample) }
 }
 
@@ -36,6 +36,9 @@ pub data Clip { marker: Marker, is_complete: List<Bool> }
 
 // Returns a clip for each marker, in the order of the match.
 pub fn clips(markers: [Marker], surveys: [Survey], block_samples: BlockSamples) -> List<Clip> {
+  // A quick survey only believes the ledger, so it mustn't call anything complete.
+  proved require every found in surveys { found.depth != :quick }
+
   claim result.size == markers.size
   claim every marker in markers {
     any clip in result { clip.marker == marker }

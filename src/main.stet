@@ -55,6 +55,12 @@ fn record(folder: Folder) {
 }
 
 fn recover(folder: Folder, restart_at: Size) {
+  claim before report.balls(format, listed, surveys) {
+    format == folder.format
+      and recovery.is_every_marker(folder, listed)
+      and survey.covers(surveys, folder, :full)
+  }
+
   _lock = folder.lock()
   recovered = recovery.recover(folder, restart_at, :full)
   repairs = report.repairs(folder.format, recovered.restart, recovered.surveys)
@@ -64,6 +70,13 @@ fn recover(folder: Folder, restart_at: Size) {
 
 // This needs no lock, since it only reads, and verifies all that it calls complete.
 fn list_clips(folder: Folder) {
+  claim never uses files except [files.read]
+  claim before report.balls(format, listed, surveys) {
+    format == folder.format
+      and recovery.is_every_marker(folder, listed)
+      and survey.covers(surveys, folder, :sound)
+  }
+
   saved = markers.decode(io.read(folder.markers()))
   if not saved.damaged.is_empty() {
     Log.line("markers: left out lines that are damaged or unfinished")

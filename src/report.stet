@@ -21,14 +21,40 @@ pub fn repairs(format: Format, restart: Size, surveys: [Survey]) -> Text {
 
 // Returns a table with a row for each ball, and a column for each language.
 pub fn balls(format: Format, markers: [Marker], surveys: [Survey]) -> Text {
+  proved require every found in surveys { found.depth != :quick }
+
   heading: List<Text> = ["ball", "start", "end"]
   var rows: List<List<Text>> = [heading + surveys.map(found => found.language)]
-  for clip in clips.clips(markers, surveys, format.block_samples) {
-    marker: List<Text> = [clip.marker.ball, "{clip.marker.start}", "{clip.marker.end}"]
-    rows.push(marker + clip.is_complete.map(is_complete => verdict(is_complete)))
+  rows.append(ball_rows(format, markers, surveys))
+  unicode.format_table(rows, [])
+}
+
+// Whether a row names this ball, and says `complete` for just the languages that have all of it.
+spec fn tells(row: [Text], format: Format, marker: Marker, surveys: [Survey]) -> Bool {
+  row.size == 3 + surveys.size
+    and row[0] == marker.ball
+    and row[1] == "{marker.start}"
+    and row[2] == "{marker.end}"
+    and every at, found in surveys {
+      (row[3 + at] == "complete")
+        == clips.is_all_heard(found.findings, format.block_samples, marker)
+    }
+}
+
+fn ball_rows(format: Format, markers: [Marker], surveys: [Survey]) -> List<List<Text>> {
+  proved require every found in surveys { found.depth != :quick }
+  claim every marker in markers {
+    any row in result { tells(row, format, marker, surveys) }
   }
 
-  unicode.format_table(rows, [])
+  claim every row in result {
+    any marker in markers { tells(row, format, marker, surveys) }
+  }
+
+  clips.clips(markers, surveys, format.block_samples).map(clip => {
+    marker: List<Text> = [clip.marker.ball, "{clip.marker.start}", "{clip.marker.end}"]
+    marker + clip.is_complete.map(is_complete => verdict(is_complete))
+  })
 }
 
 fn verdict(is_complete: Bool) -> Text {

@@ -17,9 +17,52 @@ pub fn record(folder: Folder) {
   )
 }
 
+// The match's file of markers, and the ones that it has.
+type MarkerFile { file: io.File, known: Set<Marker> }
+
+fn MarkerFile.open(folder: Folder) -> MarkerFile {
+  file = io.open_to_write(folder.markers(), create: false)
+  known = Set.of(markers.decode(file.read_all()).markers)
+  MarkerFile { file, known }
+}
+
+// Saves the markers that are new, unless they end after the sample `match_end`.
+fn MarkerFile.add(edit self, arrived: [Marker], match_end: Int) {
+  claim every marker in arrived {
+    if succeeds and marker.end <= match_end and not (old @known).has(marker) {
+      any append_markers(_, saved) returned _ { saved.has(marker) }
+    }
+  }
+
+  var fresh = List<Marker>()
+  for done, marker in arrived {
+    invariant every seen in @known { (old @known).has(seen) or fresh.has(seen) }
+    invariant every earlier in arrived[..done] { earlier.end > match_end or @known.has(earlier) }
+
+    if marker.end > match_end {
+      Log.line("markers: refused ball {marker.ball}: past the end of the match")
+    } else if @known.add(marker) {
+      fresh.push(marker)
+    }
+  }
+
+  if not fresh.is_empty() { append_markers(@file, fresh) }
+}
+
+fn append_markers(file: io.File, fresh: [Marker]) {
+  // It only adds to the end, so the markers that were saved before stay as they are.
+  claim never uses files except [io.File.add, io.File.sync]
+  claim if succeeds {
+    (any io.File.add(_, bytes) returned _ { bytes == markers.encode(fresh).bytes })
+      and after io.File.add(_, _) returned _ { io.File.sync returned _ }
+  }
+
+  file.add(markers.encode(fresh))
+  file.sync()
+}
+
 fn record_markers(folder: Folder) {
-  file = tasks.uncanceled(forever, () => io.open_to_write(folder.markers(), create: false))
-  var known = Set.of(markers.decode(tasks.uncanceled(forever, () => file.read_all())).markers)
+  var saved = tasks.uncanceled(forever, () => MarkerFile.open(folder))
   var decoder = markers.Decoder.new()
   feed.follow(folder.marker_pipe(), (bytes, has_hung_up) => {
     decoded = decoder.add(bytes, has_hung_up)
@@ -27,19 +70,7 @@ fn record_markers(folder: Folder) {
       Log.line("markers: refused {line}: not a whole `BALL START END` line")
     }
 
-    var fresh = List<Marker>()
-    for marker in decoded.markers {
-      if marker.end > folder.format.max_blocks() * folder.format.block_samples {
-        Log.line("markers: refused ball {marker.ball}: past the end of the match")
-      } else if known.add(marker) {
-        fresh.push(marker)
-      }
-    }
-
-    if not fresh.is_empty() {
-      file.add(markers.encode(fresh))
-      file.sync()
-    }
+    saved.add(decoded.markers, folder.format.max_blocks() * folder.format.block_samples)
   })
 }
 

@@ -10,6 +10,7 @@ import ./recovery
 import ./report
 import ./survey
 import ./timeline { Format }
+import ./track
 
 // Records commentary in several languages, and keeps the tracks in step through a crash.
 type Command =
@@ -36,6 +37,23 @@ data NumberOptions {
 data RecoverOptions {
   restart_at: Size = 0,  // insert silence up to this block, at least
 }
+
+// Only these change any file, so their claims cover all that's done to a match after `init`.
+claim never uses files except [
+  files.read,
+  folder.create,
+  Folder.lock,
+  Folder.make_pipes,
+  recovery.recover,
+  track.open,
+  track.Track.store,
+  recorder.MarkerFile.open,
+  recorder.append_markers,
+]
+
+// Nothing is repaired until the lock has been taken, or recorded until the match has been repaired.
+claim before recovery.recover(_, _, _) { Folder.lock returned _ }
+claim before recorder.record(_) { recovery.recover returned _ }
 
 // How long the recorder has, after a signal, to store what it has read.
 const grace = 60s

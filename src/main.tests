@@ -132,6 +132,24 @@ test "record keeps the languages in step, through gaps and an early end" {
   })
 }
 
+test "a position counts samples, whatever the channels and bits, up to the match's last" {
+  on_empty_disk(() => {
+    _ = run_command("init m en --channels 2 --bits 24 --block-samples 2 --rate 1 --max-hours 1")
+    set_feed("en", stream([(1, "lllrrrLLLRRR")]))
+    set_feed("markers", "in 2 4\nearly 1 4\nlate 3 5\nlast 3599 3600\npast 3599 3601\n")
+    expect run_command("record m").exit_code == 0
+    expect samples_of("en") == ".".repeat(2 * 6) + "lllrrrLLLRRR" + ".".repeat(3596 * 6)
+    expect run_command("clips m").stdout == """
+      ball   start  end   en
+      early  1      4     -
+      in     2      4     complete
+      late   3      5     -
+      last   3599   3600  -
+
+      """
+  })
+}
+
 test "record says what it refuses, and carries on" {
   with_match(() => {
     blocks = stream([(0, "aaaa"), (0, "XXXX"), (1 << 40, "YYYY"), (1 << 41, "ZZZZ"), (1, "bbbb")])
@@ -160,6 +178,28 @@ test "a recorder keeps other writers out" {
     }
 
     expect recorder.wait_for_exit(5m) == 0 and samples_of("en") == "aaaa"
+  })
+}
+
+test "a recorder or a recovery keeps its lock until it ends, and clips can run beside it" {
+  with_match(() => {
+    feed_blocks([0, 2], [1])
+    set_disk_fault(:slow(1s))
+    holder = start_command(each("record m", "recover m --restart-at 3"))
+
+    // Each sync takes a second, so there's a try during every one of them.
+    var tries = 0
+    while holder.wait_for_exit(700ms) is none {
+      expect run_command("clips m").exit_code == 0
+      for command in ["record m", "recover m"] {
+        expect run_command(command) == refusal("another recorder or recovery is using m")
+      }
+
+      tries += 1
+    }
+
+    expect holder.exit_code() == 0 and tries > 5
+    expect_in_step()
   })
 }
 

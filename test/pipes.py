@@ -13,6 +13,11 @@ with open("m/pipes/hi", "wb", buffering=0) as stalled:
     send("m", "en", packets("en", range(50)))
     wait_until(lambda: len(stored_blocks("m", "en")) == 50)
 
+# A recorder whose feeds are all idle still keeps other writers out.
+for command in ["record", "recover"]:
+    second = subprocess.run([PROGRAM, command, "m"], stderr=subprocess.PIPE, text=True, timeout=60)
+    assert second.returncode == 1 and "another recorder or recovery" in second.stderr, second
+
 # The header follows the growing file.
 assert blocks_of("m", "en") == [sound("en", number) for number in range(50)]
 

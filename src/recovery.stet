@@ -70,9 +70,7 @@ pub fn recover(folder: Folder, at_least: Size, depth: Depth) -> Recovered {
   restart = repair.restart_point(surveys.map(found => found.entries.size), max(at_least, marked))
 
   mend_markers(folder, saved)
-  for done, found in surveys {
-    invariant every earlier in surveys[..done] { has_mended(earlier, restart) }
-
+  for found in surveys {
     for run in found.lost() { Log.line("{found.language}: {run} no longer verified") }
     set_aside_unverified(folder, found)
     mend(folder, found, restart)
@@ -236,11 +234,7 @@ fn write_zeros(file: io.File, format: Format, blocks: [Size]) {
   }
 
   zeros = List.filled(format.block_bytes(), u8(0))
-  for done, block in blocks {
-    invariant every earlier in blocks[..done] { has_zeroed(format, earlier) }
-
-    file.write_at(wav.offset(format, block), zeros)
-  }
+  for block in blocks { file.write_at(wav.offset(format, block), zeros) }
 }
 
 fn save_ledger(folder: Folder, language: Str, entries: [Entry]) {

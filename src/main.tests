@@ -480,3 +480,20 @@ test "record leaves rot under its old entry, and the block can be sent again aft
     expect samples_of("en") == "en:0....en:2" and ledger_of("en") == "#.#"
   })
 }
+
+test "whatever fails while a gap is repaired, a block that's then sent into it is kept" {
+  set_time_limit(300s)
+  with_full_size_match(() => {
+    feed_letters("a c")
+    expect run_command("record m").exit_code == 0
+
+    // The recorder was killed just as it was about to fill the gap.
+    write_file("m/en.ledger", (read_file("m/en.ledger") else "").replace("silence", "unknown"))
+    _ = simulate(() => run_command("recover m"))
+
+    feed_letters(" b")
+    expect run_command("record m").exit_code == 0
+    power_loss()
+    expect letters_heard() == "abc" and ledger_of("en") == "###"
+  })
+}

@@ -8,6 +8,7 @@ import ./markers { Marker }
 import ./repair { Finding, Run }
 import ./survey { Depth, Survey }
 import ./timeline { Format }
+import ./track
 import ./wav
 
 // Every track now ends at the block `restart`. The surveys are from before the repairs.
@@ -150,6 +151,7 @@ fn mend(folder: Folder, found: Survey, restart: Size) {
     io.File.resize,
     io.File.sync,
     io.save,
+    track.replace_with_copy,
   ]
   claim before io.open_to_write(path, _, _) {
     path.display() == folder.track(found.language).display()
@@ -211,7 +213,10 @@ fn mend(folder: Folder, found: Survey, restart: Size) {
 
   // The tail is cut and not zeroed, since only that frees what a failed sync left there.
   file.resize(wav.offset(format, repair.sound_end(found.findings)))
-  file.sync()
+  file.sync() catch e {
+    if not to_zero.is_empty() { track.replace_with_copy(folder.track(found.language)) }
+    fail e
+  }
 
   // The ledger is a new copy, because after a failed sync the old one may only be in memory. It's
   // saved before the file grows, so no inserted silence ever sits under a lost block's entry.

@@ -1,6 +1,5 @@
 import system { FakeDisk, FakeLog }
 import ./helpers { new_match, packet, shown, shown_ledger, tiny }
-import ./track
 
 with Fs, Disk, FileInfo, FileControl = FakeDisk.new(), Log = FakeLog.new()
 

@@ -135,7 +135,7 @@ pub fn Track.store(edit self, take arrived: List<Packet>) -> Refused {
   spec entries = old @entries
   spec sent = old arrived
 
-  claim never uses files except [io.File.write_at, io.File.sync, io.copy_file]
+  claim never uses files except [io.File.write_at, io.File.sync, replace_with_copy]
 
   // Apart from its header, the track only gets packets that are due, each at its own moment.
   claim before io.File.write_at(file, at, bytes) {
@@ -249,13 +249,20 @@ fn Track.write_blocks(self, blocks: [Block], length: Size) {
 // If a sync fails, the space that the file had just gained may lose all that's ever written to it,
 // though later syncs succeed. Recovery frees such space by cutting the file at its last sound. In a
 // gap before that, only a new copy of the file frees it.
+pub fn replace_with_copy(path: Path) {
+  claim never uses files except [io.copy_file]
+  claim before io.copy_file(from, to, _) { from.display() == to.display() }
+
+  io.copy_file(path, path) catch e {
+    Log.line("replace the track with a copy of itself before recording again: {e}")
+  }
+}
+
 fn Track.sync_samples(self, blocks: [Block]) {
   @file.sync() catch e {
     if @entries.find_last_where(entry => entry is :sound(_)) is some(last_sound)
         and blocks.any(block => block.number < last_sound) {
-      io.copy_file(@path, @path) catch copy_error {
-        Log.line("replace the track with a copy of itself before recording again: {copy_error}")
-      }
+      replace_with_copy(@path)
     }
 
     fail e

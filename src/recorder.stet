@@ -21,6 +21,8 @@ pub fn record(folder: Folder) {
 type MarkerFile { file: io.File, known: Set<Marker> }
 
 fn MarkerFile.open(folder: Folder) -> MarkerFile {
+  claim never uses files except [files.read, io.open_to_write]
+
   file = io.open_to_write(folder.markers(), create: false)
   known = Set.of(markers.decode(file.read_all()).markers)
   MarkerFile { file, known }

@@ -56,7 +56,7 @@ pub fn recover(folder: Folder, at_least: Size, depth: Depth) -> Recovered {
   claim if succeeds { mend_markers returned _ }
   claim before mend_markers(_, saved) { is_every_marker(folder, saved.markers) }
 
-  // Nothing is silenced until it has been set aside.
+  // A track is only mended once its unverified blocks have been set aside, which is only tested.
   claim before mend(_, found, _) { set_aside_unverified(found: found) returned _ }
   claim never uses files except [files.read, mend_markers, set_aside_unverified, mend]
 
@@ -167,7 +167,11 @@ fn mend(folder: Folder, found: Survey, restart: Size) {
       }
   }
 
-  // What isn't sound is zeroed, or cut off.
+  // What isn't sound is zeroed or cut off, and only zeros are written among the samples.
+  claim before io.File.write_at(_, at, bytes) {
+    at + bytes.size <= 4096 or every byte in bytes { byte == 0 }
+  }
+
   claim if succeeds {
     (every block in repair.blocks_to_zero(found.entries, found.findings) {
       has_zeroed(folder.format, block)

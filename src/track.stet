@@ -23,6 +23,7 @@ pub data Refused { repeated: List<u64> = [], past_the_end: List<u64> = [] }
 
 // The track has to be in good repair, so that its file ends where its ledger does.
 pub fn open(folder: Folder, language: Str) -> Track {
+  claim never uses files except [files.read, io.open_to_write]
   claim if succeeds {
     result.format == folder.format
       and result.file.name == folder.track(language).display()
@@ -166,7 +167,13 @@ pub fn Track.store(edit self, take arrived: List<Packet>) -> Refused {
   }
 
   claim every block, entry in @entries {
-    entry == (entries.get(block) else :silence) or any packet in sent { packet.number == block }
+    entry == (entries.get(block) else :silence) or any index, packet in sent {
+      packet.number == block and is_due(entries, format.max_blocks(), sent, index)
+    }
+  }
+
+  claim every block, entry in @entries {
+    if succeeds and entries.get(block) != entry { has_entered(@ledger_file, block, entry) }
   }
 
   // The header follows the ledger's length.

@@ -75,22 +75,52 @@ On four cores, with the files in the page cache, a seven-hour day in six languag
 recorded in 40 seconds. After it, `record` restarted in about a second, and `recover` took under 10.
 
 ## What's proved
-- A block that's read is judged to be sound exactly when it's whole and matches its ledger's checksum.
-- A clip is judged complete exactly when every one of its samples is in a block that was found to be
-  sound, and every marker gets a clip.
-- When recovery mends a track, no cut or write reaches a byte that was found to be sound. The ledger
-  that it works out keeps that sound, and calls every other block silence.
-- The restart point is at or past the end of every ledger and every marker that was read.
-- The recorder never picks a block to write that its ledger has as sound. Each block that it picks is
-  a packet's samples under that packet's number, and a number gives the same offset in every track.
+The proofs are about the reads, writes and syncs that the program asks for. What a disk makes of
+those in a crash is only tested.
+
+**Recording**
+- Of the packets that are decoded, exactly the first for each block of the match that has no sound
+  yet is stored, unless a file fails. It's one block long, it's written at the offset that its number
+  gives, which is the same in every track, and its checksum goes on that block's line of the ledger.
+- Apart from those and the header, nothing is written into a track. No write reaches the samples or
+  the line of a block that the ledger has as sound.
+- A block is only entered as sound once its samples have been written and synced.
+- Each new marker that's decoded, and ends within the match, is added to the end of the markers' file
+  and synced, unless that fails.
+
+**Checking a track,** if nothing changes it meanwhile
+- `recover` and `clips` find a block to be sound exactly when the file has all of it, and its bytes
+  match its line of the ledger. They do so for every block of every language.
+- `record` finds a block to be sound exactly when the file has all of it, and the ledger says so.
+
+**Repairing,** by `recover` or `record`
+- No cut or write reaches a byte that was found to be sound, and every ledger that's saved on the way
+  keeps that sound.
+- The restart point is the furthest of the ledgers' ends, the markers' ends and `--restart-at`.
+- A repair that succeeds has brought every language's track to that point and synced it, with a header
+  that gives that length. Its ledger has the sound that was found, and calls every other block silence.
+- Each of those other blocks has been zeroed or cut off, unless it was declared silence already.
+  `recover` has then read that it's all zeros, and `record` believes it.
+- Every good line of markers.txt is among the markers that are saved again, and those that are listed.
+
+**Reporting**
+- Each of those markers gets a row, which says `complete` for a language exactly when every sample of
+  the clip is in a block that was found to be sound. No row comes from `record`'s quicker check.
+- `clips` changes no file. Nothing is repaired or recorded until the match's lock has been taken.
 
 ## What's only tested
-- Reading the files, packets and markers that those decisions start from, and printing the report.
-- That every good packet is stored, that silence is all zeros, and that headers and lengths are right.
-- Crashes. Recording and recovery run on a simulated disk, with kills, power cuts and failures at
-  their file operations. Real power cuts haven't been tried.
+- Reading the pipes, and finding the packets and markers in them. Which lines of markers.txt are
+  good, and that a saved marker reads back.
+- That each language has files and a pipe of its own.
+- The sample format in a header, the report's headings, layout and list of silence, and printing it.
+- That unverified/ gets all that `recover` takes out, and that doing so changes no other file.
+- That a recorder or a recovery keeps its lock until it ends, so that a second one is kept out, and
+  that `clips` can run beside it.
+- Crashes, and that running a recovery again gives the same tracks. Recording and recovery run on a
+  simulated disk, with tiny blocks and with full-size ones, and with kills, power cuts and failures at
+  their file operations. That includes the copy of a track that's made after a failed sync (see
+  NOTES.md). Real power cuts and failing disks haven't been tried.
 - Real pipes, signals, SIGKILL during six live feeds, and the last block of a week-long match, by the
   scripts in test/. slow/day.sh times a whole day.
-- That a second recorder or recovery is kept out.
 
 The checksums are CRC-32s, so they catch accidents and not forgery.

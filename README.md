@@ -79,14 +79,14 @@ The proofs are about the reads, writes and syncs that the program asks for. What
 those in a crash is only tested.
 
 **Recording**
-- Of the packets that are decoded, exactly the first for each block of the match that has no sound
-  yet is stored, unless a file fails. It's one block long, it's written at the offset that its number
-  gives, which is the same in every track, and its checksum goes on that block's line of the ledger.
+- Of the packets that reach a track, exactly the first for each block of the match that has no sound
+  yet is stored, unless a file fails. It's one block long, and is written at the offset that its
+  number gives, which is the same in every track. Its checksum goes on that block's line of the ledger.
 - Apart from those and the header, nothing is written into a track. No write reaches the samples or
   the line of a block that the ledger has as sound.
 - A block is only entered as sound once its samples have been written and synced.
-- Each new marker that's decoded, and ends within the match, is added to the end of the markers' file
-  and synced, unless that fails.
+- Each new marker that's handed on to be saved, and ends within the match, is added to the end of
+  the markers' file and synced, unless that fails.
 
 **Checking a track,** if nothing changes it meanwhile
 - `recover` and `clips` find a block to be sound exactly when the file has all of it, and its bytes
@@ -109,8 +109,9 @@ those in a crash is only tested.
 - `clips` changes no file. Nothing is repaired or recorded until the match's lock has been taken.
 
 ## What's only tested
-- Reading the pipes, and finding the packets and markers in them. Which lines of markers.txt are
-  good, and that a saved marker reads back.
+- Reading the pipes, finding the packets and markers in them, and handing those on to be stored.
+- Which lines of markers.txt are good, and that a saved marker reads back.
+- That each command passes on its options, and that `record` makes the quick repair at both ends.
 - That each language has files and a pipe of its own.
 - The sample format in a header, the report's headings, layout and list of silence, and printing it.
 - That unverified/ gets all that `recover` takes out, and that doing so changes no other file.

@@ -38,7 +38,7 @@ data RecoverOptions {
   restart_at: Size = 0,  // insert silence up to this block, at least
 }
 
-// Only these change any file, so their claims cover all that's done to a match after `init`.
+// Only these change any file, so new code can't get round their claims.
 claim never uses files except [
   files.read,
   folder.create,
@@ -54,6 +54,8 @@ claim never uses files except [
 // Nothing is repaired until the lock has been taken, or recorded until the match has been repaired.
 claim before recovery.recover(_, _, _) { Folder.lock returned _ }
 claim before recorder.record(_) { recovery.recover returned _ }
+claim before track.open(_, _) { recovery.recover returned _ }
+claim before recorder.MarkerFile.open(_) { recovery.recover returned _ }
 
 // How long the recorder has, after a signal, to store what it has read.
 const grace = 60s

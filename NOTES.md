@@ -8,6 +8,7 @@ SPEC.md is a brief, so these were decided here. The owner may want them otherwis
 - **Where is the restart point?** At the furthest block that any ledger or marker reaches, or later if the operator says so.
 - **May sound replace inserted silence?** Yes. A feed that lagged, or that sends again what a crash lost, would otherwise lose good sound because another track ran longer.
 - **Should `record` check every sample before it starts?** It doesn't, since live sound would be lost while it read days of it. So sound that has rotted on the disk can only be sent again after a `recover`.
+- **Should every crash while a gap is being filled cost a copy of the track?** Only a failed sync does (see Other rules). If the program is also killed before that copy is made, and the operator doesn't make it, a block that's then sent into the gap verifies while it's in memory, and may be lost afterward. `clips` and `recover` then report it, and no other sound is harmed. The next run can't tell this from a plain kill, so closing it would make those restarts copy gigabytes, and fail on a disk without the room.
 
 ## Rules that must always hold
 1. The same sample position is the same match moment in every language.

@@ -120,7 +120,9 @@ those in a crash is only tested.
 - Crashes, and that running a recovery again gives the same tracks. Recording and recovery run on a
   simulated disk, with tiny blocks and with full-size ones, and with kills, power cuts and failures at
   their file operations. That includes the copy of a track that's made after a failed sync (see
-  NOTES.md). Real power cuts and failing disks haven't been tried.
+  NOTES.md). The tests mostly try one fault at a time. A kill right after a failed sync can lose a
+  block that's sent again, which is an open question there. Real power cuts and failing disks haven't
+  been tried.
 - Real pipes, signals, SIGKILL during six live feeds, and the last block of a week-long match, by the
   scripts in test/. slow/day.sh times a whole day.
 

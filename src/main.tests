@@ -408,6 +408,16 @@ fn letters_heard() -> Text {
   letters
 }
 
+// After a failed sync the program copies the track. If a second fault stops it, the operator has
+// to.
+fn copy_track_if_owed(outcome: CommandResult) {
+  was_killed = outcome.exit_code is not 0 | 1
+  has_failed_sync = main_host().edit_disk(disk => disk.has_lost_writes())
+  if outcome.stderr.contains("replace the track with a copy") or (was_killed and has_failed_sync) {
+    main_host().run_function(() => io.copy_file("m/en.wav", "m/en.wav") catch e { panic("{e}") })
+  }
+}
+
 test "whatever fails while recording full-size blocks, those that are sent again are kept" {
   set_time_limit(300s)
   with_full_size_match(() => {
@@ -416,6 +426,7 @@ test "whatever fails while recording full-size blocks, those that are sent again
 
     feed_letters("XbX e")
     outcome = simulate(() => run_command("record m"))
+    copy_track_if_owed(outcome)
 
     feed_letters("")
     expect run_command(each("recover m", "record m")).exit_code == 0
@@ -481,19 +492,41 @@ test "record leaves rot under its old entry, and the block can be sent again aft
   })
 }
 
+// Leaves the track as if the recorder had been killed just as it was about to fill a gap.
+fn record_with_withdrawn_gap() {
+  feed_letters("a c")
+  expect run_command("record m").exit_code == 0
+  entries = read_file("m/en.ledger") else panic("init makes every ledger")
+  write_file("m/en.ledger", entries.replace("silence", "unknown"))
+}
+
 test "whatever fails while a gap is repaired, a block that's then sent into it is kept" {
   set_time_limit(300s)
   with_full_size_match(() => {
-    feed_letters("a c")
-    expect run_command("record m").exit_code == 0
-
-    // The recorder was killed just as it was about to fill the gap.
-    write_file("m/en.ledger", (read_file("m/en.ledger") else "").replace("silence", "unknown"))
-    _ = simulate(() => run_command("recover m"))
+    record_with_withdrawn_gap()
+    copy_track_if_owed(simulate(() => run_command("recover m")))
 
     feed_letters(" b")
     expect run_command("record m").exit_code == 0
     power_loss()
     expect letters_heard() == "abc" and ledger_of("en") == "###"
+  })
+}
+
+// Here nobody makes the copy. The next run can't tell that it's owed (see NOTES.md).
+test "a kill right after a failed sync can still lose that block, and the loss is then reported" {
+  with_full_size_match(() => {
+    record_with_withdrawn_gap()
+    faults = "error(Disk.sync_yielding, 5, failed(other)), crash(Disk.open, 6), "
+      + "late_power_loss(after_failed_sync, 1)"
+    _ = simulate(replay: faults, () => run_command("recover m"))
+
+    feed_letters(" b")
+    set_feed("markers", "0.1 4800 9600\n")
+    expect run_command("record m").exit_code == 0
+    power_loss()
+    expect run_command("clips m").stdout.ends_with("9600  -\n")
+    expect run_command("recover m").stderr.contains("block 1 no longer verified")
+    expect letters_heard() == "a.c" and ledger_of("en") == "#.#"
   })
 }

@@ -35,7 +35,7 @@ SPEC.md is a brief, so these were decided here. The owner may want them otherwis
 - While recording, a track whose feed is idle is shorter than the others, until its next block or the next recovery.
 - If any file or pipe fails, all the feeds stop and `record` exits with 1. The next `record` or `recover` levels the tracks.
 - If a sync fails while late blocks or a repair's zeros fill a gap before a track's last sound, the command replaces that track with a copy before it exits, since the disk might otherwise lose what's sent there again. That takes the time and the room of the whole track. If the copy fails too, the log asks the operator to make one.
-- After a signal, the recorder reads its pipes for 200 ms more, and stores that too. A feed that writes later gets a broken pipe.
+- After a signal, the recorder reads its pipes, or the files in their place, for 200 ms more, and stores that too. A feed that writes later gets a broken pipe.
 - A regular file in place of a pipe is read once. If there are only such files, `record` ends when they do.
 - No crash removes a file, so a missing track, ledger or markers.txt is an error. To go on without one, put an empty file there.
 - `init` only uses a folder that's missing or empty.

@@ -70,7 +70,8 @@ fn read_all(path: Path, put: fn(take Piece) -> Bool) {
   // As far as the feed knows, what's still in the pipe has been delivered.
   var leftovers = List<Piece>(), size = 0
   tasks.uncanceled(last_call, () => {
-    while source.is_pipe and size < max_pipe_bytes and source.next() is some(piece) {
+    while size < max_pipe_bytes and source.next() is some(piece) {
+      if piece is :hang_up and not source.is_pipe { break }
       if piece is :bytes(bytes) { size += bytes.size }
       leftovers.push(piece)
     }

@@ -326,6 +326,19 @@ test "whatever fails while recording, old sound stays, and the rest can be sent 
   })
 }
 
+test "a signal that comes before the first read loses nothing that was waiting" {
+  with_match(() => {
+    feed_blocks([0, 2], [0])
+    set_feed("markers", "0.1 0 2\n")
+    expect run_command("record m").exit_code == 0
+
+    feed_blocks([1, 3, 5], [2, 3])
+    set_feed("markers", "0.2 4 8\n")
+    outcome = simulate(replay: "sigterm(write, 6), order(40721836)", () => run_command("record m"))
+    expect outcome.exit_code == 0 and ledger_of("en") == "####.#" and ledger_of("hi") == "#.##.."
+  })
+}
+
 test "whatever fails during recovery, running it again gives the same match" {
   set_time_limit(300s)
   with_match(() => {
@@ -433,12 +446,7 @@ test "whatever fails while recording full-size blocks, those that are sent again
     power_loss()
     marks = ledger_of("en")
     expect marks.get(0) == '#' and marks.get(2) == '#' and not marks.has('?')
-
-    // After a signal the recorder exits with 0 too, and then says where it broke off.
-    if outcome.exit_code == 0 and not outcome.stderr.contains("skipped the last") {
-      expect marks == "###.#"
-    }
-
+    if outcome.exit_code == 0 { expect marks == "###.#" }
     expect letters_heard().bytes
       == List.filled_by(marks.size, block => if marks[block] == '#' { "abcde"[block] } else { '.' })
 

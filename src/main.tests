@@ -525,7 +525,7 @@ test "whatever fails while a gap is repaired, a block that's then sent into it i
 test "a kill right after a failed sync can still lose that block, and the loss is then reported" {
   with_full_size_match(() => {
     record_with_withdrawn_gap()
-    faults = "error(Disk.sync_yielding, 5, failed(other)), crash(Disk.open, 6), "
+    faults = "error(Disk.sync_yielding, 5, failed(other)), crash(Disk.open, 7), "
       + "late_power_loss(after_failed_sync, 1)"
     _ = simulate(replay: faults, () => run_command("recover m"))
 

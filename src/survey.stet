@@ -83,6 +83,16 @@ pub fn of_all(folder: Folder, depth: Depth) -> List<Survey> {
     }
   }
 
+  claim every contents: List<u8> {
+    if succeeds {
+      every found in result {
+        if io.holds(folder.ledger(found.language).display(), contents) {
+          found.entries == ledger.decode(contents)
+        }
+      }
+    }
+  }
+
   cores.map(folder.languages, language => survey(folder, language, depth))
 }
 
@@ -92,9 +102,9 @@ fn survey(folder: Folder, language: Str, depth: Depth) -> Survey {
   claim if succeeds { result.language == language and result.depth == depth }
 
   // The entries are those of this language's ledger.
-  claim if succeeds {
-    any io.read(path, _) returned bytes {
-      path.display() == folder.ledger(language).display() and result.entries == ledger.decode(bytes)
+  claim every contents: List<u8> {
+    if succeeds and io.holds(folder.ledger(language).display(), contents) {
+      result.entries == ledger.decode(contents)
     }
   }
 
@@ -105,7 +115,7 @@ fn survey(folder: Folder, language: Str, depth: Depth) -> Survey {
     }
   }
 
-  entries = ledger.decode(io.read(folder.ledger(language)))
+  entries = ledger.decode(read_once(folder.ledger(language)))
   file = io.open(folder.track(language))
   block_bytes = folder.format.block_bytes()
   sample_bytes = max(file.size() - wav.header_size, 0)
@@ -135,6 +145,17 @@ fn survey(folder: Folder, language: Str, depth: Depth) -> Survey {
   }
 
   Survey { language, depth, entries, findings }
+}
+
+// `io.read` gives up on a file that keeps changing in place, as a ledger does while a gap is being
+// filled. A mix of its old and new lines will do, since each stands alone.
+fn read_once(path: Path) -> List<u8> {
+  claim every contents: List<u8> {
+    if succeeds and io.holds(path.display(), contents) { result == contents }
+  }
+
+  file = io.open(path)
+  file.read_exact(0, file.size()) else fail file.error(:changed)
 }
 
 // Returns the blocks that were stored as sound, and no longer verify.

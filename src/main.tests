@@ -538,3 +538,19 @@ test "a kill right after a failed sync can still lose that block, and the loss i
     expect letters_heard() == "a.c" and ledger_of("en") == "#.#"
   })
 }
+
+test "a changed sample format is refused, and the sound is still there once it's put back" {
+  with_match(() => {
+    feed_blocks([0, 1], [0, 1])
+    expect run_command("record m").exit_code == 0
+
+    settings = read_file("m/match.json") else panic("init saves its settings")
+    write_file("m/match.json", settings.replace(`"block_samples": 2`, `"block_samples": 3`))
+    outcome = run_command(each("recover m", "record m", "clips m"))
+
+    write_file("m/match.json", settings)
+    expect run_command("recover m").exit_code == 0
+    expect samples_of("en") == "en:0en:1" and samples_of("hi") == "hi:0hi:1"
+    expect outcome == refusal("m/match.json: the sample format has changed since init")
+  })
+}

@@ -192,3 +192,16 @@ test "a full repair destroys nothing: what it takes out can be put back from unv
     expect shown(rebuilt[..original.size]) == shown(original)
   }
 }
+
+test "whichever bit of the settings is flipped, a repair leaves good tracks as they are" {
+  _ = recover(unequal_match(), 0, :full)
+  at = each(0..io.read("m/match.json").size)
+  bit = each(0..8)
+  Fs.files["m/match.json"][at] ^= u8(1 << bit)
+  before = copy Fs.files
+
+  // Most changes are refused. One to the match's last hour does no harm.
+  opened = folder.open("m") catch _ { return }
+  _ = recover(opened, 0, each(Depth.quick, Depth.full)) catch io.Error { reason: :missing, .. } {}
+  expect Fs.files == before
+}

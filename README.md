@@ -65,7 +65,7 @@ clip runs from the sample START to just before END.
 | LANGUAGE.ledger | A line for each block: `sound` and its checksum, or `silence` |
 | markers.txt | The markers, each with a checksum |
 | unverified/ | What recovery couldn't verify and took out. en.57.raw is raw samples from block 57 on |
-| match.json | The languages and the sample format. Don't edit it |
+| match.json | The languages and the sample format. Don't edit it: a format that no longer matches its checksum is refused |
 
 Sound is *verified* if it matches its line in the ledger, which is only written once the samples are
 on the disk. So that it can restart at once, `record` trusts the ledger wherever the file is long

@@ -1,4 +1,5 @@
 // A match's folder: its settings, and where each of its files is.
+import crc
 import error
 import file_details
 import io
@@ -16,14 +17,27 @@ fn is_language(name: Str) -> Bool {
     and name.bytes.all(byte => byte is 'a'..='z' | '0'..='9' | '-')
 }
 
-pub data Settings { languages: List<Language>, format: Format }
+pub data Settings {
+  languages: List<Language>,
+  format: Format,
+  format_checksum: u32? = none,  // `create` adds this, but older matches have none
+}
 
 pub Settings is Json { is_saved = true }
+
+// Under another format no block would verify, and a recovery would silence the whole match. The
+// match's length is left out, since changing that moves no sample.
+fn checksum(format: Format) -> u32 {
+  crc.crc32(0, "{format.rate} {format.channels} {format.bits} {format.block_samples}")
+}
 
 // Returns why a match can't be recorded with these settings, if it can't.
 fn Settings.problem(self) -> LogLine? {
   if @languages.is_empty() { return "a match needs at least one language" }
   if Set.of(@languages).size < @languages.size { return "a language is named twice" }
+  if @format_checksum is some(saved) and saved != checksum(@format) {
+    return "the sample format has changed since init"
+  }
 
   // WAV would want a byte of padding after an odd number of bytes.
   if @format.block_bytes() % 2 != 0 { return "a block has to be an even number of bytes" }
@@ -49,7 +63,8 @@ pub fn create(top: Path, settings: Settings) {
   folder.make_pipes()
 
   // This comes last, so a folder that has settings has all its other files.
-  io.save_new("{top}/match.json", json.pretty(json.encode(settings)) + "\n")
+  saved = Settings { ..settings, format_checksum: checksum(settings.format) }
+  io.save_new("{top}/match.json", json.pretty(json.encode(saved)) + "\n")
 }
 
 pub fn open(top: Path) -> Folder {

@@ -551,6 +551,16 @@ test "a changed sample format is refused, and the sound is still there once it's
     write_file("m/match.json", settings)
     expect run_command("recover m").exit_code == 0
     expect samples_of("en") == "en:0en:1" and samples_of("hi") == "hi:0hi:1"
-    expect outcome == refusal("m/match.json: the sample format has changed since init")
+    expect outcome == refusal(`"m/match.json": the sample format has changed since init`)
+  })
+}
+
+test "saved settings are read, with their checksum or from before they had one" {
+  with_match(() => {
+    format = `{"rate": 48000, "channels": 1, "bits": 16, "block_samples": 2, "max_hours": 168}`
+    checksum = each(`, "format_checksum": 3374629262`, "")
+    write_file("m/match.json", concat([`{"languages": ["en"], "format": `, format, checksum, "}"]))
+    feed_blocks([0], [])
+    expect run_command("record m").exit_code == 0 and samples_of("en") == "en:0"
   })
 }

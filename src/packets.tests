@@ -48,3 +48,9 @@ test "every whole packet is found, however the stream is split" (
   expect found == expected
   expect found.size * 20 + skipped_bytes + decoder.pending_bytes() == stream.size
 }
+
+test "a packet that lacks only a last B doesn't swallow the next one" {
+  var decoder = Decoder.new(4)
+  _ = decoder.add(encode(0, "aaaB")[..19])
+  expect decoder.add(encode(1, "bbbb")).packets.map(packet => packet.number) == [0, 1]
+}

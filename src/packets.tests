@@ -54,3 +54,35 @@ test "a packet that lacks only a last B doesn't swallow the next one" {
   _ = decoder.add(encode(0, "aaaB")[..19])
   expect decoder.add(encode(1, "bbbb")).packets.map(packet => packet.number) == [0, 1]
 }
+
+type Few = Int where 0 <= it <= 4
+
+// Each packet ends with `echo` bytes that look like the start of the next, and lacks its last few.
+test "a packet is found wherever the stream has one, even if it overlaps another" (
+  sent: List<(Few, Few)>,
+  read_size: ReadSize,
+) {
+  var stream = List<u8>()
+  for number, (echo, missing) in sent {
+    stream.extend(encode(u64(number), "....BLOK"[echo..echo + 4])[..20 - missing])
+  }
+
+  var expected = List<Packet>(), in_packets = Set<Int>()
+  for at in 0..stream.size {
+    bytes = stream.slice(at, at + 20) else break
+    if bytes.le64(8) is some(number) and bytes == encode(number, bytes[16..]) {
+      expected.push(Packet { number, samples: bytes[16..] })
+      for covered in at..(at + 20) { _ = in_packets.add(covered) }
+    }
+  }
+
+  var decoder = Decoder.new(4), found = List<Packet>(), skipped_bytes = 0
+  for piece in stream.chunks(read_size) {
+    decoded = decoder.add(piece)
+    found.extend(decoded.packets)
+    skipped_bytes += decoded.skipped_bytes
+  }
+
+  expect found == expected
+  expect in_packets.size + skipped_bytes + decoder.pending_bytes() == stream.size
+}

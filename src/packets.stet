@@ -17,14 +17,18 @@ pub fn encode(number: u64, samples: [u8]) -> List<u8> {
 }
 
 // Finds the packets in a stream that may start, stop or be damaged anywhere.
-pub type Decoder { pub readonly block_bytes: Size, pending: List<u8> = [] }
+pub type Decoder {
+  pub readonly block_bytes: Size,
+  pending: List<u8> = [],
+  used: Size = 0,  // how many of the pending bytes are the end of the last packet
+}
 
 pub data Decoded { packets: List<Packet> = [], skipped_bytes: Int = 0 }
 
 pub fn Decoder.new(block_bytes: Size) -> Decoder { Decoder { block_bytes } }
 
 // The number of bytes that are waiting for the rest of their packet.
-pub fn Decoder.pending_bytes(self) -> Int { @pending.size }
+pub fn Decoder.pending_bytes(self) -> Int { @pending.size - @used }
 
 // Takes the stream's next bytes, and returns the packets that they complete.
 pub fn Decoder.add(edit self, bytes: [u8]) -> Decoded {
@@ -36,10 +40,13 @@ pub fn Decoder.add(edit self, bytes: [u8]) -> Decoded {
   while @pending.slice(at, at + packet_size) is some(candidate) {
     if parse(candidate) is some(packet) {
       decoded.packets.push(packet)
-      at += packet_size
+
+      // If its feed died just short of the end, the next packet's start may have completed it.
+      @used = magic.size
+      at += packet_size - @used
     } else {
       // A feed may have died partway through a packet, so the next one can start at any byte.
-      decoded.skipped_bytes += 1
+      if @used > 0 { @used -= 1 } else { decoded.skipped_bytes += 1 }
       at += 1
     }
   }

@@ -44,3 +44,12 @@ recorder = Recorder("m")
 assert recorder.restart == 200
 send("m", "ta", packets("ta", [200]))
 assert recorder.stop(signal.SIGINT) == "stopped at block 201\n"
+
+# A file that takes a pipe's place during the recording is read once, like one that was there first.
+recorder = Recorder("m")
+with open("m/pipes/en", "wb"):
+    os.remove("m/pipes/en")
+    send("m", "en", packets("en", [201]))
+wait_until(lambda: 201 in stored_blocks("m", "en"))
+log = recorder.stop()
+assert log == "stopped at block 202\n", log[:200]

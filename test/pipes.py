@@ -53,3 +53,27 @@ with open("m/pipes/en", "wb"):
 wait_until(lambda: 201 in stored_blocks("m", "en"))
 log = recorder.stop()
 assert log == "stopped at block 202\n", log[:200]
+
+
+def is_idle(process):
+    def ticks():
+        with open(f"/proc/{process.pid}/stat") as stat:
+            return stat.read().split()[13:15]
+
+    before = ticks()
+    time.sleep(0.2)
+    return ticks() == before
+
+
+# Whatever takes a pipe's place, the recorder comes to rest, and the other feeds go on.
+for name in ["hi", "markers"]:
+    for at, make in enumerate([os.mkfifo, os.mknod, lambda path: os.symlink(os.devnull, path)]):
+        match = f"{name}-{at}"
+        run("init", match, "en", "hi")
+        recorder = Recorder(match)
+        with open(f"{match}/pipes/{name}", "wb") as pipe:
+            os.remove(pipe.name)
+            make(pipe.name)
+        assert any(is_idle(recorder.process) for _ in range(25)), match
+        send(match, "en", packets("en", [0]))
+        assert recorder.stop() == "stopped at block 1\n"

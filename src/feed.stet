@@ -17,6 +17,10 @@ type Piece = bytes(List<u8>) | hang_up
 
 type Source { path: Path, is_pipe: Bool, reader: io.Reader }
 
+fn Source.open(path: Path) -> Source {
+  Source { path, is_pipe: io.stat(path)?.kind == :pipe, reader: io.reader(path) }
+}
+
 // Passes all that arrives at `path` to `store`, until the task is canceled. Writers may come and
 // go, and `store` is told when one has hung up after the bytes that it's given. A regular file in
 // place of the pipe is read once, to its end.
@@ -61,17 +65,15 @@ fn pass_on<E>(batch: [Piece], store: fn([u8], Bool) fails E) {
 
 // `put` returns false once storing has failed.
 fn read_all(path: Path, put: fn(take Piece) -> Bool) {
-  var source = Source { path, is_pipe: io.stat(path)?.kind == :pipe, reader: io.reader(path) }
+  var source = Source.open(path)
   while not tasks.is_canceled() and source.next() is some(piece) {
-    is_last = piece is :hang_up and not source.is_pipe
-    if not put(piece) or is_last { return }
+    if not put(piece) { return }
   }
 
   // As far as the feed knows, what's still in the pipe has been delivered.
   var leftovers = List<Piece>(), size = 0
   tasks.uncanceled(last_call, () => {
     while size < max_pipe_bytes and source.next() is some(piece) {
-      if piece is :hang_up and not source.is_pipe { break }
       if piece is :bytes(bytes) { size += bytes.size }
       leftovers.push(piece)
     }
@@ -83,7 +85,8 @@ fn read_all(path: Path, put: fn(take Piece) -> Bool) {
   }
 }
 
-// Waits for the next piece. Returns none if the task is canceled or out of time.
+// Waits for the next piece. Returns none at a file's end, or if the task is canceled or out of
+// time.
 fn Source.next(edit self) -> Piece? {
   chunk = @reader.next() catch e {
     if tasks.is_canceled() and e.reason is :canceled | :busy { return none }
@@ -91,8 +94,9 @@ fn Source.next(edit self) -> Piece? {
   }
 
   if take chunk is some(bytes) { return :bytes(bytes) }
+  if not @is_pipe { return none }
 
   // The new reader opens before the old one closes, so the next writer never finds the pipe closed.
-  if @is_pipe { @reader = io.reader(@path) }
+  self = Source.open(@path)
   :hang_up
 }

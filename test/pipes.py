@@ -65,15 +65,24 @@ def is_idle(process):
     return ticks() == before
 
 
-# Whatever takes a pipe's place, the recorder comes to rest, and the other feeds go on.
+def replace_pipe(match, name, make):
+    run("init", match, "en", "hi")
+    recorder = Recorder(match)
+    with open(f"{match}/pipes/{name}", "wb") as pipe:
+        os.remove(pipe.name)
+        make(pipe.name)
+    return recorder
+
+
 for name in ["hi", "markers"]:
-    for at, make in enumerate([os.mkfifo, os.mknod, lambda path: os.symlink(os.devnull, path)]):
-        match = f"{name}-{at}"
-        run("init", match, "en", "hi")
-        recorder = Recorder(match)
-        with open(f"{match}/pipes/{name}", "wb") as pipe:
-            os.remove(pipe.name)
-            make(pipe.name)
+    # If a new pipe or a file takes a pipe's place, the recorder comes to rest and the others go on.
+    for make in [os.mkfifo, os.mknod]:
+        match = f"{name}-{make.__name__}"
+        recorder = replace_pipe(match, name, make)
         assert any(is_idle(recorder.process) for _ in range(25)), match
         send(match, "en", packets("en", [0]))
         assert recorder.stop() == "stopped at block 1\n"
+
+    # A link that leaves the match's folder is a failure.
+    recorder = replace_pipe(f"{name}-link", name, lambda path: os.symlink(os.devnull, path))
+    assert recorder.process.wait(60) == 1 and "access is denied" in recorder.process.stderr.read()

@@ -527,7 +527,8 @@ test "a kill right after a failed sync can still lose that block, and the loss i
     record_with_withdrawn_gap()
     faults = "error(Disk.sync_yielding, 5, failed(other)), crash(Disk.open, 7), "
       + "late_power_loss(after_failed_sync, 1)"
-    _ = simulate(replay: faults, () => run_command("recover m"))
+    outcome = simulate(replay: faults, () => run_command("recover m"))
+    expect outcome.stderr.contains("replace the track with a copy")
 
     feed_letters(" b")
     set_feed("markers", "0.1 4800 9600\n")

@@ -422,11 +422,10 @@ fn letters_heard() -> Text {
 }
 
 // After a failed sync the program copies the track. If a second fault stops it, the operator has
-// to.
+// to, and has only the log to go by.
 fn copy_track_if_owed(outcome: CommandResult) {
-  was_killed = outcome.exit_code is not 0 | 1
-  has_failed_sync = main_host().edit_disk(disk => disk.has_lost_writes())
-  if outcome.stderr.contains("replace the track with a copy") or (was_killed and has_failed_sync) {
+  if outcome.stderr.contains("replace the track with a copy")
+      and not outcome.stderr.contains("the copy is made") {
     main_host().run_function(() => io.copy_file("m/en.wav", "m/en.wav") catch e { panic("{e}") })
   }
 }

@@ -260,6 +260,9 @@ pub fn replace_with_copy(path: Path) {
   claim never uses files except [io.copy_file]
   claim before io.copy_file(from, to, _) { from.display() == to.display() }
 
+  // Nothing can be said after a kill, so the operator hears of the copy before it starts.
+  claim before io.copy_file(_, _, _) { Log.line called }
+
   io.copy_file(path, path) catch e {
     Log.line("replace the track with a copy of itself before recording again: {e}")
   }

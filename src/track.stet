@@ -263,9 +263,14 @@ pub fn replace_with_copy(path: Path) {
   // Nothing can be said after a kill, so the operator hears of the copy before it starts.
   claim before io.copy_file(_, _, _) { Log.line called }
 
+  Log.line("{path.display()}: a sync failed, so the track is being copied")
+  Log.line("replace the track with a copy of itself before recording again, unless this finishes")
   io.copy_file(path, path) catch e {
-    Log.line("replace the track with a copy of itself before recording again: {e}")
+    Log.line("the copy failed: {e}")
+    return
   }
+
+  Log.line("{path.display()}: the copy is made")
 }
 
 fn Track.sync_samples(self, blocks: [Block]) {

@@ -79,6 +79,9 @@ pub fn open(top: Path) -> Folder {
 
 // Keeps other writers out. The system releases the lock however this process ends.
 pub fn Folder.lock(self) -> io.Lock {
+  claim never uses files except [io.lock]
+  claim before io.lock(_, _, is_shared) { not is_shared }
+
   io.lock("{@top}/", 0s) catch io.Error { reason: :busy, .. } {
     fail error.other("another recorder or recovery is using {@top.display()}")
   }
@@ -109,6 +112,11 @@ fn make_pipe(path: Path) {
 
 // Returns a name that's still free, for bytes that recovery is about to take out of the match.
 pub fn Folder.new_unverified_file(self, stem: Str) -> Path {
+  claim never uses files except [files.read, io.make_folders]
+  claim if succeeds {
+    last io.exists(path) returned false and path.display() == result.display()
+  }
+
   io.make_folders("{@top}/unverified")
   var name = "{stem}.raw", attempt = 1
   while io.exists("{@top}/unverified/{name}") {

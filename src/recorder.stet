@@ -6,6 +6,7 @@ import ./feed
 import ./folder { Folder, Language }
 import ./markers { Marker }
 import ./packets
+import ./timeline { Format }
 import ./track { Track }
 
 // Records until the task is canceled. If a file fails, every feed stores what it has and stops. The
@@ -22,20 +23,39 @@ type MarkerFile { file: io.File, known: Set<Marker> }
 
 fn MarkerFile.open(folder: Folder) -> MarkerFile {
   claim never uses files except [files.read, io.open_to_write]
+  claim if succeeds {
+    result.file.name == folder.markers().display()
+      and any io.File.read_all(opened, _) returned bytes {
+        opened.name == result.file.name
+          and every marker in result.known { markers.decode(bytes).markers.has(marker) }
+      }
+  }
 
   file = io.open_to_write(folder.markers(), create: false)
   known = Set.of(markers.decode(file.read_all()).markers)
   MarkerFile { file, known }
 }
 
-// Saves the markers that are new, unless they end after the sample `match_end`.
-fn MarkerFile.add(edit self, arrived: [Marker], match_end: Int) {
+// Saves the markers that are new, unless they end after the match does.
+fn MarkerFile.add(edit self, arrived: [Marker], format: Format) {
   claim every marker in arrived {
-    if succeeds and marker.end <= match_end and not (old @known).has(marker) {
+    if succeeds
+        and marker.end <= format.max_blocks() * format.block_samples
+        and not (old @known).has(marker) {
       any append_markers(_, saved) returned _ { saved.has(marker) }
     }
   }
 
+  // A marker only comes to count as a repeat by being saved.
+  claim every marker in @known {
+    if succeeds and not (old @known).has(marker) {
+      any append_markers(_, saved) returned _ { saved.has(marker) }
+    }
+  }
+
+  claim before append_markers(file, _) { file.name == old @file.name }
+
+  match_end = format.max_blocks() * format.block_samples
   var fresh = List<Marker>()
   for done, marker in arrived {
     invariant every seen in @known { (old @known).has(seen) or fresh.has(seen) }
@@ -72,7 +92,7 @@ fn record_markers(folder: Folder) {
       Log.line("markers: refused {line}: not a whole `BALL START END` line")
     }
 
-    saved.add(decoded.markers, folder.format.max_blocks() * folder.format.block_samples)
+    saved.add(decoded.markers, folder.format)
   })
 }
 

@@ -80,8 +80,21 @@ pub fn recover(folder: Folder, at_least: Size, depth: Depth) -> Recovered {
   Recovered { restart, surveys, markers: saved.markers }
 }
 
+spec fn is_spare(path: Path) -> Bool {
+  any Folder.new_unverified_file(_, _) returned spare { spare.display() == path.display() }
+}
+
 // The file is always a new copy, for the same reason as a ledger is.
 fn mend_markers(folder: Folder, saved: markers.Saved) {
+  // Wherever it stops, the file has every good marker, and no other file has been replaced.
+  claim never uses files except [Folder.new_unverified_file, io.save]
+  claim before io.save(path, bytes, durable) {
+    is_spare(path)
+      or (durable
+        and path.display() == folder.markers().display()
+        and bytes == markers.encode(saved.markers).bytes)
+  }
+
   claim if succeeds {
     last io.save(path, bytes, durable) returned _
       and durable
@@ -101,6 +114,9 @@ fn mend_markers(folder: Folder, saved: markers.Saved) {
 // Samples that can't be verified may still be worth hearing, so they're copied before they're
 // silenced.
 fn set_aside_unverified(folder: Folder, found: Survey) {
+  claim never uses files except [files.read, Folder.new_unverified_file, io.save_with]
+  claim before io.save_with(path) { is_spare(path) }
+
   file = io.open(folder.track(found.language))
   for run in repair.runs_where(found.findings.size, block => found.findings[block] is :unverified) {
     start = wav.offset(folder.format, run.first)
@@ -208,6 +224,14 @@ fn mend(folder: Folder, found: Survey, restart: Size) {
   }
 
   claim before io.save(_, _, _) { is_all_synced() }
+
+  // Inserted zeros never sit under a lost block's entry, where they could pass for a quiet feed's.
+  claim before io.File.resize(_, size) {
+    size == wav.offset(folder.format, repair.sound_end(found.findings))
+      or (last io.save(_, bytes, durable) returned _
+        and durable
+        and ledger.spells(bytes, repair.repaired_entries(found.findings, restart)))
+  }
 
   format = folder.format
   file = io.open_to_write(folder.track(found.language), create: false)

@@ -22,6 +22,9 @@ pub fn repairs(format: Format, restart: Size, surveys: [Survey]) -> Text {
 // Returns a table with a row for each ball, and a column for each language.
 pub fn balls(format: Format, markers: [Marker], surveys: [Survey]) -> Text {
   proved require every found in surveys { found.depth != :quick }
+  claim any unicode.format_table(rows, _) returned text {
+    text == result and rows.size > 0 and tells_all(rows[1..], format, markers, surveys)
+  }
 
   heading: List<Text> = ["ball", "start", "end"]
   var rows: List<List<Text>> = [heading + surveys.map(found => found.language)]
@@ -41,15 +44,24 @@ spec fn tells(row: [Text], format: Format, marker: Marker, surveys: [Survey]) ->
     }
 }
 
+// Whether there's a true row for each ball, and no other row.
+spec fn tells_all(
+  rows: [List<Text>],
+  format: Format,
+  markers: [Marker],
+  surveys: [Survey],
+) -> Bool {
+  (every marker in markers {
+    any row in rows { tells(row, format, marker, surveys) }
+  })
+    and every row in rows {
+      any marker in markers { tells(row, format, marker, surveys) }
+    }
+}
+
 fn ball_rows(format: Format, markers: [Marker], surveys: [Survey]) -> List<List<Text>> {
   proved require every found in surveys { found.depth != :quick }
-  claim every marker in markers {
-    any row in result { tells(row, format, marker, surveys) }
-  }
-
-  claim every row in result {
-    any marker in markers { tells(row, format, marker, surveys) }
-  }
+  claim tells_all(result, format, markers, surveys)
 
   clips.clips(markers, surveys, format.block_samples).map(clip => {
     marker: List<Text> = [clip.marker.ball, "{clip.marker.start}", "{clip.marker.end}"]

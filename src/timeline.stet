@@ -25,4 +25,8 @@ pub fn Format.sample_bytes(self) -> Int { @channels * (@bits / 8) }
 pub fn Format.block_bytes(self) -> Int { @block_samples * @sample_bytes() }
 
 // The number of blocks that the match has room for.
-pub fn Format.max_blocks(self) -> Int { @max_hours * 3600 * @rate / @block_samples }
+pub fn Format.max_blocks(self) -> Int {
+  claim result * @block_samples <= @max_hours * 3600 * @rate < (result + 1) * @block_samples
+
+  @max_hours * 3600 * @rate / @block_samples
+}

@@ -198,6 +198,17 @@ pub fn Track.store(edit self, take arrived: List<Packet>) -> Refused {
   claim before Track.declare(_, _) { is_all_synced() }
   claim if succeeds { is_all_synced() }
 
+  // Nothing is written outside those steps, or after the last of them.
+  claim never uses files except [Track.withdraw_silence, Track.write_blocks, Track.declare]
+  claim before Track.withdraw_silence(_, _) { Track.declare never called }
+  claim before Track.write_blocks(_, _, _) { Track.declare never called }
+  claim Track.declare.calls.size <= 1
+
+  // No header hides a block from a player, even when a late block is the only one stored.
+  claim before Track.write_blocks(_, blocks, length) {
+    length >= entries.size and every block in blocks { block.number < length }
+  }
+
   (blocks, refused) = admit(@entries, @format.max_blocks(), arrived)
   last = blocks.map(block => block.number).max() else return refused
 
@@ -209,6 +220,10 @@ pub fn Track.store(edit self, take arrived: List<Packet>) -> Refused {
 
 // A restart trusts the ledger's silence, so a block stops being silence before samples go into it.
 fn Track.withdraw_silence(self, blocks: [Block]) {
+  claim before io.File.write_at(file, _, bytes) {
+    file.name == @ledger_file.name and ledger.spells(bytes, [:unknown])
+  }
+
   claim if succeeds { is_all_synced() }
   claim every block in blocks {
     if succeeds and block.number < @entries.size {
@@ -238,6 +253,10 @@ spec fn Track.has_written(self, number: Int, samples: [u8]) -> Bool {
 
 // Writes the samples, and the header of a track that has `length` blocks.
 fn Track.write_blocks(self, blocks: [Block], length: Size) {
+  claim before io.File.write_at(file, at, bytes) {
+    file.name == @file.name and (at >= 4096 or bytes == wav.header(@format, length))
+  }
+
   claim if succeeds {
     is_all_synced() and every block in blocks { @has_written(block.number, block.samples) }
   }

@@ -7,8 +7,12 @@ SPEC.md is a brief, so these were decided here. The owner may want them otherwis
 - **What is a ball's clip?** Its marker gives both ends, as sample positions. The other reading, from one marker to the next, would let a lost marker change its neighbor's clip.
 - **Where is the restart point?** At the furthest block that any ledger or marker reaches, or later if the operator says so.
 - **May sound replace inserted silence?** Yes. A feed that lagged, or that sends again what a crash lost, would otherwise lose good sound because another track ran longer.
-- **Should `record` check every sample before it starts?** It doesn't, since live sound would be lost while it read days of it. So sound that has rotted on the disk can only be sent again after a `recover`.
-- **Should every crash while a gap is being filled cost a copy of the track?** Only a failed sync does (see Other rules). If the program is also killed before that copy is made, and the operator doesn't make it, a block that's then sent into the gap verifies while it's in memory, and may be lost afterward. `clips` and `recover` then report it, and no other sound is harmed. The next run can't tell this from a plain kill, so closing it would make those restarts copy gigabytes, and fail on a disk without the room.
+- **Should `record` check every sample before it starts?** It doesn't, since live sound would be lost while it read days of it. So sound that has rotted on the disk can only be sent again after a `recover`. Until then a good copy is refused as a repeat. A middle way is to read a block whenever it's repeated, but then `record` could write over a block that's entered as sound, which is now proved impossible.
+- **Should every crash while a gap is being filled cost a copy of the track?** Only a failed sync does (see Other rules). If that copy fails or the program is killed, and the operator doesn't make it as the log asks, a block that's then sent into the gap verifies while it's in memory, and may be lost afterward. `clips` and `recover` then report it, and no other sound is harmed. The next run can't tell this from a plain kill, so closing it would make those restarts copy gigabytes, and fail on a disk without the room. A middle way is to leave a file that says that a copy is owed. That would cover all but a kill in the instant after the sync, and would hold up every feed while the next `record` made the copy.
+- **Should one language's failure stop the others?** It does. A failed write or a removed pipe ends `record`, so that it's noticed at once, and no language is recorded until it's restarted. It could instead go on with the rest.
+- **Should a block that can't be read become silence?** No, since the fault may pass and the sound be good. So one bad sector makes `recover` and `clips` fail for every language, until the track is replaced with a copy that can be read.
+- **Should `init` refuse very small blocks?** It doesn't, since what's too small depends on the machine (see README.md). With blocks of 1 ms, one mistaken marker near the end of the week makes every later `record` and `recover` need some 60 GB of memory for six languages. A lower `--max-hours` prevents that.
+- **Should a marker's line carry a checksum through the pipe?** It has none, so that `echo` can send it. But if a scorer dies partway through a line, and the next opens the pipe before the recorder has seen it close, their bytes join. The next marker is then refused, or saved wrongly, as when `14.` and `14.3` make the ball `14.14.3`. A line that's sent in one write is safe.
 
 ## Rules that must always hold
 1. The same sample position is the same match moment in every language.
@@ -17,7 +21,7 @@ SPEC.md is a brief, so these were decided here. The owner may want them otherwis
 4. After either repair, every track is as long as the others and has a true header, no marker points past the end, and each block is entered as sound or as silence.
    - After `recover`, whatever isn't verified sound is declared silence, and all zeros, whatever had damaged it.
    - After the repair that `record` makes as it starts and stops, the same holds for all that a crash or a failed write can leave. It doesn't read a whole block that's entered as sound, or one that's declared silence. If a bad disk or another program has changed one, it keeps its entry until `recover`, though damaged sound is never called complete.
-5. A ball whose marker was saved is always listed.
+5. A ball whose marker was saved is always listed, unless a bad disk or another program damages its line, which is logged.
 6. A crash during recovery does no harm: running it again gives the same tracks.
 7. Only one recorder or recovery changes a match at a time.
 
@@ -34,8 +38,9 @@ SPEC.md is a brief, so these were decided here. The owner may want them otherwis
 - A marker's line needs its newline, and with that can be 4,096 bytes long. Any other is logged and refused.
 - While recording, a track whose feed is idle is shorter than the others, until its next block or the next recovery.
 - If any file or pipe fails, all the feeds stop and `record` exits with 1. The next `record` or `recover` levels the tracks.
-- If a sync fails while late blocks or a repair's zeros fill a gap before a track's last sound, the command replaces that track with a copy before it exits, since the disk might otherwise lose what's sent there again. That takes the time and the room of the whole track. If the copy fails too, the log asks the operator to make one.
-- After a signal, the recorder reads its pipes, or the files in their place, for 200 ms more, and stores that too. A feed that writes later gets a broken pipe.
+- If a sync fails while late blocks or a repair's zeros fill a gap before a track's last sound, the command replaces that track with a copy before it exits, since the disk might otherwise lose what's sent there again. That takes the time and the room of the whole track. The log first asks the operator to make the copy if this one doesn't finish, and then says whether it did.
+- After a signal, the recorder reads its pipes, or the files in their place, for 200 ms or 1 MB more, and stores that too. What a feed writes after that last read is lost, and it gets a broken pipe once the pipe has closed.
 - A regular file in place of a pipe is read once. If there are only such files, `record` ends when they do.
 - No crash removes a file, so a missing track, ledger or markers.txt is an error. To go on without one, put an empty file there.
+- A match.json without a `format_checksum` is believed as it is.
 - `init` only uses a folder that's missing or empty.

@@ -56,7 +56,7 @@ DIR/pipes/LANGUAGE takes a packet for each block. Numbers and samples are little
 | one block | Signed samples, with the channels interleaved |
 
 DIR/pipes/markers takes a line for each ball, `BALL START END`. The ball's name is any word, and its
-clip runs from the sample START to just before END.
+clip runs from the sample START to just before END. Send each line in one write.
 
 ## The files
 | In DIR | What it holds |
@@ -70,9 +70,14 @@ clip runs from the sample START to just before END.
 Sound is *verified* if it matches its line in the ledger, which is only written once the samples are
 on the disk. So that it can restart at once, `record` trusts the ledger wherever the file is long
 enough. Damage from a bad disk or another program is found by `clips`, and repaired by `recover`.
+If a file can't be read at all, even in one place, both fail and change nothing.
 
 On four cores, with the files in the page cache, a seven-hour day in six languages (14.5 GB) was
 recorded in 40 seconds. After it, `record` restarted in about a second, and `recover` took under 10.
+
+A repair needs about 16 bytes of memory for each block of each language, including silence. For a
+week in six languages that's 0.6 GB. With blocks of 10 ms it's 6 GB, and a restart takes 15 seconds.
+So with small blocks, set `--max-hours` no higher than the match needs.
 
 ## What's proved
 The proofs are about the reads, writes and syncs that the program asks for. What a disk makes of
@@ -83,7 +88,7 @@ those in a crash is only tested.
   yet is stored, unless a file fails. It's one block long, and is written at the offset that its
   number gives, which is the same in every track. Its checksum goes on that block's line of the ledger.
 - Apart from those and the header, nothing is written into a track. No write reaches the samples or
-  the line of a block that the ledger has as sound.
+  the line of a block that the ledger has as sound, and no header leaves such a block out.
 - A block is only entered as sound once its samples have been written and synced.
 - Each new marker that's handed on to be saved, and ends within the match, is added to the end of
   the markers' file and synced, unless that fails.
@@ -95,7 +100,7 @@ those in a crash is only tested.
 
 **Repairing,** by `recover` or `record`
 - No cut or write reaches a byte that was found to be sound, and every ledger that's saved on the way
-  keeps that sound.
+  keeps that sound. What's set aside only goes to a name that was found to be free.
 - The restart point is the furthest of the ledgers' ends, the markers' ends and `--restart-at`.
 - A repair that succeeds has brought every language's track to that point and synced it, with a header
   that gives that length. Its ledger has the sound that was found, and calls every other block silence.
@@ -110,17 +115,18 @@ those in a crash is only tested.
 
 ## What's only tested
 - Reading the pipes, finding the packets and markers in them, and handing those on to be stored.
+- That a block's checksum covers its number and all of its samples. The proofs take it as given.
 - Which lines of markers.txt are good, and that a saved marker reads back.
 - That each command passes on its options, and that `record` makes the quick repair at both ends.
-- That each language has files and a pipe of its own.
+- That each language has files and a pipe of its own, and that a changed sample format is refused.
 - The sample format in a header, the report's headings, layout and list of silence, and printing it.
-- That unverified/ gets all that `recover` takes out, and that doing so changes no other file.
+- That unverified/ gets all that `recover` takes out.
 - That a recorder or a recovery keeps its lock until it ends, so that a second one is kept out, and
   that `clips` can run beside it.
 - Crashes, and that running a recovery again gives the same tracks. Recording and recovery run on a
   simulated disk, with tiny blocks and with full-size ones, and with kills, power cuts and failures at
   their file operations. That includes the copy of a track that's made after a failed sync (see
-  NOTES.md). The tests mostly try one fault at a time. A kill right after a failed sync can lose a
+  NOTES.md). The tests mostly try one fault at a time. A kill before that copy is made can lose a
   block that's sent again, which is an open question there. Real power cuts and failing disks haven't
   been tried.
 - Real pipes, signals, SIGKILL during six live feeds, and the last block of a week-long match, by the

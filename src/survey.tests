@@ -61,3 +61,9 @@ test "a quick survey reads no samples of a track that's in good repair" {
   _ = survey(folder, "en", :quick)
   expect Disk.read_at_yielding.calls[reads..].all(call => call.args.at < 4096)
 }
+
+test "a block that can't be read is a failure, and isn't taken for damage" {
+  folder = match_with_a_gap()
+  Disk.read_at_yielding.answer_next(:failed(:other))
+  expect survey(folder, "en", each(Depth.sound, Depth.full)) fails io.Error { path: "m/en.wav", .. }
+}

@@ -70,7 +70,7 @@ clip runs from the sample START to just before END. Send each line in one write.
 Sound is *verified* if it matches its line in the ledger, which is only written once the samples are
 on the disk. So that it can restart at once, `record` trusts the ledger wherever the file is long
 enough. Damage from a bad disk or another program is found by `clips`, and repaired by `recover`.
-If a file can't be read at all, even in one place, both fail and change nothing.
+If a block of sound can't be read at all, both fail and change nothing.
 
 On four cores, with the files in the page cache, a seven-hour day in six languages (14.5 GB) was
 recorded in 40 seconds. After it, `record` restarted in about a second, and `recover` took under 10.

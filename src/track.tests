@@ -60,3 +60,16 @@ test "a failed sync only costs a copy of the track if it was filling a gap" {
   expect Log.lines.any(line => line.starts_with("replace the track with a copy")) == fills_a_gap
   expect io.read("m/en.wav")[4100..4104] == "bbbb"
 }
+
+test "a block that can't be written doesn't cost those that arrived just before it" {
+  var track = open(new_match(), "en")
+  Disk.max_file_size = 4096 + 100 * 4
+  expect track.store([
+    packet(0, "aaaa"),
+    packet(1, "bbbb"),
+    packet(500, "XXXX"),
+    packet(2, "cccc"),
+  ]) fails io.Error { reason: :too_large, .. }
+  Disk.restart(each(0..5))
+  expect_track("aaaabbbb", "##")
+}

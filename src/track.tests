@@ -73,3 +73,40 @@ test "a block that can't be written doesn't cost those that arrived just before 
   Disk.restart(each(0..5))
   expect_track("aaaabbbb", "##")
 }
+
+type Place = Int where 0 <= it < 8
+type Room = Int where 0 <= it <= 8 * 4
+
+fn packets_for(places: [Place]) -> List<Packet> {
+  places.map(place => packet(u64(place), "en:{place}"))
+}
+
+test "wherever a track runs out of room, it keeps every block that came before" (
+  places: List<Place>,
+  room: Room,
+) {
+  var track = open(new_match(), "en")
+  Disk.max_file_size = 4096 + room
+  _ = track.store(packets_for(places)) catch _ {}
+
+  fitted = places[..places.find_where(place => place * 4 + 4 > room) else places.size]
+  marks = shown_ledger(io.read("m/en.ledger"))
+  for place in 0..8 { expect (marks.get(place) == '#') == fitted.has(place) }
+}
+
+test "whichever write stops halfway, the ledger only says what's true" (
+  earlier: List<Place>,
+  places: List<Place>,
+  changes_that_work: Place,
+) {
+  var track = open(new_match(), "en")
+  _ = track.store(packets_for(earlier))
+  Disk.failing_changes = [changes_that_work]
+  _ = track.store(packets_for(places)) catch _ {}
+
+  samples = shown(io.read("m/en.wav"))
+  for place, mark in shown_ledger(io.read("m/en.ledger")).bytes {
+    if mark == '?' { continue }
+    expect samples[place * 4..][..4] == if mark == '#' { "en:{place}" } else { "...." }
+  }
+}

@@ -38,6 +38,7 @@ SPEC.md is a brief, so these were decided here. The owner may want them otherwis
 - A marker's line needs its newline, and with that can be 4,096 bytes long. Any other is logged and refused.
 - While recording, a track whose feed is idle is shorter than the others, until its next block or the next recovery.
 - If any file or pipe fails, all the feeds stop and `record` exits with 1. The next `record` or `recover` levels the tracks.
+- If a block can't be written, those that arrived before it are still stored. The exception is blocks that arrive together and out of order, which are stored only up to the first that lies beyond both that block and the track's end.
 - If a sync fails while late blocks or a repair's zeros fill a gap before a track's last sound, the command replaces that track with a copy before it exits, since the disk might otherwise lose what's sent there again. That takes the time and the room of the whole track. The log first asks the operator to make the copy if this one doesn't finish, and then says whether it did.
 - After a signal, the recorder reads its pipes, or the files in their place, for 200 ms or 1 MB more, and stores that too. What a feed writes after that last read is lost, and it gets a broken pipe once the pipe has closed.
 - A regular file in place of a pipe is read once. If there are only such files, `record` ends when they do.

@@ -129,7 +129,8 @@ spec fn is_all_synced() -> Bool {
 }
 
 // Stores each packet at the place that its number gives, in any order. Blocks that are skipped
-// become declared silence. When this returns, all of that survives a power cut.
+// become declared silence. When this returns, all of that survives a power cut. If a block can't be
+// written, this fails once it has stored those that came before it.
 pub fn Track.store(edit self, take arrived: List<Packet>) -> Refused {
   proved require every packet in arrived { packet.samples.size == @format.block_bytes() }
   spec format = old @format
@@ -185,7 +186,7 @@ pub fn Track.store(edit self, take arrived: List<Packet>) -> Refused {
 
   // Each step is on the disk before the next begins: silence is withdrawn, the samples are written,
   // and they're entered as sound. That's why a restart can believe the ledger.
-  claim before Track.write_blocks(_, blocks, _) {
+  claim before Track.write_blocks(_, blocks) {
     is_all_synced() and every block in blocks {
       block.number >= entries.size or has_entered(old @ledger_file, block.number, :unknown)
     }
@@ -199,23 +200,49 @@ pub fn Track.store(edit self, take arrived: List<Packet>) -> Refused {
   claim if succeeds { is_all_synced() }
 
   // Nothing is written outside those steps, or after the last of them.
-  claim never uses files except [Track.withdraw_silence, Track.write_blocks, Track.declare]
+  claim never uses files except [
+    Track.withdraw_silence,
+    Track.write_blocks,
+    Track.sync_samples,
+    Track.declare,
+  ]
   claim before Track.withdraw_silence(_, _) { Track.declare never called }
-  claim before Track.write_blocks(_, _, _) { Track.declare never called }
+  claim before Track.write_blocks(_, _) { Track.declare never called }
+  claim before Track.sync_samples(_, _, _) { Track.declare never called }
   claim Track.declare.calls.size <= 1
 
   // No header hides a block from a player, even when a late block is the only one stored.
-  claim before Track.write_blocks(_, blocks, length) {
-    length >= entries.size and every block in blocks { block.number < length }
+  claim Track.sync_samples.calls.size <= 1
+  claim before Track.sync_samples(_, _, length) { length >= entries.size }
+  claim before Track.declare(_, blocks) {
+    any Track.sync_samples(_, _, length) returned _ {
+      every block in blocks { block.number < length }
+    }
   }
 
   (blocks, refused) = admit(@entries, @format.max_blocks(), arrived)
-  last = blocks.map(block => block.number).max() else return refused
+  if blocks.is_empty() { return refused }
 
   @withdraw_silence(blocks)
-  @write_blocks(blocks, max(@entries.size, last + 1))
-  @declare(blocks)
+  failed = @write_blocks(blocks)
+  count = if failed is some(write) { @count_to_keep(blocks, write.index) } else { blocks.size }
+  kept = blocks[..count]
+  if kept.map(block => block.number).max() is some(last) {
+    @sync_samples(blocks, max(@entries.size, last + 1))
+    @declare(kept)
+  }
+
+  if failed is some(write) { fail write.error }
   refused
+}
+
+// Returns how many of the blocks can still be entered. The one at `failed` may be partly written,
+// so the ledger can't grow past it, which would declare it silence.
+fn Track.count_to_keep(self, blocks: [Block], failed: Size) -> Size {
+  claim result <= failed
+
+  end = max(@entries.size, blocks[failed].number)
+  blocks[..failed].find_where(block => block.number >= end) else failed
 }
 
 // A restart trusts the ledger's silence, so a block stops being silence before samples go into it.
@@ -251,25 +278,25 @@ spec fn Track.has_written(self, number: Int, samples: [u8]) -> Bool {
   }
 }
 
-// Writes the samples, and the header of a track that has `length` blocks.
-fn Track.write_blocks(self, blocks: [Block], length: Size) {
-  claim before io.File.write_at(file, at, bytes) {
-    file.name == @file.name and (at >= 4096 or bytes == wav.header(@format, length))
+type FailedWrite { index: Size, error: io.Error }
+
+// Writes the samples of each block in turn, up to the first that fails.
+fn Track.write_blocks(self, blocks: [Block]) -> FailedWrite? {
+  claim before io.File.write_at(file, at, _) { file.name == @file.name and at >= 4096 }
+  claim every index, block in blocks {
+    if index < (result?.index else blocks.size) { @has_written(block.number, block.samples) }
   }
 
-  claim if succeeds {
-    is_all_synced() and every block in blocks { @has_written(block.number, block.samples) }
-  }
-
-  for done, block in blocks {
-    invariant every earlier in blocks[..done] { @has_written(earlier.number, earlier.samples) }
+  for index, block in blocks {
+    invariant every earlier in blocks[..index] { @has_written(earlier.number, earlier.samples) }
     invariant every io.File.write_at(file, _, _) returned _ { file.name == @file.name }
 
-    @file.write_at(wav.offset(@format, block.number), block.samples)
+    @file.write_at(wav.offset(@format, block.number), block.samples) catch error {
+      return FailedWrite { index, error }
+    }
   }
 
-  @file.write_at(0, wav.header(@format, length))
-  @sync_samples(blocks)
+  none
 }
 
 // If a sync fails, the space that the file had just gained may lose all that's ever written to it,
@@ -292,7 +319,13 @@ pub fn replace_with_copy(path: Path) {
   Log.line("{path.display()}: the copy is made")
 }
 
-fn Track.sync_samples(self, blocks: [Block]) {
+// Puts these blocks on the disk, with the header of a track that has `length` blocks.
+fn Track.sync_samples(self, blocks: [Block], length: Size) {
+  claim before io.File.write_at(file, at, bytes) {
+    file.name == @file.name and at == 0 and bytes == wav.header(@format, length)
+  }
+
+  @file.write_at(0, wav.header(@format, length))
   @file.sync() catch e {
     if @entries.find_last_where(entry => entry is :sound(_)) is some(last_sound)
         and blocks.any(block => block.number < last_sound) {

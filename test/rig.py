@@ -67,19 +67,37 @@ def wait_until(condition):
         time.sleep(0.01)
 
 
+def verdicts(match):
+    """What `clips` says of each ball, with a word for each language."""
+    rows = [line.split() for line in run("clips", match).splitlines()[1:]]
+    return {row[0]: row[3:] for row in rows}
+
+
+def check_tracks(match, length, **heard):
+    """Checks that each language has just these blocks as sound, and silence up to `length`."""
+    for language, numbers in heard.items():
+        expected = [sound(language, at) if at in numbers else SILENCE for at in range(length)]
+        assert stored_blocks(match, language) == set(numbers), (match, language)
+        assert blocks_of(match, language) == expected, (match, language)
+        assert os.path.getsize(f"{match}/{language}.wav") == 4096 + length * BLOCK_BYTES
+
+
 class Recorder:
     def __init__(self, match):
         self.process = subprocess.Popen([PROGRAM, "record", match], stderr=subprocess.PIPE, text=True)
         atexit.register(self.process.kill)
-        for line in self.process.stderr:
-            if line.startswith("recording from block"):
-                self.restart = int(line.split()[-1])
-                return
-        raise AssertionError("the recorder didn't start")
+        self.restart = int(self.wait_for("recording from block").split()[-1])
 
-    def stop(self, how=signal.SIGTERM):
+    def wait_for(self, start):
+        """Reads the log up to a line that starts this way, and returns that line."""
+        for line in self.process.stderr:
+            if line.startswith(start):
+                return line
+        raise AssertionError(f"the recorder ended without saying `{start}`")
+
+    def stop(self, how=signal.SIGTERM, code=0):
         """Returns the rest of its log."""
         self.process.send_signal(how)
         log = self.process.stderr.read()
-        assert self.process.wait() == (-how if how == signal.SIGKILL else 0), log
+        assert self.process.wait() == (-how if how == signal.SIGKILL else code), log
         return log

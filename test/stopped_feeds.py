@@ -1,0 +1,68 @@
+#!/usr/bin/env python3
+"""Makes one feed fail, and checks that the others are still recorded."""
+import resource
+
+from rig import *
+
+
+def start(match):
+    run("init", match, "en", "hi")
+    return Recorder(match)
+
+
+def remove_pipe(match, name, last_words=b""):
+    with open(f"{match}/pipes/{name}", "wb") as pipe:
+        pipe.write(last_words)
+        os.remove(pipe.name)
+
+
+def limit_files(recorder, size):
+    resource.prlimit(recorder.process.pid, resource.RLIMIT_FSIZE, (size, size))
+
+
+# A language's pipe is removed. The next recorder takes what that language missed.
+recorder = start("m")
+send("m", "en", packets("en", range(10)))
+remove_pipe("m", "hi", packets("hi", range(10)))
+recorder.wait_for("hi: stopped: ")
+send("m", "en", packets("en", range(10, 30)))
+send("m", "markers", b"0.1 0 48000\n0.2 48000 96000\n")
+recorder.stop(code=1)
+check_tracks("m", 30, en=range(30), hi=range(10))
+assert verdicts("m") == {"0.1": ["complete", "complete"], "0.2": ["complete", "-"]}
+
+recorder = Recorder("m")
+send("m", "hi", packets("hi", range(10, 20)))
+recorder.stop()
+assert verdicts("m")["0.2"] == ["complete", "complete"]
+
+# A track can't grow, and one program writes to both pipes.
+for match in ["signaled", "all-stopped"]:
+    recorder = start(match)
+    limit_files(recorder, 1_000_000)
+    with open(f"{match}/pipes/hi", "wb", 0) as hi, open(f"{match}/pipes/en", "wb", 0) as en:
+        hi.write(packets("hi", range(10)))
+        en.write(packets("en", range(10)))
+        wait_until(lambda: 9 in stored_blocks(match, "hi") & stored_blocks(match, "en"))
+        hi.write(packets("hi", [500]))
+        assert "hi.wav" in recorder.wait_for("hi: stopped: ")
+        for number in range(10, 100):
+            hi.write(packets("hi", [number]))
+            en.write(packets("en", [number]))
+
+        if match == "signaled":
+            recorder.stop(code=1)
+        else:
+            en.write(packets("en", [500]))
+            assert recorder.process.wait(60) == 1
+
+    check_tracks(match, 100, en=range(100), hi=range(10))
+
+# The markers' pipe is removed.
+recorder = start("unmarked")
+remove_pipe("unmarked", "markers", b"0.1 0 48000\n")
+recorder.wait_for("markers: stopped: ")
+for language in ["en", "hi"]:
+    send("unmarked", language, packets(language, range(10)))
+recorder.stop(code=1)
+assert verdicts("unmarked") == {"0.1": ["complete", "complete"]}

@@ -326,6 +326,39 @@ test "whatever fails while recording, old sound stays, and the rest can be sent 
   })
 }
 
+test "whichever call on a file fails, it costs at most one feed, which is named" {
+  set_time_limit(300s)
+  with_match(() => {
+    feed_blocks([0, 2], [0])
+    expect run_command("record m").exit_code == 0
+
+    feed_blocks([1, 3], [2, 3])
+    set_feed("markers", "0.1 0 2\n")
+    calls_that_work = each(0..=300)
+    main_host().edit_disk(disk => { disk.failing_calls = [calls_that_work] })
+    outcome = run_command("record m")
+    has_failed = main_host().edit_disk(disk => disk.failing_calls.pop() is none)
+    if calls_that_work == 300 { expect not has_failed }
+
+    if not outcome.stderr.contains("recording from block") {
+      expect outcome.exit_code == 1 and ledger_of("en") == "#.#" and ledger_of("hi") == "#.."
+      return
+    }
+
+    expect run_command("recover m").exit_code == 0
+    expect_in_step()
+    stopped = ["en", "hi", "markers"].filter(name => outcome.stderr.contains("\n{name}: stopped: "))
+    expect outcome.stderr.count(": stopped: ") <= 1
+    expect stopped.has("en") or ledger_of("en") == "####"
+    expect stopped.has("hi") or ledger_of("hi") == "#.##"
+    expect stopped.has("markers") or run_command("clips m").stdout.contains("complete  complete")
+    expect ledger_of("en")[0] == '#' and ledger_of("en")[2] == '#' and ledger_of("hi")[0] == '#'
+    if stopped is [name] {
+      expect outcome.exit_code == 1 and outcome.stderr.ends_with("feeds that failed: {name}\n")
+    }
+  })
+}
+
 test "a signal that comes before the first read loses nothing that was waiting" {
   with_match(() => {
     feed_blocks([0, 2], [0])

@@ -66,3 +66,62 @@ for language in ["en", "hi"]:
     send("unmarked", language, packets(language, range(10)))
 recorder.stop(code=1)
 assert verdicts("unmarked") == {"0.1": ["complete", "complete"]}
+
+
+def replace_pipe(match, name, make):
+    with open(f"{match}/pipes/{name}", "wb") as pipe:
+        os.remove(pipe.name)
+        make(pipe.name)
+
+
+def link_outside(match, name):
+    replace_pipe(match, name, lambda path: os.symlink(os.devnull, path))
+
+
+def put_folder(match, name):
+    replace_pipe(match, name, os.mkdir)
+
+
+def overfill(match, name):
+    long_markers = "".join(f"{ball:04000} 0 1\n" for ball in range(300)).encode()
+    send(match, name, long_markers if name == "markers" else packets(name, [500]))
+
+
+def item(name, number):
+    """A block, or the marker of a ball that lasts for that block."""
+    marker = f"ball-{number} {number * BLOCK_SAMPLES} {(number + 1) * BLOCK_SAMPLES}\n"
+    return marker.encode() if name == "markers" else packets(name, [number])
+
+
+# However any feed fails, a program that writes to every pipe loses nothing in the other feeds.
+FEEDS = ["en", "hi", "markers"]
+for broken in FEEDS:
+    for harm in [remove_pipe, link_outside, put_folder, overfill]:
+        match = f"{broken}-{harm.__name__}"
+        recorder = start(match)
+        limit_files(recorder, 1_000_000)
+        harm(match, broken)
+        recorder.wait_for(f"{broken}: stopped: ")
+
+        if harm != overfill:
+            # The operator puts the pipe back, which doesn't start its feed again.
+            path = f"{match}/pipes/{broken}"
+            if os.path.lexists(path):
+                os.rename(path, f"{path}.bad")
+            os.mkfifo(path)
+
+        # This is more than the pipe and the recorder's queue can hold.
+        send(match, broken, bytes(20 << 20))
+        for number in range(10):
+            for name in FEEDS:
+                send(match, name, item(name, number))
+
+        log = recorder.stop(code=1)
+        assert ": stopped: " not in log, log
+        assert log.endswith(f"stopped at block 10\ninstep: feeds that failed: {broken}\n"), log
+        heard = {name: [] if name == broken else range(10) for name in FEEDS}
+        check_tracks(match, 10, en=heard["en"], hi=heard["hi"])
+        assert {ball: row for ball, row in verdicts(match).items() if "ball" in ball} == {
+            f"ball-{number}": ["-" if name == broken else "complete" for name in ["en", "hi"]]
+            for number in heard["markers"]
+        }

@@ -9,7 +9,6 @@ SPEC.md is a brief, so these were decided here. The owner may want them otherwis
 - **May sound replace inserted silence?** Yes. A feed that lagged, or that sends again what a crash lost, would otherwise lose good sound because another track ran longer.
 - **Should `record` check every sample before it starts?** It doesn't, since live sound would be lost while it read days of it. So sound that has rotted on the disk can only be sent again after a `recover`. Until then a good copy is refused as a repeat. A middle way is to read a block whenever it's repeated, but then `record` could write over a block that's entered as sound, which is now proved impossible.
 - **Should every crash while a gap is being filled cost a copy of the track?** Only a failed sync does (see Other rules). If that copy fails or the program is killed, and the operator doesn't make it as the log asks, a block that's then sent into the gap verifies while it's in memory, and may be lost afterward. `clips` and `recover` then report it, and no other sound is harmed. The next run can't tell this from a plain kill, so closing it would make those restarts copy gigabytes, and fail on a disk without the room. A middle way is to leave a file that says that a copy is owed. That would cover all but a kill in the instant after the sync, and would hold up every feed while the next `record` made the copy.
-- **Should one language's failure stop the others?** It does. A failed write or a removed pipe ends `record`, so that it's noticed at once, and no language is recorded until it's restarted. It could instead go on with the rest.
 - **Should a block that can't be read become silence?** No, since the fault may pass and the sound be good. So one bad sector makes `recover` and `clips` fail for every language, until the track is replaced with a copy that can be read.
 - **Should `init` refuse very small blocks?** It doesn't, since what's too small depends on the machine (see README.md). With blocks of 1 ms, one mistaken marker near the end of the week makes every later `record` and `recover` need some 60 GB of memory for six languages. A lower `--max-hours` prevents that.
 - **Should a marker's line carry a checksum through the pipe?** It has none, so that `echo` can send it. But if a scorer dies partway through a line, and the next opens the pipe before the recorder has seen it close, their bytes join. The next marker is then refused, or saved wrongly, as when `14.` and `14.3` make the ball `14.14.3`. A line that's sent in one write is safe.
@@ -24,6 +23,9 @@ SPEC.md is a brief, so these were decided here. The owner may want them otherwis
 5. A ball whose marker was saved is always listed, unless a bad disk or another program damages its line, which is logged.
 6. A crash during recovery does no harm: running it again gives the same tracks.
 7. Only one recorder or recovery changes a match at a time.
+8. One feed's failure never costs another feed a block or a marker.
+9. A stopped language keeps its verified sound, and nothing that was thrown away is called complete.
+10. `record` never exits with 0 after a feed has stopped.
 
 ## Other rules
 - Blocks may arrive in any order. The first one for each number is kept, and a repeat is logged and refused.
@@ -37,7 +39,10 @@ SPEC.md is a brief, so these were decided here. The owner may want them otherwis
 - The same marker twice counts once. The same ball at other positions, as after a wide, is another row. Rows are in the order of their starts.
 - A marker's line needs its newline, and with that can be 4,096 bytes long. Any other is logged and refused.
 - While recording, a track whose feed is idle is shorter than the others, until its next block or the next recovery.
-- If any file or pipe fails, all the feeds stop and `record` exits with 1. The next `record` or `recover` levels the tracks.
+- Once recording has begun, a failure of a language's pipe, track or ledger stops only that language, and one of the markers' pipe or file only the markers. The log says so once, straight away, as in `hi: stopped: REASON`. A failure in the opening repair ends `record`.
+- A removed pipe is only noticed when a writer of it hangs up. All that came through it is stored first.
+- A stopped feed stores nothing more until the next `record`. What arrives in its pipe, or in a new pipe that's put in its place, is read and thrown away.
+- `record` also ends once every language has stopped. If any feed stopped, it tries its usual repair, then says `instep: feeds that failed: hi, markers`, and exits with 1.
 - If a block can't be written, those that arrived before it are still stored. The exception is blocks that arrive together and out of order, which are stored only up to the first that lies beyond both that block and the track's end.
 - If a sync fails while late blocks or a repair's zeros fill a gap before a track's last sound, the command replaces that track with a copy before it exits, since the disk might otherwise lose what's sent there again. That takes the time and the room of the whole track. The log first asks the operator to make the copy if this one doesn't finish, and then says whether it did.
 - After a signal, the recorder reads its pipes, or the files in their place, for 200 ms or 1 MB more, and stores that too. What a feed writes after that last read is lost, and it gets a broken pipe once the pipe has closed.

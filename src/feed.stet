@@ -13,34 +13,42 @@ const max_pipe_bytes = 1 << 20
 // How long a recorder that's stopping goes on reading, to empty the pipe.
 const last_call = 200ms
 
-type Piece = bytes(List<u8>) | hang_up
+// How often to look for a pipe that has gone.
+const look_again = 100ms
+
+type Piece = bytes(List<u8>) | hang_up | failure(io.Error)
+
+// Bytes from one writer, and whether it hung up after them.
+pub data Arrival { bytes: List<u8>, has_hung_up: Bool = false }
 
 type Source { path: Path, is_pipe: Bool, reader: io.Reader }
 
+fn is_pipe(path: Path) -> Bool { io.stat(path)?.kind == :pipe }
+
 fn Source.open(path: Path) -> Source {
-  Source { path, is_pipe: io.stat(path)?.kind == :pipe, reader: io.reader(path) }
+  Source { path, is_pipe: is_pipe(path), reader: io.reader(path) }
 }
 
-// Passes all that arrives at `path` to `store`, until the task is canceled. Writers may come and
-// go, and `store` is told when one has hung up after the bytes that it's given. A regular file in
-// place of the pipe is read once, to its end.
-pub fn follow<E>(path: Path, store: fn([u8], Bool) fails E | io.Error) {
+// Calls `store` with a function that waits for what arrives next at `path`. That returns none once
+// the task has been canceled, and if the pipe fails, it fails after returning all that came before.
+// Writers may come and go. A regular file in place of the pipe is read once, to its end.
+//
+// If `store` fails, `stop` is told why, and from then on what arrives is read and thrown away.
+pub fn follow<E>(path: Path, store: fn(fn() -> Arrival? fails io.Error) fails E, stop: fn(E)) {
   queue.Queue<Piece>.new(max_waiting_reads).with_handle(pieces => {
     _ = tasks.all(
-      () => {
-        // What has left the pipe can't be put back, so it's stored even after a cancel.
-        tasks.uncanceled(forever, () => {
-          while queue.pop_many(pieces, max_waiting_reads) is :ok(batch) { pass_on(batch, store) }
-        }) catch e {
+      // What has left the pipe can't be put back, so it's stored even after a cancel.
+      () => tasks.uncanceled(forever, () => {
+        store(() => next_arrival(pieces)) catch e {
           queue.close(pieces)
-          fail e
+          stop(e)
         }
-      },
+      }),
       () => {
-        read_all(path, piece => tasks.uncanceled(forever, () => queue.put(pieces, piece))) catch e {
-          queue.close(pieces)
-          fail e
-        }
+        // A closed queue drops what's put in it, without waiting.
+        read_all(path, piece => {
+          _ = tasks.uncanceled(forever, () => queue.put(pieces, piece))
+        })
 
         queue.close(pieces)
       },
@@ -48,41 +56,53 @@ pub fn follow<E>(path: Path, store: fn([u8], Bool) fails E | io.Error) {
   })
 }
 
-fn pass_on<E>(batch: [Piece], store: fn([u8], Bool) fails E) {
-  var joined = List<u8>()
-  for piece in batch {
-    match piece {
-      :bytes(bytes) => joined.extend(bytes)
-      :hang_up => {
-        store(joined, true)
-        joined.clear()
-      }
+// Throws away all that arrives through any pipe that's put at `path`, until the task is canceled.
+pub fn discard(path: Path) {
+  while tasks.sleep(look_again) is :woke {
+    // The feed has stopped already, so another failure is no news.
+    if is_pipe(path) catch _ { false } {
+      read_all(path, _ => {})
     }
   }
-
-  if not joined.is_empty() { store(joined, false) }
 }
 
-// `put` returns false once storing has failed.
-fn read_all(path: Path, put: fn(take Piece) -> Bool) {
-  var source = Source.open(path)
-  while not tasks.is_canceled() and source.next() is some(piece) {
-    if not put(piece) { return }
-  }
+// Waits for a piece, and joins it to those that are waiting behind it.
+fn next_arrival(pieces: fn(take queue.Request<Piece>) -> queue.Response<Piece>) -> Arrival? {
+  if not queue.wait_for_item(pieces) { return none }
 
-  // As far as the feed knows, what's still in the pipe has been delivered.
-  var leftovers = List<Piece>(), size = 0
-  tasks.uncanceled(last_call, () => {
-    while size < max_pipe_bytes and source.next() is some(piece) {
-      if piece is :bytes(bytes) { size += bytes.size }
-      leftovers.push(piece)
+  var bytes = List<u8>()
+  for _ in 0..max_waiting_reads {
+    match queue.try_pop(pieces) {
+      :ok(:bytes(more)) => bytes.extend(more)
+      :ok(:hang_up) => return Arrival { bytes, has_hung_up: true }
+      :ok(:failure(e)) => fail e  // This follows a hang-up, so no bytes are left behind.
+      :not_yet | :done => break
     }
-  })
-
-  leftovers.push(:hang_up)
-  for piece in take leftovers {
-    if not put(piece) { return }
   }
+
+  Arrival { bytes }
+}
+
+fn read_all(path: Path, put: fn(take Piece)) {
+  var leftovers = List<Piece>(), size = 0
+  {
+    var source = Source.open(path)
+    while not tasks.is_canceled() and source.next() is some(piece) { put(piece) }
+
+    // As far as the feed knows, what's still in the pipe has been delivered.
+    tasks.uncanceled(last_call, () => {
+      while size < max_pipe_bytes and source.next() is some(piece) {
+        if piece is :bytes(bytes) { size += bytes.size }
+        leftovers.push(piece)
+      }
+    })
+
+    leftovers.push(:hang_up)
+  } catch e {
+    leftovers.append([:hang_up, :failure(e)])
+  }
+
+  for piece in take leftovers { put(piece) }
 }
 
 // Waits for the next piece. Returns none at a file's end, or if the task is canceled or out of

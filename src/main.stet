@@ -1,7 +1,9 @@
 // instep: records commentary in several languages, and keeps the tracks in step through a crash.
 import cli
+import error
 import io
 import sockets
+import system
 import ./folder { Folder, Language, Settings }
 import ./markers
 import ./packets
@@ -61,15 +63,27 @@ claim before recorder.MarkerFile.open(_) { recovery.recover returned _ }
 const grace = 60s
 
 fn record(folder: Folder) {
+  claim if succeeds {
+    any recorder.record(_) returned stopped { stopped.is_empty() }
+  }
+
   _lock = folder.lock()
   folder.make_pipes()
   restart = recovery.recover(folder, 0, :quick).restart
-  _ = sockets.until_signal([:int, :term, :hup], grace, () => {
+  (stopped, _) = sockets.until_signal([:int, :term, :hup], grace, () => {
     Log.line("recording from block {restart}")
     recorder.record(folder)
   })
 
-  // The feeds seldom stop at the same block.
+  if stopped.is_empty() { return level(folder) }
+
+  // What stopped a feed may well stop the repair too.
+  level(folder) catch e { Log.line("instep: {e}") }
+  fail error.other("feeds that failed: {system.unquoted_line(stopped.join(", "))}")
+}
+
+// The feeds seldom stop at the same block.
+fn level(folder: Folder) {
   end = recovery.recover(folder, 0, :quick).restart
   Log.line("stopped at block {end}")
 }

@@ -1,21 +1,66 @@
-// Records every feed of a match at once. The feeds share no state, so one that stalls or ends has
-// no effect on the others.
+// Records every feed of a match at once. One that stalls, ends or fails has no effect on the
+// others.
 import io
+import system
 import tasks
-import ./feed
+import ./feed { Arrival }
 import ./folder { Folder, Language }
 import ./markers { Marker }
 import ./packets
 import ./timeline { Format }
 import ./track { Track }
 
-// Records until the task is canceled. If a file fails, every feed stores what it has and stops. The
-// caller has to hold the folder's lock, and to have run a recovery.
-pub fn record(folder: Folder) {
-  _ = tasks.all(
-    () => record_markers(folder),
-    () => tasks.map(folder.languages, language => record_language(folder, language)),
-  )
+// Records until the task is canceled, every feed has ended or every language has stopped. Returns
+// the names of the feeds that a failure stopped. The caller has to hold the folder's lock, and to
+// have run a recovery.
+pub fn record(folder: Folder) -> List<Text> {
+  with Feeds = Progress { languages: folder.languages } {
+    _ = tasks.cancel_when(
+      () => tasks.all(
+        () => record_feed("markers", folder.marker_pipe(), next => store_markers(folder, next)),
+        () => tasks.map(folder.languages, language => {
+          record_feed(language, folder.pipe(language), next => store_blocks(folder, language, next))
+        }),
+      ),
+      () => { _ = progressed.wait_until(forever, () => Feeds.is_over()) },
+    )
+    Feeds.stopped_names()
+  }
+}
+
+shared port Feeds = Progress { stop, end, is_over, stopped_names }
+
+const progressed = tasks.Notify.new()
+
+// A feed stops when it can store no more, and ends when there's no more to read.
+type Progress { languages: List<Language>, stopped: List<Text> = [], ended: Int = 0 }
+
+fn Progress.stop(edit self, name: Str) {
+  @stopped.push(name)
+  progressed.wake_all()
+}
+
+fn Progress.end(edit self) {
+  @ended += 1
+  progressed.wake_all()
+}
+
+fn Progress.is_over(self) -> Bool {
+  feed_count = @languages.size + 1  // with the markers
+  @ended == feed_count or @languages.all(language => @stopped.has(language))
+}
+
+fn Progress.stopped_names(self) -> List<Text> { @stopped }
+
+// A stopped feed's pipe is still read, since its writer may be writing to the other pipes too.
+fn record_feed(name: Str, pipe: Path, store: fn(fn() -> Arrival? fails io.Error) fails io.Error) {
+  feed.follow(pipe, store, reason => {
+    Log.line("{system.unquoted_line(name)}: stopped: {reason}")
+    Feeds.stop(name)
+  })
+
+  Feeds.end()
+  if Feeds.stopped_names().has(name) { feed.discard(pipe) }
 }
 
 // The match's file of markers, and the ones that it has.
@@ -83,17 +128,16 @@ fn append_markers(file: io.File, fresh: [Marker]) {
   file.sync()
 }
 
-fn record_markers(folder: Folder) {
-  var saved = tasks.uncanceled(forever, () => MarkerFile.open(folder))
-  var decoder = markers.Decoder.new()
-  feed.follow(folder.marker_pipe(), (bytes, has_hung_up) => {
-    decoded = decoder.add(bytes, has_hung_up)
+fn store_markers(folder: Folder, next: fn() -> Arrival? fails io.Error) {
+  var saved = MarkerFile.open(folder), decoder = markers.Decoder.new()
+  while next() is some(arrival) {
+    decoded = decoder.add(arrival.bytes, arrival.has_hung_up)
     for line in decoded.bad_lines {
       Log.line("markers: refused {line}: not a whole `BALL START END` line")
     }
 
     saved.add(decoded.markers, folder.format)
-  })
+  }
 }
 
 // One language's way from its pipe to its track.
@@ -116,11 +160,11 @@ fn Intake.add(edit self, bytes: [u8]) {
   log_refused(@language, refused.past_the_end, "past the end of the match")
 }
 
-fn record_language(folder: Folder, language: Language) {
-  var intake = tasks.uncanceled(forever, () => Intake.open(folder, language))
+fn store_blocks(folder: Folder, language: Language, next: fn() -> Arrival? fails io.Error) {
+  var intake = Intake.open(folder, language)
 
   // The checksums show where a writer broke off, so a hang-up needs no attention.
-  feed.follow(folder.pipe(language), (bytes, _) => intake.add(bytes))
+  while next() is some(arrival) { intake.add(arrival.bytes) }
 
   left_over = intake.decoder.pending_bytes()
   if left_over > 0 {

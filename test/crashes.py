@@ -84,13 +84,13 @@ for spell in range(3):
         if all(tracks[language][number] != SILENCE for number in clip)
     }
 
-# When one track can't be written, the recorder ends, although the other pipes are only idle.
+# When one track can't be written, its language stops, and the recorder fails once it's told to end.
 run("init", "full", "en", "hi")
 recorder = Recorder("full")
 send("full", "hi", packets("hi", [0]))
 resource.prlimit(recorder.process.pid, resource.RLIMIT_FSIZE, (50_000, 50_000))
 send("full", "en", packets("en", [100]))
-assert recorder.process.wait(60) == 1
-assert "en.wav" in recorder.process.stderr.read()
+assert "en.wav" in recorder.wait_for("en: stopped: ")
+recorder.stop(code=1)
 run("recover", "full")
 assert blocks_of("full", "hi") == [sound("hi", 0)] and blocks_of("full", "en") == [SILENCE]

@@ -359,6 +359,35 @@ test "whichever call on a file fails, it costs at most one feed, which is named"
   })
 }
 
+test "while a track is being copied, the log says that it has stopped, and the others go on" {
+  with_match(() => {
+    feed_blocks([0, 2], [0, 2])
+    expect run_command("record m").exit_code == 0
+
+    // Both gaps are being synced when English's sync fails, and then its copy hangs.
+    feed_blocks([1], [1])
+    set_disk_fault(:slow(1s))
+    recorder = start_command("record m")
+    while samples_of("en") != "en:0en:1en:2" { wait(100ms) }
+    wait(100ms)
+    expect ledger_of("hi") == "#?#"
+    main_host().edit_disk(disk => { disk.failing_syncs = 1 })
+    set_disk_fault(:stalled("m/en.wav"))
+
+    wait(10s)
+    expect ledger_of("hi") == "###"
+    expect recorder.stderr().contains("\nen: stopped: ")
+    expect recorder.stderr().ends_with("unless this finishes\n")
+
+    if each(false, true) { recorder.signal(:term) }
+    wait(10s)
+    set_disk_fault(:ok)
+    expect recorder.wait_for_exit(1m) == 1 and recorder.stderr().contains("the copy is made")
+    expect_in_step()
+    expect ledger_of("en") == "#.#"
+  })
+}
+
 test "a signal that comes before the first read loses nothing that was waiting" {
   with_match(() => {
     feed_blocks([0, 2], [0])

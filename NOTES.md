@@ -44,7 +44,7 @@ SPEC.md is a brief, so these were decided here. The owner may want them otherwis
 - A stopped feed stores nothing more until the next `record`. What arrives in its pipe, or in a new pipe that's put in its place, is read and thrown away.
 - `record` also ends once every language has stopped. If any feed stopped, it tries its usual repair, then says `instep: feeds that failed: hi, markers`, and exits with 1.
 - If a block can't be written, those that arrived before it are still stored. The exception is blocks that arrive together and out of order, which are stored only up to the first that lies beyond both that block and the track's end.
-- If a sync fails while late blocks or a repair's zeros fill a gap before a track's last sound, the command replaces that track with a copy before it exits, since the disk might otherwise lose what's sent there again. That takes the time and the room of the whole track. The log first asks the operator to make the copy if this one doesn't finish, and then says whether it did.
+- If a sync fails while late blocks or a repair's zeros fill a gap before a track's last sound, the command replaces that track with a copy before it exits, since the disk might otherwise lose what's sent there again. That takes the time and the room of the whole track, and the other feeds go on meanwhile. The log first asks the operator to make the copy if this one doesn't finish, and then says whether it did.
 - After a signal, the recorder reads its pipes, or the files in their place, for 200 ms or 1 MB more, and stores that too. What a feed writes after that last read is lost, and it gets a broken pipe once the pipe has closed.
 - A regular file in place of a pipe is read once. If there are only such files, `record` ends when they do.
 - No crash removes a file, so a missing track, ledger or markers.txt is an error. To go on without one, put an empty file there.

@@ -49,12 +49,14 @@ claim never uses files except [
   recovery.recover,
   track.open,
   track.Track.store,
+  track.replace_with_copy,
   recorder.MarkerFile.open,
   recorder.append_markers,
 ]
 
 // Nothing is repaired until the lock has been taken, or recorded until the match has been repaired.
 claim before recovery.recover(_, _, _) { Folder.lock returned _ }
+claim before track.replace_with_copy(_) { Folder.lock returned _ }
 claim before recorder.record(_) { recovery.recover returned _ }
 claim before track.open(_, _) { recovery.recover returned _ }
 claim before recorder.MarkerFile.open(_) { recovery.recover returned _ }

@@ -8,7 +8,7 @@ import ./folder { Folder, Language }
 import ./markers { Marker }
 import ./packets
 import ./timeline { Format }
-import ./track { Track }
+import ./track { CopyOwed, Track }
 
 // Records until the task is canceled, every feed has ended or every language has stopped. Returns
 // the names of the feeds that a failure stopped. The caller has to hold the folder's lock, and to
@@ -53,9 +53,21 @@ fn Progress.is_over(self) -> Bool {
 fn Progress.stopped_names(self) -> List<Text> { @stopped }
 
 // A stopped feed's pipe is still read, since its writer may be writing to the other pipes too.
-fn record_feed(name: Str, pipe: Path, store: fn(fn() -> Arrival? fails io.Error) fails io.Error) {
-  feed.follow(pipe, store, reason => {
-    Log.line("{system.unquoted_line(name)}: stopped: {reason}")
+fn record_feed(
+  name: Str,
+  pipe: Path,
+  store: fn(fn() -> Arrival? fails io.Error) fails io.Error | CopyOwed,
+) {
+  feed.follow(pipe, store, failure => {
+    match failure {
+      io.Error(cause) => log_stop(name, cause)
+      CopyOwed(owed) => {
+        log_stop(name, owed.cause)
+        track.replace_with_copy(owed.path)
+      }
+    }
+
+    // This may end the recording, so it comes last, and the markers go on during a copy.
     Feeds.stop(name)
   })
 
@@ -178,4 +190,8 @@ fn log_refused(language: Str, numbers: [u64], why: LogLine) {
     [only] => Log.line("{language}: refused block {only}: {why}")
     [first, ..] => Log.line("{language}: refused block {first} and {numbers.size - 1} more: {why}")
   }
+}
+
+fn log_stop(name: Str, cause: io.Error) {
+  Log.line("{system.unquoted_line(name)}: stopped: {cause}")
 }

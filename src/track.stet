@@ -1,4 +1,5 @@
 // Adds blocks to one language's track.
+import cores
 import io
 import ./folder { Folder }
 import ./ledger { Entry }
@@ -20,6 +21,9 @@ fn Block.entry(self) -> Entry { :sound(packets.checksum(u64(@number), @samples))
 
 // The numbers of the packets that weren't stored.
 pub data Refused { repeated: List<u64> = [], past_the_end: List<u64> = [] }
+
+// A sync failed while a gap was being filled, so the caller has to call `replace_with_copy`.
+pub data CopyOwed { path: Path, cause: io.Error }
 
 // The track has to be in good repair, so that its file ends where its ledger does.
 pub fn open(folder: Folder, language: Str) -> Track {
@@ -137,7 +141,7 @@ pub fn Track.store(edit self, take arrived: List<Packet>) -> Refused {
   spec entries = old @entries
   spec sent = old arrived
 
-  claim never uses files except [io.File.write_at, io.File.sync, replace_with_copy]
+  claim never uses files except [io.File.write_at, io.File.sync]
 
   // Apart from its header, the track only gets packets that are due, each at its own moment.
   claim before io.File.write_at(file, at, bytes) {
@@ -311,7 +315,7 @@ pub fn replace_with_copy(path: Path) {
 
   Log.line("{path.display()}: a sync failed, so the track is being copied")
   Log.line("replace the track with a copy of itself before recording again, unless this finishes")
-  io.copy_file(path, path) catch e {
+  cores.without_blocking(() => io.copy_file(path, path)) catch e {
     Log.line("the copy failed: {e}")
     return
   }
@@ -329,7 +333,7 @@ fn Track.sync_samples(self, blocks: [Block], length: Size) {
   @file.sync() catch e {
     if @entries.find_last_where(entry => entry is :sound(_)) is some(last_sound)
         and blocks.any(block => block.number < last_sound) {
-      replace_with_copy(@path)
+      fail CopyOwed { path: @path, cause: e }
     }
 
     fail e

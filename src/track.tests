@@ -54,10 +54,14 @@ test "a failed sync only costs a copy of the track if it was filling a gap" {
   _ = track.store([packet(1, "bbbb")])
   (number, fills_a_gap) = each((u64(0), true), (u64(2), false))
 
-  // A gap's entry is withdrawn and synced first. From then on every sync fails, even the copy's.
+  // A gap's entry is withdrawn and synced first.
   Disk.syncs_before_failure = if fills_a_gap { 1 } else { 0 }
-  expect track.store([packet(number, "late")]) fails io.Error { .. }
-  expect Log.lines.any(line => line.starts_with("replace the track with a copy")) == fills_a_gap
+  if fills_a_gap {
+    expect track.store([packet(number, "late")]) fails CopyOwed { .. }
+  } else {
+    expect track.store([packet(number, "late")]) fails io.Error { .. }
+  }
+
   expect io.read("m/en.wav")[4100..4104] == "bbbb"
 }
 

@@ -47,6 +47,12 @@ def send(match, name, data):
         pipe.write(data)
 
 
+def remove_pipe(match, name, last_words=b""):
+    with open(f"{match}/pipes/{name}", "wb") as pipe:
+        pipe.write(last_words)
+        os.remove(pipe.name)
+
+
 def blocks_of(match, language):
     """Reads a track as a player would, trusting its header."""
     with wave.open(f"{match}/{language}.wav") as track:

@@ -10,12 +10,6 @@ def start(match):
     return Recorder(match)
 
 
-def remove_pipe(match, name, last_words=b""):
-    with open(f"{match}/pipes/{name}", "wb") as pipe:
-        pipe.write(last_words)
-        os.remove(pipe.name)
-
-
 def limit_files(recorder, size):
     resource.prlimit(recorder.process.pid, resource.RLIMIT_FSIZE, (size, size))
 

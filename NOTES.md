@@ -23,7 +23,7 @@ SPEC.md is a brief, so these were decided here. The owner may want them otherwis
 5. A ball whose marker was saved is always listed, unless a bad disk or another program damages its line, which is logged.
 6. A crash during recovery does no harm: running it again gives the same tracks.
 7. Only one recorder or recovery changes a match at a time.
-8. One feed's failure never costs another feed a block or a marker.
+8. One feed's failure, or an unread log, never costs another feed a block or a marker.
 9. A stopped language keeps its verified sound, and nothing that was thrown away is called complete.
 10. `record` never exits with 0 after a feed has stopped.
 
@@ -44,7 +44,10 @@ SPEC.md is a brief, so these were decided here. The owner may want them otherwis
 - A stopped feed stores nothing more until the next `record`. What arrives in its pipe, or in a new pipe that's put in its place, is read and thrown away.
 - `record` also ends once every language has stopped. If any feed stopped, it tries its usual repair, then says `instep: feeds that failed: hi, markers`, and exits with 1.
 - If a block can't be written, those that arrived before it are still stored. The exception is blocks that arrive together and out of order, which are stored only up to the first that lies beyond both that block and the track's end.
-- If a sync fails while late blocks or a repair's zeros fill a gap before a track's last sound, the command replaces that track with a copy before it exits, since the disk might otherwise lose what's sent there again. That takes the time and the room of the whole track, and the other feeds go on meanwhile. The log first asks the operator to make the copy if this one doesn't finish, and then says whether it did.
+- If a sync fails while late blocks or a repair's zeros fill a gap before a track's last sound, the command replaces that track with a copy before it exits, since the disk might otherwise lose what's sent there again. That takes the time and the room of the whole track, and the other feeds go on meanwhile. The log first asks the operator to make the copy if this one doesn't finish, and then says whether it did. In `record`, the copy waits at most 1.5 seconds for that request to be written.
+- `record` never waits for its log to store anything, to obey a signal or to level the tracks, even if the log's reader has gone. About 1 MB of lines can wait. Past that, lines are dropped until the reader has caught up, and then one says `log: dropped N lines that couldn't be written in time`.
+- Lines about a stopped feed, a track's copy, or how `record` started and ended are never dropped for lack of room.
+- Before it exits, `record` gives its log 1.5 seconds to catch up, and then as long again for just those lines and the count of the rest. What's still unwritten is lost, and doesn't change the exit code.
 - After a signal, the recorder reads its pipes, or the files in their place, for 200 ms or 1 MB more, and stores that too. What a feed writes after that last read is lost, and it gets a broken pipe once the pipe has closed.
 - A regular file in place of a pipe is read once. If there are only such files, `record` ends when they do.
 - No crash removes a file, so a missing track, ledger or markers.txt is an error. To go on without one, put an empty file there.

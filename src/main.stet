@@ -1,10 +1,12 @@
 // instep: records commentary in several languages, and keeps the tracks in step through a crash.
 import cli
 import error
+import exec
 import io
 import sockets
 import system
 import ./folder { Folder, Language, Settings }
+import ./log_queue
 import ./markers
 import ./packets
 import ./recorder
@@ -73,21 +75,21 @@ fn record(folder: Folder) {
   folder.make_pipes()
   restart = recovery.recover(folder, 0, :quick).restart
   (stopped, _) = sockets.until_signal([:int, :term, :hup], grace, () => {
-    Log.line("recording from block {restart}")
+    log_queue.vital("recording from block {restart}")
     recorder.record(folder)
   })
 
   if stopped.is_empty() { return level(folder) }
 
   // What stopped a feed may well stop the repair too.
-  level(folder) catch e { Log.line("instep: {e}") }
+  level(folder) catch e { log_queue.vital("instep: {e}") }
   fail error.other("feeds that failed: {system.unquoted_line(stopped.join(", "))}")
 }
 
 // The feeds seldom stop at the same block.
 fn level(folder: Folder) {
   end = recovery.recover(folder, 0, :quick).restart
-  Log.line("stopped at block {end}")
+  log_queue.vital("stopped at block {end}")
 }
 
 fn recover(folder: Folder, restart_at: Size) {
@@ -152,8 +154,24 @@ fn run(command: Command) {
   }
 }
 
+fn run_and_report(command: Command) -> u8 {
+  run(command) catch e {
+    log_queue.vital("instep: {e}")
+    return 1
+  }
+
+  0
+}
+
 fn main() -> u8 {
   command = cli.read<Command>("instep") catch e { return cli.report(e) }
-  run(command) catch e { return io.report(1, "instep: {e}") }
-  0
+
+  // Only a recording can't wait for its log. A simulated machine has no such stream.
+  if command is :record(_) and Exec.standard_stream(:error) is :ok(stream) {
+    with Log = log_queue.Queued {} {
+      log_queue.write_during(stream, () => run_and_report(command))
+    }
+  } else {
+    run_and_report(command)
+  }
 }

@@ -5,6 +5,7 @@ import system
 import tasks
 import ./feed { Arrival }
 import ./folder { Folder, Language }
+import ./log_queue
 import ./markers { Marker }
 import ./packets
 import ./timeline { Format }
@@ -119,7 +120,7 @@ fn MarkerFile.add(edit self, arrived: [Marker], format: Format) {
     invariant every earlier in arrived[..done] { earlier.end > match_end or @known.has(earlier) }
 
     if marker.end > match_end {
-      Log.line("markers: refused ball {marker.ball}: past the end of the match")
+      log_queue.one_of_many("markers: refused ball {marker.ball}: past the end of the match")
     } else if @known.add(marker) {
       fresh.push(marker)
     }
@@ -145,7 +146,7 @@ fn store_markers(folder: Folder, next: fn() -> Arrival? fails io.Error) {
   while next() is some(arrival) {
     decoded = decoder.add(arrival.bytes, arrival.has_hung_up)
     for line in decoded.bad_lines {
-      Log.line("markers: refused {line}: not a whole `BALL START END` line")
+      log_queue.one_of_many("markers: refused {line}: not a whole `BALL START END` line")
     }
 
     saved.add(decoded.markers, folder.format)
@@ -193,5 +194,5 @@ fn log_refused(language: Str, numbers: [u64], why: LogLine) {
 }
 
 fn log_stop(name: Str, cause: io.Error) {
-  Log.line("{system.unquoted_line(name)}: stopped: {cause}")
+  log_queue.vital("{system.unquoted_line(name)}: stopped: {cause}")
 }

@@ -4,6 +4,7 @@ import error
 import io
 import ./folder { Folder }
 import ./ledger { Entry }
+import ./log_queue
 import ./markers { Marker }
 import ./repair { Finding, Run }
 import ./survey { Depth, Survey }
@@ -72,7 +73,10 @@ pub fn recover(folder: Folder, at_least: Size, depth: Depth) -> Recovered {
 
   mend_markers(folder, saved)
   for found in surveys {
-    for run in found.lost() { Log.line("{found.language}: {run} no longer verified") }
+    for run in found.lost() {
+      log_queue.one_of_many("{found.language}: {run} no longer verified")
+    }
+
     set_aside_unverified(folder, found)
     mend(folder, found, restart)
   }

@@ -3,6 +3,7 @@ import cores
 import io
 import ./folder { Folder }
 import ./ledger { Entry }
+import ./log_queue
 import ./packets { Packet }
 import ./timeline { Format }
 import ./wav
@@ -310,17 +311,23 @@ pub fn replace_with_copy(path: Path) {
   claim never uses files except [io.copy_file]
   claim before io.copy_file(from, to, _) { from.display() == to.display() }
 
-  // Nothing can be said after a kill, so the operator hears of the copy before it starts.
-  claim before io.copy_file(_, _, _) { Log.line called }
+  // Nothing can be said after a kill, so the operator hears of the copy before it starts. If the
+  // log is stuck, the copy goes ahead, since waiting longer would only make a kill likelier to come
+  // first.
+  claim before log_queue.flush() { log_queue.vital called }
+  claim before io.copy_file(_, _, _) { log_queue.flush returned _ }
 
-  Log.line("{path.display()}: a sync failed, so the track is being copied")
-  Log.line("replace the track with a copy of itself before recording again, unless this finishes")
+  log_queue.vital("{path.display()}: a sync failed, so the track is being copied")
+  log_queue.vital(
+    "replace the track with a copy of itself before recording again, unless this finishes"
+  )
+  _ = log_queue.flush()
   cores.without_blocking(() => io.copy_file(path, path)) catch e {
-    Log.line("the copy failed: {e}")
+    log_queue.vital("the copy failed: {e}")
     return
   }
 
-  Log.line("{path.display()}: the copy is made")
+  log_queue.vital("{path.display()}: the copy is made")
 }
 
 // Puts these blocks on the disk, with the header of a track that has `length` blocks.

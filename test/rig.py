@@ -2,6 +2,7 @@
 import atexit
 import os
 import random
+import resource
 import signal
 import struct
 import subprocess
@@ -51,6 +52,10 @@ def remove_pipe(match, name, last_words=b""):
     with open(f"{match}/pipes/{name}", "wb") as pipe:
         pipe.write(last_words)
         os.remove(pipe.name)
+
+
+def limit_files(process, size):
+    resource.prlimit(process.pid, resource.RLIMIT_FSIZE, (size, size))
 
 
 def blocks_of(match, language):
@@ -106,4 +111,6 @@ class Recorder:
         self.process.send_signal(how)
         log = self.process.stderr.read()
         assert self.process.wait() == (-how if how == signal.SIGKILL else code), log
-        return log
+
+        # The runtime of a development build has its own line on a failed write, in no fixed place.
+        return log.replace("Disk.write_at failed: too_large (said once an hour)\n", "")

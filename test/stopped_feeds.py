@@ -1,17 +1,11 @@
 #!/usr/bin/env python3
 """Makes one feed fail, and checks that the others are still recorded."""
-import resource
-
 from rig import *
 
 
 def start(match):
     run("init", match, "en", "hi")
     return Recorder(match)
-
-
-def limit_files(recorder, size):
-    resource.prlimit(recorder.process.pid, resource.RLIMIT_FSIZE, (size, size))
 
 
 # A language's pipe is removed. The next recorder takes what that language missed.
@@ -33,7 +27,7 @@ assert verdicts("m")["0.2"] == ["complete", "complete"]
 # A track can't grow, and one program writes to both pipes.
 for match in ["signaled", "all-stopped"]:
     recorder = start(match)
-    limit_files(recorder, 1_000_000)
+    limit_files(recorder.process, 1_000_000)
     with open(f"{match}/pipes/hi", "wb", 0) as hi, open(f"{match}/pipes/en", "wb", 0) as en:
         hi.write(packets("hi", range(10)))
         en.write(packets("en", range(10)))
@@ -93,7 +87,7 @@ for broken in FEEDS:
     for harm in [remove_pipe, link_outside, put_folder, overfill]:
         match = f"{broken}-{harm.__name__}"
         recorder = start(match)
-        limit_files(recorder, 1_000_000)
+        limit_files(recorder.process, 1_000_000)
         harm(match, broken)
         recorder.wait_for(f"{broken}: stopped: ")
 

@@ -76,7 +76,8 @@ def record_with_everything_to_say(make_log, ending):
     wait_until(lambda: verdicts(match) == {"0.1": ["complete", "complete"]})
 
     if ending == "all-stopped":
-        remove_pipe(match, "en")
+        limit_files(recorder, 1_000_000)
+        send(match, "en", packets("en", [500]))
         assert recorder.wait(30) == 1
     elif ending == "signal":
         assert stop(recorder) == 1

@@ -47,6 +47,26 @@ test "init refuses settings that can't be recorded" {
   })
 }
 
+const too_many_blocks = "a match of over 200,000,000 blocks in all its languages can't be repaired"
+
+test "init refuses a match that's too large to repair, and says how many hours fit" {
+  on_empty_disk(() => {
+    expect run_command("init m en hi --block-samples 48")
+      == refusal("{too_many_blocks}: the largest --max-hours that fits is 27")
+    expect not main_host().edit_disk(disk => disk.is_folder("m"))
+    expect run_command("init m en hi --block-samples 48 --max-hours 27") == CommandResult {}
+  })
+}
+
+test "init accepts exactly 200,000,000 blocks, and asks for larger ones if no hour fits" {
+  on_empty_disk(() => {
+    expect run_command("init m en hi --rate 250001 --block-samples 9 --max-hours 1")
+      == refusal("{too_many_blocks}: not even an hour fits, so raise --block-samples")
+    expect run_command("init m en hi --rate 250000 --block-samples 9 --max-hours 1")
+      == CommandResult {}
+  })
+}
+
 test "number makes a packet of each whole block, and pads none" {
   on_empty_disk(() => {
     _ = run_command("init m en --block-samples 2")

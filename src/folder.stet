@@ -48,6 +48,13 @@ pub type Folder { top: Path, pub readonly languages: List<Language>, pub readonl
 
 // Sets up a new match in a folder that's missing or empty.
 pub fn create(top: Path, settings: Settings) {
+  // Nothing is made for a match that's too large to repair.
+  claim before io.make_folders(_, _) {
+    settings.languages.size * settings.format.max_blocks() <= 200_000_000
+  }
+
+  claim before io.save_new(_, _) { io.make_folders returned _ }
+
   if settings.problem() is some(problem) { fail error.other(problem) }
   folder = Folder { top, languages: settings.languages, format: settings.format }
   io.make_folders(top)

@@ -10,7 +10,6 @@ SPEC.md is a brief, so these were decided here. The owner may want them otherwis
 - **Should `record` check every sample before it starts?** It doesn't, since live sound would be lost while it read days of it. So sound that has rotted on the disk can only be sent again after a `recover`. Until then a good copy is refused as a repeat. A middle way is to read a block whenever it's repeated, but then `record` could write over a block that's entered as sound, which is now proved impossible.
 - **Should every crash while a gap is being filled cost a copy of the track?** Only a failed sync does (see Other rules). If that copy fails or the program is killed, and the operator doesn't make it as the log asks, a block that's then sent into the gap verifies while it's in memory, and may be lost afterward. `clips` and `recover` then report it, and no other sound is harmed. The next run can't tell this from a plain kill, so closing it would make those restarts copy gigabytes, and fail on a disk without the room. A middle way is to leave a file that says that a copy is owed. That would cover all but a kill in the instant after the sync, and would hold up every feed while the next `record` made the copy.
 - **Should a block that can't be read become silence?** No, since the fault may pass and the sound be good. So one bad sector makes `recover` and `clips` fail for every language, until the track is replaced with a copy that can be read.
-- **Should `init` refuse very small blocks?** It doesn't, since what's too small depends on the machine (see README.md). With blocks of 1 ms, one mistaken marker near the end of the week makes every later `record` and `recover` need some 60 GB of memory for six languages. A lower `--max-hours` prevents that.
 - **Should a marker's line carry a checksum through the pipe?** It has none, so that `echo` can send it. But if a scorer dies partway through a line, and the next opens the pipe before the recorder has seen it close, their bytes join. The next marker is then refused, or saved wrongly, as when `14.` and `14.3` make the ball `14.14.3`. A line that's sent in one write is safe.
 
 ## Rules that must always hold
@@ -53,3 +52,4 @@ SPEC.md is a brief, so these were decided here. The owner may want them otherwis
 - No crash removes a file, so a missing track, ledger or markers.txt is an error. To go on without one, put an empty file there.
 - A match.json without a `format_checksum` is believed as it is.
 - `init` only uses a folder that's missing or empty.
+- `init` refuses, and creates nothing, if the number of languages times the whole blocks in `--max-hours` is over 200,000,000. It gives the largest `--max-hours` that fits, or if none does, says to raise `--block-samples`. A larger match that already exists still opens.

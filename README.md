@@ -76,8 +76,13 @@ On four cores, with the files in the page cache, a seven-hour day in six languag
 recorded in 40 seconds. After it, `record` restarted in about a second, and `recover` took under 10.
 
 A repair needs about 16 bytes of memory for each block of each language, including silence. For a
-week in six languages that's 0.6 GB. With blocks of 10 ms it's 6 GB, and a restart takes 15 seconds.
-So with small blocks, set `--max-hours` no higher than the match needs.
+week in six languages that's 0.6 GB. One far marker is enough to make a match its full length, so
+with small blocks, set `--max-hours` no higher than the match needs.
+
+`init` refuses a match in which the number of languages times the whole blocks in `--max-hours` is
+over 200,000,000, and says how many hours would fit. At that limit a repair needs 3.4 GB of memory
+for six languages, 4.2 GB for two and 6.2 GB for one, and the ledgers take 3.2 GB of the disk. A
+restart then takes about 10 seconds, and `recover` one to three minutes.
 
 ## What's proved
 The proofs are about the reads, writes and syncs that the program asks for. What a disk makes of

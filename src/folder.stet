@@ -44,6 +44,40 @@ fn Settings.problem(self) -> LogLine? {
   none
 }
 
+// A repair holds every block of every language in memory, and one marker can reach the last of
+// them.
+const max_total_blocks = 200_000_000
+
+// Returns the most hours that a new match can have, which may be 0.
+fn hours_that_fit(language_count: Size, format: Format) -> Int {
+  require language_count > 0
+  claim every hours: Size {
+    (hours <= result)
+      == (language_count * (hours * 3600 * format.rate / format.block_samples) <= 200_000_000)
+  }
+
+  // A last block that isn't whole doesn't count.
+  most_samples = (max_total_blocks / language_count + 1) * format.block_samples - 1
+  most_samples / (3600 * format.rate)
+}
+
+// Returns why a new match would be too large, if it would. One that already exists still opens.
+fn Settings.size_problem(self) -> LogLine? {
+  require not @languages.is_empty()
+  claim (result is none) == (@languages.size * @format.max_blocks() <= 200_000_000)
+
+  hours = hours_that_fit(@languages.size, @format)
+  if @format.max_hours <= hours { return none }
+
+  advice: LogLine = if hours > 0 {
+    "the largest --max-hours that fits is {hours}"
+  } else {
+    "not even an hour fits, so raise --block-samples"
+  }
+
+  "a match of over {max_total_blocks} blocks in all its languages is too large to repair: {advice}"
+}
+
 pub type Folder { top: Path, pub readonly languages: List<Language>, pub readonly format: Format }
 
 // Sets up a new match in a folder that's missing or empty.
@@ -56,6 +90,7 @@ pub fn create(top: Path, settings: Settings) {
   claim before io.save_new(_, _) { io.make_folders returned _ }
 
   if settings.problem() is some(problem) { fail error.other(problem) }
+  if settings.size_problem() is some(problem) { fail error.other(problem) }
   folder = Folder { top, languages: settings.languages, format: settings.format }
   io.make_folders(top)
   _lock = folder.lock()

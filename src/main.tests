@@ -47,7 +47,8 @@ test "init refuses settings that can't be recorded" {
   })
 }
 
-const too_many_blocks = "a match of over 200,000,000 blocks in all its languages can't be repaired"
+const too_many_blocks =
+  "a match of over 200000000 blocks in all its languages is too large to repair"
 
 test "init refuses a match that's too large to repair, and says how many hours fit" {
   on_empty_disk(() => {
@@ -69,7 +70,7 @@ test "init accepts exactly 200,000,000 blocks, and asks for larger ones if no ho
 
 test "number makes a packet of each whole block, and pads none" {
   on_empty_disk(() => {
-    _ = run_command("init m en --block-samples 2")
+    _ = run_command("init m en --block-samples 2 --max-hours 1")
     process = start_command("number m --first-block 7", piped_input: "aaaabbbbcc")
     expect process.wait_for_exit(1m) == 0
     expect process.stdout_bytes() == packets.encode(7, "aaaa") + packets.encode(8, "bbbb")
@@ -92,7 +93,7 @@ test "settings that are missing or damaged are reported" {
 
 test "recover gives the restart point, and declares each track's silence" {
   on_empty_disk(() => {
-    _ = run_command("init m en hi --block-samples 2")
+    _ = run_command("init m en hi --block-samples 2 --max-hours 1")
     expect run_command("recover m").stdout == """
       restart at block 0 (sample 0)
       en: no silence
@@ -115,7 +116,7 @@ test "recover gives the restart point, and declares each track's silence" {
 // Two languages, with blocks of 2 samples, which are 4 bytes.
 fn with_match(scene: fn()) {
   on_empty_disk(() => {
-    expect run_command("init m en hi --block-samples 2") == CommandResult {}
+    expect run_command("init m en hi --block-samples 2 --max-hours 1") == CommandResult {}
     for name in ["en", "hi", "markers"] { set_feed(name, "") }
     scene()
   })
@@ -639,6 +640,7 @@ test "a changed sample format is refused, and the sound is still there once it's
 
 test "saved settings are read, with their checksum or from before they had one" {
   with_match(() => {
+    // This is far more blocks than init accepts, but a match that exists still opens.
     format = `{"rate": 48000, "channels": 1, "bits": 16, "block_samples": 2, "max_hours": 168}`
     checksum = each(`, "format_checksum": 3374629262`, "")
     write_file("m/match.json", concat([`{"languages": ["en"], "format": `, format, checksum, "}"]))

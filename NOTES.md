@@ -1,16 +1,10 @@
 # Notes
 
 ## Open questions
-SPEC.md is a brief, so these were decided here. The owner may want them otherwise.
+These were decided here. The owner may want them otherwise.
 
-- **Who keeps the time?** The feeds do. They number their blocks from one shared clock, and the recorder never looks at its own. A feed that numbers a block wrongly puts it at the wrong moment, and the recorder can't tell.
-- **What is a ball's clip?** Its marker gives both ends, as sample positions. The other reading, from one marker to the next, would let a lost marker change its neighbor's clip.
-- **Where is the restart point?** At the furthest block that any ledger or marker reaches, or later if the operator says so.
-- **May sound replace inserted silence?** Yes. A feed that lagged, or that sends again what a crash lost, would otherwise lose good sound because another track ran longer.
-- **Should `record` check every sample before it starts?** It doesn't, since live sound would be lost while it read days of it. So sound that has rotted on the disk can only be sent again after a `recover`. Until then a good copy is refused as a repeat. A middle way is to read a block whenever it's repeated, but then `record` could write over a block that's entered as sound, which is now proved impossible.
-- **Should every crash while a gap is being filled cost a copy of the track?** Only a failed sync does (see Other rules). If that copy fails or the program is killed, and the operator doesn't make it as the log asks, a block that's then sent into the gap verifies while it's in memory, and may be lost afterward. `clips` and `recover` then report it, and no other sound is harmed. The next run can't tell this from a plain kill, so closing it would make those restarts copy gigabytes, and fail on a disk without the room. A middle way is to leave a file that says that a copy is owed. That would cover all but a kill in the instant after the sync, and would hold up every feed while the next `record` made the copy.
-- **Should a block that can't be read become silence?** No, since the fault may pass and the sound be good. So one bad sector makes `recover` and `clips` fail for every language, until the track is replaced with a copy that can be read.
-- **Should a marker's line carry a checksum through the pipe?** It has none, so that `echo` can send it. But if a scorer dies partway through a line, and the next opens the pipe before the recorder has seen it close, their bytes join. The next marker is then refused, or saved wrongly, as when `14.` and `14.3` make the ball `14.14.3`. A line that's sent in one write is safe.
+- **Should `record` wait for its log before it exits?** Only for three seconds, since it has to end though the log is never read. A reader that comes later can miss even the line about a stopped feed, though the exit code is still 1.
+- **Should a track's copy wait until its request has been logged?** Only for 1.5 seconds. Waiting longer would leave the copy owed for longer, and could keep `record` from ending. So with a stuck log, a kill during the copy leaves the operator no request to make it.
 
 ## Rules that must always hold
 1. The same sample position is the same match moment in every language.
@@ -27,6 +21,12 @@ SPEC.md is a brief, so these were decided here. The owner may want them otherwis
 10. `record` never exits with 0 after a feed has stopped.
 
 ## Other rules
+- The feeds keep the time. They number their blocks from one shared clock, and the recorder never looks at its own. So it can't tell if a wrong number puts a block at the wrong moment.
+- A ball's marker gives both ends of its clip, so a lost marker changes no other clip.
+- The restart point is the furthest block that any ledger or marker reaches, or later if the operator says so.
+- `record` doesn't check every sample before it starts. So sound that has rotted on the disk can only be sent again after a `recover`, and until then a good copy is refused as a repeat.
+- A block that can't be read never becomes silence, since the fault may pass. It makes `recover` and `clips` fail for every language, until the track is replaced with a copy that can be read.
+- A marker's line has no checksum in the pipe, so that `echo` can send it, and is only safe if it's sent in one write. If a scorer dies partway through one, and the next opens the pipe before the recorder has seen it close, their bytes join. That marker is then refused, or saved wrongly, as when `14.` and `14.3` make the ball `14.14.3`.
 - Blocks may arrive in any order. The first one for each number is kept, and a repeat is logged and refused.
 - Zeros that a feed sent are sound. Only zeros that the program inserted are silence.
 - A block is verified whole or not at all, so one torn sample turns its whole block into silence.
@@ -44,6 +44,7 @@ SPEC.md is a brief, so these were decided here. The owner may want them otherwis
 - `record` also ends once every language has stopped. If any feed stopped, it tries its usual repair, then says `instep: feeds that failed: hi, markers`, and exits with 1.
 - If a block can't be written, those that arrived before it are still stored. The exception is blocks that arrive together and out of order, which are stored only up to the first that lies beyond both that block and the track's end.
 - If a sync fails while late blocks or a repair's zeros fill a gap before a track's last sound, the command replaces that track with a copy before it exits, since the disk might otherwise lose what's sent there again. That takes the time and the room of the whole track, and the other feeds go on meanwhile. The log first asks the operator to make the copy if this one doesn't finish, and then says whether it did. In `record`, the copy waits at most 1.5 seconds for that request to be written.
+- Only a failed sync costs that copy, and a plain crash doesn't. If the copy fails or is killed, and the operator doesn't make it, a block that's then sent into the gap verifies while it's in memory, and may be lost afterward. `clips` and `recover` then report it, and no other sound is harmed.
 - `record` never waits for its log to store anything, to obey a signal or to level the tracks, even if the log's reader has gone. About 1 MB of lines can wait. Past that, lines are dropped until the reader has caught up, and then one says `log: dropped N lines that couldn't be written in time`.
 - Lines about a stopped feed, a track's copy, or how `record` started and ended are never dropped for lack of room.
 - Before it exits, `record` gives its log 1.5 seconds to catch up, and then as long again for just those lines and the count of the rest. What's still unwritten is lost, and doesn't change the exit code.

@@ -114,3 +114,15 @@ test "whichever write stops halfway, the ledger only says what's true" (
     expect samples[place * 4..][..4] == if mark == '#' { "en:{place}" } else { "...." }
   }
 }
+
+test "a copy that can't fit takes none of the room that the other feeds need" {
+  path = new_match().track("en")
+  (room, fits) = each((1, false), (4095, false), (10_000, true))
+  Disk.free_bytes = room
+  changes_before = Disk.changes_tried
+  replace_with_copy(path)
+  expect (Disk.changes_tried > changes_before) == fits
+  expect Log.lines.any(line => line.starts_with("replace the track with a copy"))
+  expect Log.lines.last() is some(verdict)
+    and verdict.contains(if fits { "the copy is made" } else { "the copy failed" })
+}

@@ -308,12 +308,11 @@ fn Track.write_blocks(self, blocks: [Block]) -> FailedWrite? {
 // though later syncs succeed. Recovery frees such space by cutting the file at its last sound. In a
 // gap before that, only a new copy of the file frees it.
 pub fn replace_with_copy(path: Path) {
-  claim never uses files except [io.copy_file]
+  claim never uses files except [files.read, io.copy_file]
   claim before io.copy_file(from, to, _) { from.display() == to.display() }
 
   // Nothing can be said after a kill, so the operator hears of the copy before it starts. If the
-  // log is stuck, the copy goes ahead, since waiting longer would only make a kill likelier to come
-  // first.
+  // log is stuck, the copy goes ahead, since a longer wait only leaves more time for a kill.
   claim before log_queue.flush() { log_queue.vital called }
   claim before io.copy_file(_, _, _) { log_queue.flush returned _ }
 
@@ -322,12 +321,19 @@ pub fn replace_with_copy(path: Path) {
     "replace the track with a copy of itself before recording again, unless this finishes"
   )
   _ = log_queue.flush()
-  cores.without_blocking(() => io.copy_file(path, path)) catch e {
+  cores.without_blocking(() => copy_in_place(path)) catch e {
     log_queue.vital("the copy failed: {e}")
     return
   }
 
   log_queue.vital("{path.display()}: the copy is made")
+}
+
+// A copy that can't fit isn't begun, since filling the disk would stop the other feeds.
+fn copy_in_place(path: Path) {
+  file = io.open(path)
+  if Disk.free_space(file.handle) is :ok(room) and room < file.size() { fail file.error(:full) }
+  io.copy_file(path, path)
 }
 
 // Puts these blocks on the disk, with the header of a track that has `length` blocks.

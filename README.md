@@ -34,7 +34,7 @@ ball  start   end     en        hi
 | Command | What it does |
 |-|-|
 | `init DIR LANGUAGE...` | Sets up a match. `instep init --help` has the options for the sample format |
-| `record DIR` | Repairs what a crash left, and records until SIGTERM, SIGINT or SIGHUP. Then it levels the tracks |
+| `record DIR` | Repairs what a crash left, and records until SIGTERM, SIGINT or SIGHUP, or until every language has stopped. Then it levels the tracks |
 | `recover DIR [--restart-at BLOCK]` | Checks every sample, repairs the match, and prints the report above |
 | `clips DIR` | Checks the sound and prints the table of balls. It changes nothing, so it can run beside the recorder |
 | `number DIR --first-block N` | Turns raw samples on standard input into packets, for a feed that can't make its own |
@@ -57,6 +57,16 @@ DIR/pipes/LANGUAGE takes a packet for each block. Numbers and samples are little
 
 DIR/pipes/markers takes a line for each ball, `BALL START END`. The ball's name is any word, and its
 clip runs from the sample START to just before END. Send each line in one write.
+
+## When something fails
+If a feed's pipe or one of its files fails, only that feed stops, and the log says so at once, as in
+`hi: stopped: REASON`. What arrives in its pipe is then read and thrown away, so a program that writes
+to all the pipes can go on. To record that feed again, restart `record`. A `record` in which any feed
+stopped names them as it ends, and exits with 1.
+
+Recording never waits for the log. If nobody reads standard error, about 1 MB of lines wait, and the
+rest are dropped and counted. Lines about a stopped feed or a track's copy always wait, until `record`
+exits. NOTES.md has the details.
 
 ## The files
 | In DIR | What it holds |
@@ -88,6 +98,10 @@ restart then takes about 10 seconds, and `recover` one to three minutes.
 The proofs are about the reads, writes and syncs that the program asks for. What a disk makes of
 those in a crash is only tested.
 
+**Setting up**
+- `init` makes no folder or file for a match that's over the limit of 200,000,000 blocks. That check
+  refuses no match within the limit, and the hours that it works out are the most that fit.
+
 **Recording**
 - Of the packets that reach a track, exactly the first for each block of the match that has no sound
   yet is stored, unless a file fails. It's one block long, and is written at the offset that its
@@ -97,6 +111,7 @@ those in a crash is only tested.
 - A block is only entered as sound once its samples have been written and synced.
 - Each new marker that's handed on to be saved, and ends within the match, is added to the end of
   the markers' file and synced, unless that fails.
+- `record` fails if the recorder reports that any feed stopped. Noticing that is only tested.
 
 **Checking a track,** if nothing changes it meanwhile
 - `recover` and `clips` find a block to be sound exactly when the file has all of it, and its bytes
@@ -120,6 +135,9 @@ those in a crash is only tested.
 
 ## What's only tested
 - Reading the pipes, finding the packets and markers in them, and handing those on to be stored.
+- That a failure stops just its own feed, whose pipe is still read, that the blocks before a failed
+  write are kept, and that the other feeds go on during a track's copy.
+- That a stuck log holds nothing up, and which lines are kept, dropped and counted.
 - That a block's checksum covers its number and all of its samples. The proofs take it as given.
 - Which lines of markers.txt are good, and that a saved marker reads back.
 - That each command passes on its options, and that `record` makes the quick repair at both ends.
@@ -132,8 +150,7 @@ those in a crash is only tested.
   simulated disk, with tiny blocks and with full-size ones, and with kills, power cuts and failures at
   their file operations. That includes the copy of a track that's made after a failed sync (see
   NOTES.md). The tests mostly try one fault at a time. A kill before that copy is made can lose a
-  block that's sent again, which is an open question there. Real power cuts and failing disks haven't
-  been tried.
+  block that's sent again. Real power cuts and failing disks haven't been tried.
 - Real pipes, signals, SIGKILL during six live feeds, and the last block of a week-long match, by the
   scripts in test/. slow/day.sh times a whole day.
 

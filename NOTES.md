@@ -42,7 +42,7 @@ These were decided here. The owner may want them otherwise.
 - A removed pipe is only noticed when a writer of it hangs up. All that came through it is stored first.
 - A stopped feed stores nothing more until the next `record`. What arrives in its pipe, or in a new pipe that's put in its place, is read and thrown away.
 - `record` also ends once every language has stopped. If any feed stopped, it tries its usual repair, then says `instep: feeds that failed: hi, markers`, and exits with 1.
-- If a block can't be written, those that arrived before it are still stored. The exception is blocks that arrive together and out of order, which are stored only up to the first that lies beyond both that block and the track's end.
+- If a block can't be written, those that arrived before it are still stored. The exception is one that arrived along with it, out of order, and lies beyond both that block and the track's end.
 - If a sync fails while late blocks or a repair's zeros fill a gap before a track's last sound, the command replaces that track with a copy before it exits, since the disk might otherwise lose what's sent there again. That takes the time and the room of the whole track, and the other feeds go on meanwhile. The log first asks the operator to make the copy if this one doesn't finish, and then says whether it did. In `record`, the copy waits at most 1.5 seconds for that request to be written.
 - A copy that the disk has no room for fails without being begun. A signal gives a copy that's under way 60 seconds to finish, and then ends `record` as a kill would.
 - Only a failed sync costs that copy, and a plain crash doesn't. If the copy fails or is killed, and the operator doesn't make it, a block that's then sent into the gap verifies while it's in memory, and may be lost afterward. `clips` and `recover` then report it, and no other sound is harmed.

@@ -225,29 +225,29 @@ pub fn Track.store(edit self, take arrived: List<Packet>) -> Refused {
     }
   }
 
-  (blocks, refused) = admit(@entries, @format.max_blocks(), arrived)
-  if blocks.is_empty() { return refused }
+  (admitted, refused) = admit(@entries, @format.max_blocks(), arrived)
+  first = admitted.map(block => block.number).min() else return refused
 
-  @withdraw_silence(blocks)
-  failed = @write_blocks(blocks)
-  count = if failed is some(write) { @count_to_keep(blocks, write.index) } else { blocks.size }
-  kept = blocks[..count]
-  if kept.map(block => block.number).max() is some(last) {
-    @sync_samples(blocks, max(@entries.size, last + 1))
-    @declare(kept)
+  @withdraw_silence(admitted)
+  failed = @write_blocks(admitted)
+  blocks = if failed is some(write) { @salvage(admitted, write.index) } else { take admitted }
+
+  // This only speeds up the proof that every write is synced.
+  prove failed is not none or not blocks.is_empty()
+  if blocks.map(block => block.number).max() is some(last) {
+    @sync_samples(first, max(@entries.size, last + 1))
+    @declare(blocks)
   }
 
   if failed is some(write) { fail write.error }
   refused
 }
 
-// Returns how many of the blocks can still be entered. The one at `failed` may be partly written,
+// Returns the written blocks that can still be entered. The one at `failed` may be partly written,
 // so the ledger can't grow past it, which would declare it silence.
-fn Track.count_to_keep(self, blocks: [Block], failed: Size) -> Size {
-  claim result <= failed
-
+fn Track.salvage(self, blocks: [Block], failed: Size) -> List<Block> {
   end = max(@entries.size, blocks[failed].number)
-  blocks[..failed].find_where(block => block.number >= end) else failed
+  blocks[..failed].filter(block => block.number < end)
 }
 
 // A restart trusts the ledger's silence, so a block stops being silence before samples go into it.
@@ -336,8 +336,8 @@ fn copy_in_place(path: Path) {
   io.copy_file(path, path)
 }
 
-// Puts these blocks on the disk, with the header of a track that has `length` blocks.
-fn Track.sync_samples(self, blocks: [Block], length: Size) {
+// Syncs what's been written from the block `first` on, with a header for `length` blocks.
+fn Track.sync_samples(self, first: Size, length: Size) {
   claim before io.File.write_at(file, at, bytes) {
     file.name == @file.name and at == 0 and bytes == wav.header(@format, length)
   }
@@ -345,7 +345,7 @@ fn Track.sync_samples(self, blocks: [Block], length: Size) {
   @file.write_at(0, wav.header(@format, length))
   @file.sync() catch e {
     if @entries.find_last_where(entry => entry is :sound(_)) is some(last_sound)
-        and blocks.any(block => block.number < last_sound) {
+        and first < last_sound {
       fail CopyOwed { path: @path, cause: e }
     }
 

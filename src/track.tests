@@ -115,6 +115,14 @@ test "whichever write stops halfway, the ledger only says what's true" (
   }
 }
 
+test "blocks that were written out of order before a failure aren't declared silence" {
+  var track = open(new_match(), "en")
+  Disk.failing_changes = [4]
+  expect track.store(packets_for([2, 0, 4, 1, 3])) fails io.Error { .. }
+  expect shown_ledger(io.read("m/en.ledger")) == "###"
+  expect shown(io.read("m/en.wav")).starts_with("en:0en:1en:2")
+}
+
 test "a copy that can't fit takes none of the room that the other feeds need" {
   path = new_match().track("en")
   (room, fits) = each((1, false), (4095, false), (10_000, true))

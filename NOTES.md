@@ -3,8 +3,9 @@
 ## Open questions
 These were decided here. The owner may want them otherwise.
 
-- **Should `record` wait for its log before it exits?** Only for three seconds, since it has to end though the log is never read. A reader that comes later can miss even the line about a stopped feed, though the exit code is still 1.
-- **Should a track's copy wait until its request has been logged?** Only for 1.5 seconds. Waiting longer would leave the copy owed for longer, and could keep `record` from ending. So with a stuck log, a kill during the copy leaves the operator no request to make it.
+- **Is `a..b@2` a row or a range, if a ball is named `a..b`?** It's that name's second row if there is one, since nothing else could pick that row, and the range can still be written `a@1..b@2`. Otherwise it's the range.
+- **Should `export` keep its files if only printing the sheet fails?** No. That's a failed write like any other, so exit code 1 never comes with a reel. A reader that hangs up early, as `head` may on a long sheet, therefore costs the export.
+- **Should `export` clear up after one that was killed?** No, since OUT has to be empty. The unfinished files end in `.part`, and the operator removes them.
 
 ## Rules that must always hold
 1. The same sample position is the same match moment in every language.
@@ -19,6 +20,10 @@ These were decided here. The owner may want them otherwise.
 8. One feed's failure, or an unread log, never costs another feed a block or a marker.
 9. A stopped language keeps its verified sound, and nothing that was thrown away is called complete.
 10. `record` never exits with 0 after a feed has stopped.
+11. An export's files are equally long, and the same position is the same match moment in each.
+12. Every exported sample is either verified sound or a zero that the sheet declares, even if the track changes meanwhile.
+13. An exported file named LANGUAGE.wav holds no inserted silence.
+14. An export changes none of the match's files, never leaves an unfinished file under a finished one's name, and saves cues.txt last.
 
 ## Other rules
 - The feeds keep the time. They number their blocks from one shared clock, and the recorder never looks at its own. So it can't tell if a wrong number puts a block at the wrong moment.
@@ -43,15 +48,21 @@ These were decided here. The owner may want them otherwise.
 - A stopped feed stores nothing more until the next `record`. What arrives in its pipe, or in a new pipe that's put in its place, is read and thrown away.
 - `record` also ends once every language has stopped. If any feed stopped, it tries its usual repair, then says `instep: feeds that failed: hi, markers`, and exits with 1.
 - If a block can't be written, those that arrived before it are still stored. The exception is one that arrived along with it, out of order, and lies beyond both that block and the track's end.
-- If a sync fails while late blocks or a repair's zeros fill a gap before a track's last sound, the command replaces that track with a copy before it exits, since the disk might otherwise lose what's sent there again. That takes the time and the room of the whole track, and the other feeds go on meanwhile. The log first asks the operator to make the copy if this one doesn't finish, and then says whether it did. In `record`, the copy waits at most 1.5 seconds for that request to be written.
+- If a sync fails while late blocks or a repair's zeros fill a gap before a track's last sound, the command replaces that track with a copy before it exits, since the disk might otherwise lose what's sent there again. That takes the time and the room of the whole track, and the other feeds go on meanwhile. The log first asks the operator to make the copy if this one doesn't finish, and then says whether it did. In `record`, the copy waits at most 1.5 seconds for that request to be written, so with a stuck log, a kill during the copy leaves no request.
 - A copy that the disk has no room for fails without being begun. A signal gives a copy that's under way 60 seconds to finish, and then ends `record` as a kill would.
 - Only a failed sync costs that copy, and a plain crash doesn't. If the copy fails or is killed, and the operator doesn't make it, a block that's then sent into the gap verifies while it's in memory, and may be lost afterward. `clips` and `recover` then report it, and no other sound is harmed.
 - `record` never waits for its log to store anything, to obey a signal or to level the tracks, even if the log's reader has gone. About 1 MB of lines can wait. Past that, lines are dropped until the reader has caught up, and then one says `log: dropped N lines that couldn't be written in time`.
 - Lines about a stopped feed, a track's copy, or how `record` started and ended are never dropped for lack of room.
-- Before it exits, `record` gives its log 1.5 seconds to catch up, and then as long again for just those lines and the count of the rest. What's still unwritten is lost, and doesn't change the exit code.
+- Before it exits, `record` gives its log 1.5 seconds to catch up, and then as long again for just those lines and the count of the rest. What's still unwritten is lost, even a line about a stopped feed, and doesn't change the exit code.
 - After a signal, the recorder reads its pipes, or the files in their place, for 200 ms or 1 MB more, and stores that too. What a feed writes after that last read is lost, and it gets a broken pipe once the pipe has closed.
 - A regular file in place of a pipe is read once. If there are only such files, `record` ends when they do.
 - No crash removes a file, so a missing track, ledger or markers.txt is an error. To go on without one, put an empty file there.
 - A match.json without a `format_checksum` is believed as it is.
 - `init` only uses a folder that's missing or empty.
 - `init` refuses, and creates nothing, if the number of languages times the whole blocks in `--max-hours` is over 200,000,000. It gives the largest `--max-hours` that fits, or if none does, says to raise `--block-samples`. A larger match that already exists still opens.
+- Rows with the same start are in the order in which their markers were saved. `NAME@N` and ranges count rows in that order, and a range runs backward if its last row is above its first. A damaged marker has no row, so it isn't counted.
+- If a ball is named `x@1`, that pick means it. The first of several rows named `x` is then `x@01`.
+- A run of zeros in a reel gets one line of the sheet, even if it goes on from one clip or pick into the next.
+- `export` only opens the languages that it exports, and only reads a block if the reel has part of it and the ledger calls it sound. So no other block that can't be read makes it fail.
+- OUT is also in use if it's a file, or if another export is writing to it. Missing folders above it are made. An export that fails once it has begun to write leaves OUT there, empty.
+- The disk needs room for every file at its full length, silence included. If it can't say how much room it has, the export goes ahead.

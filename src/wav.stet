@@ -13,26 +13,42 @@ pub fn offset(format: Format, block: Size) -> Int {
   header_size + block * format.block_bytes()
 }
 
-// Returns the header of a track with this many blocks. Past 4 GiB it's RF64 (EBU Tech 3306), whose
-// sizes go in a chunk that until then is only padding, so no sample has to move.
+// Returns the size of a file with this many samples. WAV pads them to an even number of bytes.
+pub fn file_size(format: Format, samples: Int) -> Int {
+  data_size = samples * format.sample_bytes()
+  header_size + data_size + data_size % 2
+}
+
+// Whether a player finds exactly this many samples, in this many bytes, and then any padding.
+spec fn gives_length(bytes: [u8], samples: Int, length: Int) -> Bool {
+  riff_size = 4088 + length + length % 2
+  if riff_size < 0xffff_ffff {
+    bytes.starts_with("RIFF") and bytes.le32(4) == riff_size and bytes.le32(4092) == length
+  } else {
+    bytes.starts_with("RF64")
+      and bytes.le64(20) == riff_size
+      and bytes.le64(28) == length
+      and bytes.le64(36) == samples
+  }
+}
+
+// Returns the header of a track with this many blocks.
 pub fn header(format: Format, blocks: Size) -> List<u8> {
   claim result.size == header_size
+  claim gives_length(result, blocks * format.block_samples, blocks * format.block_bytes())
 
-  // A player finds the length of exactly this many blocks.
-  spec length = blocks * format.block_bytes()
-  claim if 4088 + length < 0xffff_ffff {
-    result.starts_with("RIFF") and result.le32(4) == 4088 + length and result.le32(4092) == length
-  }
+  header_for_samples(format, blocks * format.block_samples)
+}
 
-  claim if 4088 + length >= 0xffff_ffff {
-    result.starts_with("RF64")
-      and result.le64(20) == 4088 + length
-      and result.le64(28) == length
-      and result.le64(36) == blocks * format.block_samples
-  }
+// Past 4 GiB the header is RF64 (EBU Tech 3306), whose sizes go in a chunk that until then is only
+// padding, so no sample has to move.
+pub fn header_for_samples(format: Format, samples: Int) -> List<u8> {
+  require samples >= 0
+  claim result.size == header_size
+  claim gives_length(result, samples, samples * format.sample_bytes())
 
-  data_size = blocks * format.block_bytes()
-  riff_size = header_size - 8 + data_size
+  data_size = samples * format.sample_bytes()
+  riff_size = file_size(format, samples) - 8
   is_large = riff_size >= 0xffff_ffff
 
   var out = List<u8>()
@@ -42,7 +58,7 @@ pub fn header(format: Format, blocks: Size) -> List<u8> {
   if is_large {
     out.put_le64(u64(riff_size))
     out.put_le64(u64(data_size))
-    out.put_le64(u64(blocks * format.block_samples))
+    out.put_le64(u64(samples))
   }
 
   out.grow_to(20 + ds64_size, 0)

@@ -33,3 +33,15 @@ test "a track becomes RF64 with the first block that takes it past 4 GiB" {
 test "the longest match of any format has a header" (format: Format) {
   expect header(format, format.max_blocks()).size == 4096
 }
+
+test "an odd number of bytes is padded, which counts in the file's size but not the samples'" {
+  mono = Format { ..studio, channels: 1 }
+  bytes = header_for_samples(mono, 3)
+  expect file_size(mono, 3) == 4106 and bytes.le32(4) == 4098 and bytes.le32(4092) == 9
+
+  // These are the longest plain file and the shortest RF64 one.
+  expect header_for_samples(mono, 1_431_654_402).le32(4) == 0xffff_fffe
+  large = header_for_samples(mono, 1_431_654_403)
+  expect large.starts_with("RF64") and large.le64(20) == 4_294_967_298
+  expect large.le64(28) == 4_294_963_209 and large.le64(36) == 1_431_654_403
+}

@@ -1,5 +1,5 @@
 // Says, ball by ball, which languages have a complete clip.
-import ./markers { Marker }
+import ./markers { Marker, in_match_order }
 import ./repair { Finding }
 import ./survey { Survey }
 import ./timeline { BlockSamples }
@@ -50,7 +50,7 @@ pub fn clips(markers: [Marker], surveys: [Survey], block_samples: BlockSamples) 
     }
   }
 
-  markers.sorted_by(marker => marker.start).map(marker => Clip {
+  in_match_order(markers).map(marker => Clip {
     marker,
     is_complete: surveys.map(found => is_complete(found.findings, block_samples, marker)),
   })

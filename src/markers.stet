@@ -53,6 +53,11 @@ fn decode_line(line: [u8]) -> Marker? {
   if digits == checksum(body).bytes { parse(body) } else { none }
 }
 
+// Returns the rows of the table of balls. Those with the same start stay in the order given.
+pub fn in_match_order(markers: [Marker]) -> List<Marker> {
+  markers.sorted_by(marker => marker.start)
+}
+
 // Returns the number of blocks that a track needs, for no marker to point past its end.
 pub fn blocks_reached(markers: [Marker], block_samples: Int) -> Size {
   require block_samples > 0

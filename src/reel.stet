@@ -1,0 +1,44 @@
+// Lays picked balls end to end. Every language gets this one layout, which keeps them in step.
+import error
+import ./markers { Marker }
+import ./picks { Pick }
+
+// The match's samples from `start` to just before `end` play from the reel's position `at`.
+pub data Span { start: Size, end: Size, at: Size } where start < end
+
+// A ball, and where its clip starts in the reel.
+pub data Cue { marker: Marker, at: Size }
+
+pub type Reel {
+  pub readonly length: Size = 0,
+  pub readonly spans: List<Span> = [],
+  pub readonly cues: List<Cue> = [],
+}
+
+// The rows have to be in the order of their starts.
+pub fn lay_out(rows: [Marker], picks: [Pick]) -> Reel {
+  var reel = Reel {}
+  for pick in picks {
+    for row in pick.first..(pick.last + 1) { reel.add(rows[row], may_share: row > pick.first) }
+  }
+
+  reel
+}
+
+fn Reel.add(edit self, marker: Marker, may_share: Bool) {
+  if may_share and edit @spans.last() is some(span) and span.start <= marker.start < span.end {
+    end = max(span.end, marker.end)
+    @length = lengthened(@length, end - span.end)
+    span.end = end
+    @cues.push(Cue { marker, at: span.at + (marker.start - span.start) })
+  } else {
+    at = @length
+    @length = lengthened(at, marker.end - marker.start)
+    @spans.push(Span { start: marker.start, end: marker.end, at })
+    @cues.push(Cue { marker, at })
+  }
+}
+
+fn lengthened(length: Size, samples: Size) -> Size {
+  Size.of(length + samples) else fail error.other("no disk has room for a reel so long")
+}

@@ -6,6 +6,9 @@ import ./picks { Pick }
 // The match's samples from `start` to just before `end` play from the reel's position `at`.
 pub data Span { start: Size, end: Size, at: Size } where start < end
 
+// Returns where a sample of the match is in the reel.
+pub fn Span.position_of(self, sample: Size) -> Size { @at + (sample - @start) }
+
 // A ball, and where its clip starts in the reel.
 pub data Cue { marker: Marker, at: Size }
 
@@ -30,7 +33,7 @@ fn Reel.add(edit self, marker: Marker, may_share: Bool) {
     end = max(span.end, marker.end)
     @length = lengthened(@length, end - span.end)
     span.end = end
-    @cues.push(Cue { marker, at: span.at + (marker.start - span.start) })
+    @cues.push(Cue { marker, at: span.position_of(marker.start) })
   } else {
     at = @length
     @length = lengthened(at, marker.end - marker.start)

@@ -5,12 +5,15 @@ import exec
 import io
 import sockets
 import system
+import ./export
 import ./folder { Folder, Language, Settings }
 import ./log_queue
-import ./markers
+import ./markers { Marker }
 import ./packets
+import ./picks
 import ./recorder
 import ./recovery
+import ./reel
 import ./report
 import ./survey
 import ./timeline { Format }
@@ -23,6 +26,8 @@ type Command =
   | record(dir: cli.File)  // record from the pipes, until a signal
   | recover(dir: cli.File, RecoverOptions)  // repair the tracks after a crash
   | clips(dir: cli.File)  // list which languages have each ball complete
+  // join balls into a reel
+  | export(dir: cli.File, out: cli.File, picks: List<Text>, ExportOptions)
 
 Command is cli.Cli
 
@@ -42,6 +47,10 @@ data RecoverOptions {
   restart_at: Size = 0,  // insert silence up to this block, at least
 }
 
+data ExportOptions {
+  languages: Text?,  // export only these, as in hi,en
+}
+
 // Only these change any file, so new code can't get round their claims.
 claim never uses files except [
   files.read,
@@ -54,6 +63,7 @@ claim never uses files except [
   track.replace_with_copy,
   recorder.MarkerFile.open,
   recorder.append_markers,
+  export.save,
 ]
 
 // Nothing is repaired until the lock has been taken, or recorded until the match has been repaired.
@@ -115,13 +125,31 @@ fn list_clips(folder: Folder) {
       and survey.covers(surveys, folder, :sound)
   }
 
+  listed = read_markers(folder)
+  surveys = survey.of_all(folder, :sound)
+  io.write_stdout(report.balls(folder.format, listed, surveys))
+}
+
+fn read_markers(folder: Folder) -> List<Marker> {
   saved = markers.decode(io.read(folder.markers()))
   if not saved.damaged.is_empty() {
     Log.line("markers: left out lines that are damaged or unfinished")
   }
 
-  surveys = survey.of_all(folder, :sound)
-  io.write_stdout(report.balls(folder.format, saved.markers, surveys))
+  saved.markers
+}
+
+// Like `clips`, this only reads the match, and so doesn't take its lock.
+fn export_reel(folder: Folder, out: Path, picked: [Text], options: ExportOptions) {
+  if picked.is_empty() { fail error.other("a reel needs at least one pick") }
+  languages = export.languages(folder, options.languages)
+  rows = markers.in_match_order(read_markers(folder))
+  export.save(
+    folder,
+    languages,
+    reel.lay_out(rows, picked.map(pick => picks.find(rows, pick))),
+    out,
+  )
 }
 
 // Copies raw samples from standard input to standard output, as numbered blocks.
@@ -151,6 +179,8 @@ fn run(command: Command) {
     :record(dir) => record(folder.open(dir.path()))
     :clips(dir) => list_clips(folder.open(dir.path()))
     :recover(dir, options) => recover(folder.open(dir.path()), options.restart_at)
+    :export(dir, out, picked, options) =>
+      export_reel(folder.open(dir.path()), out.path(), picked, options)
   }
 }
 

@@ -648,3 +648,186 @@ test "saved settings are read, with their checksum or from before they had one" 
     expect run_command("record m").exit_code == 0 and samples_of("en") == "en:0"
   })
 }
+
+fn write_track(language: Str, samples: Str, checksums: Str) {
+  write_file("m/{language}.wav", ".".repeat(4096) + samples)
+  write_file("m/{language}.ledger", checksums.words().map(sum => "sound  {sum}\n").join(""))
+}
+
+fn write_settings(languages: Str, format: Str) {
+  write_file("m/match.json", `{"languages": [` + languages + `], "format": {` + format + "}}")
+}
+
+// A sample is two letters, and a block four samples. Hindi's block 3 is damaged, and its track ends
+// partway through block 6.
+fn with_crashed_match(scene: fn()) {
+  on_empty_disk(() => {
+    write_settings(
+      `"en", "hi"`,
+      `"rate": 6, "channels": 1, "bits": 16, "block_samples": 4, "max_hours": 1`,
+    )
+    write_track(
+      "en",
+      "EaEbEcEdEeEfEgEhEiEjEkElEmEnEoEpEqErEsEtEuEvEwExEyEzEAEBECEDEEEF",
+      "3deabc08 9cf24bbd b91d4547 05b2a296 ef7448d7 4e6cbf62 831ecc75 3f10cdda",
+    )
+    write_track(
+      "hi",
+      "HaHbHcHdHeHfHgHhHiHjHkHlHm??HoHpHqHrHsHtHuHvHwHxHyHz",
+      "5db51c97 fcadeb22 d942e5d8 65ed0209 8f2be848 2e331ffd e3416cea",
+    )
+    write_file(
+      "m/markers.txt",
+      "0.1 0 6 4a8f74c9\n0.3 24 34 f3d94d94\n0.2 10 19 d1ebb598\n0.3 17 22 56b40cde\n",
+    )
+    scene()
+  })
+}
+
+// Returns the name and the bytes of each file in a folder, in the order of their names.
+fn files_in(folder: Str) -> List<(Text, List<u8>)> {
+  main_host().edit_disk(disk => {
+    disk.files.keys().sorted().filter_map(path => {
+      (copy try path.strip_prefix("{folder}/"), copy disk.files[path])
+    })
+  })
+}
+
+// Shows each file in out/: the sheet as it is, and a reel's samples if its header is true.
+fn exported() -> List<(Text, Text)> {
+  files_in("out").map(((name, bytes)) => {
+    if not name.ends_with(".wav") { return (name, bytes.utf8_lossy()) }
+    length = Int(bytes.le32(4092) else panic("a reel has a header"))
+    expect bytes.le32(4) == bytes.size - 8 and bytes.size == 4096 + length + length % 2
+    (name, shown(bytes))
+  })
+}
+
+fn has_out() -> Bool { main_host().edit_disk(disk => disk.is_folder("out")) }
+
+const two_balls = """
+  reel of 15 samples (0:00:02.500)
+  en: no silence
+  hi: silence from 8 to 12
+
+  ball  start  end  at  time         en        hi
+  0.1   0      6    0   0:00:00.000  complete  complete
+  0.2   10     19   6   0:00:01.000  complete  lacks 4
+
+  """
+
+const two_ball_files: List<(Text, Text)> = [
+  ("cues.txt", two_balls),
+  ("en.wav", "EaEbEcEdEeEfEkElEmEnEoEpEqErEs"),
+  ("hi.incomplete.wav", "HaHbHcHdHeHfHkHl........HqHrHs"),
+]
+
+test "export joins balls in every language, and changes neither the match nor an earlier reel" {
+  with_crashed_match(() => {
+    match_files = files_in("m")
+    expect run_command("export m out 0.1 0.2") == CommandResult { stdout: two_balls }
+    expect exported() == two_ball_files
+
+    expect run_command("export m out 0.1") == refusal(`"out": the folder isn't empty`)
+    expect run_command("export m m 0.1") == refusal(`"m": the folder isn't empty`)
+    expect run_command("export m out/en.wav 0.1") == refusal(`"out/en.wav": it isn't a folder`)
+    expect exported() == two_ball_files and files_in("m") == match_files
+  })
+}
+
+test "a range shares what overlaps, and has zeros for what's damaged or not yet recorded" {
+  with_crashed_match(() => {
+    sheet = """
+      reel of 22 samples (0:00:03.666)
+      en: silence from 20 to 22
+      hi: silence from 2 to 6
+      hi: silence from 12 to 22
+
+      ball  start  end  at  time         en        hi
+      0.2   10     19   0   0:00:00.000  complete  lacks 4
+      0.3   17     22   7   0:00:01.166  complete  complete
+      0.3   24     34   12  0:00:02.000  lacks 2   lacks 10
+
+      """
+    expect run_command("export m out 0.2..0.3@2 --languages hi,en")
+      == CommandResult { stdout: sheet }
+    expect exported() == [
+      ("cues.txt", sheet),
+      ("en.incomplete.wav", "EkElEmEnEoEpEqErEsEtEuEvEyEzEAEBECEDEEEF...."),
+      ("hi.incomplete.wav", "HkHl........HqHrHsHtHuHv" + "..".repeat(10)),
+    ]
+  })
+}
+
+test "a ball can be replayed, and a language that isn't named needs no track" {
+  with_crashed_match(() => {
+    if each(false, true) {
+      main_host().run_function(() => io.remove("m/en.wav") catch e { panic("{e}") })
+    }
+
+    sheet = """
+      reel of 16 samples (0:00:02.666)
+      hi: no silence
+
+      ball  start  end  at  time         hi
+      0.3   17     22   0   0:00:00.000  complete
+      0.1   0      6    5   0:00:00.833  complete
+      0.3   17     22   11  0:00:01.833  complete
+
+      """
+    expect run_command("export m out 0.3@1 0.1 0.3@1 --languages hi")
+      == CommandResult { stdout: sheet }
+    expect exported() == [("cues.txt", sheet), ("hi.wav", "HrHsHtHuHvHaHbHcHdHeHfHrHsHtHuHv")]
+  })
+}
+
+test "export creates nothing for a bad pick or language, and names it" {
+  with_crashed_match(() => {
+    for (arguments, message) in [
+      ("", "a reel needs at least one pick"),
+      ("0.1 0.4", "no row is named 0.4"),
+      ("0.1 0.3", "several rows are named 0.3: 0.3@1 starts at 17, 0.3@2 starts at 24"),
+      ("0.3@1..0.2", `the range "0.3@1..0.2" runs backward`),
+      ("0.1 --languages en,ta", "the match has no language ta"),
+      ("0.1 --languages en,", `the match has no language ""`),
+      ("0.1 --languages hi,en,hi", "the language hi is named twice"),
+    ] {
+      expect run_command("export m out {arguments}") == refusal(message) and not has_out()
+    }
+  })
+}
+
+test "a ball's name comes before a range, and an odd number of bytes is padded" {
+  on_empty_disk(() => {
+    write_settings(
+      `"en"`,
+      `"rate": 48000, "channels": 1, "bits": 24, "block_samples": 2, "max_hours": 1`,
+    )
+    write_track("en", "AAABBBCCCDDD", "7a07ba3a c1bd1fad")
+    write_file("m/markers.txt", "a 0 1 2273c7d6\na..b 1 4 091e8d68\nb 2 3 88590844\n")
+    sheet = """
+      reel of 3 samples (0:00:00.000)
+      en: no silence
+
+      ball  start  end  at  time         en
+      a..b  1      4    0   0:00:00.000  complete
+
+      """
+    expect run_command("export m out a..b") == CommandResult { stdout: sheet }
+    expect exported() == [("cues.txt", sheet), ("en.wav", "BBBCCCDDD.")]
+    expect read_file_bytes("out/en.wav")?.le32(4092) == 9
+  })
+}
+
+test "export logs a damaged marker, and can use a folder that's empty" {
+  with_crashed_match(() => {
+    main_host().edit_disk(disk => disk.files["m/markers.txt"].extend("0.4 30 3"))
+    main_host().run_function(() => io.make_folders("out") catch e { panic("{e}") })
+    expect run_command("export m out 0.1 0.2") == CommandResult {
+      stdout: two_balls,
+      stderr: "markers: left out lines that are damaged or unfinished\n",
+    }
+
+    expect exported() == two_ball_files
+  })
+}

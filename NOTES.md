@@ -65,4 +65,5 @@ These were decided here. The owner may want them otherwise.
 - A run of zeros in a reel gets one line of the sheet, even if it goes on from one clip or pick into the next.
 - `export` only opens the languages that it exports, and only reads a block if the reel has part of it and the ledger calls it sound. So no other block that can't be read makes it fail.
 - OUT is also in use if it's a file, or if another export is writing to it. Missing folders above it are made. An export that fails once it has begun to write leaves OUT there, empty.
+- If a failed export can't remove a file, it logs that. If that file is cues.txt, the reels stay with it.
 - The disk needs room for every file at its full length, silence included. If it can't say how much room it has, the export goes ahead.

@@ -8,6 +8,7 @@ import ./reel { Reel }
 import ./splice
 
 const sheet_name = "cues.txt"
+const sheet_draft = "cues.txt.part"
 
 // Returns the languages in a list such as `hi,en`, in the match's order. With no list, it's all.
 pub fn languages(folder: Folder, list: Str?) -> List<Language> {
@@ -24,7 +25,8 @@ pub fn languages(folder: Folder, list: Str?) -> List<Language> {
   folder.languages.filter(language => named.has(language))
 }
 
-// Saves the reel in `out`, which has to be missing or empty, and prints its cue sheet.
+// Saves the reel in `out`, which has to be missing or empty, and prints its cue sheet. If that
+// fails, it removes what it wrote.
 pub fn save(folder: Folder, languages: [Language], reel: Reel, out: Path) {
   // This comes before the lock too, since locking a match's folder could keep its recorder out.
   fail_if_in_use(out)
@@ -35,35 +37,71 @@ pub fn save(folder: Folder, languages: [Language], reel: Reel, out: Path) {
 
   fail_if_in_use(out)
 
-  dubs = cores.map(languages, language => {
-    file = io.create_new(draft(out, "{language}.wav"), none)
-    Dub { language, silence: splice.write(folder, language, reel, file) }
-  })
-
-  sheet = cue_sheet.text(folder.format.rate, reel, dubs)
-  file = io.create_new(draft(out, sheet_name), none)
-  file.add(sheet)
-  file.sync()
-
-  // The sheet says that the export is whole, so the other names have to be on the disk first.
-  for dub in dubs { publish(out, "{dub.language}.wav", file_name(dub)) }
-  io.sync(out)
-  publish(out, sheet_name, sheet_name)
-  io.sync(out)
-  io.write_stdout(sheet)
+  var published = List<Text>()
+  write_files(folder, languages, reel, out, edit published) catch e {
+    remove_files(out, languages.map(language => draft_name(language)) + [sheet_draft] + published)
+    fail e
+  }
 }
 
 fn fail_if_in_use(out: Path) {
   if io.exists(out) and not io.list_names(out).is_empty() { fail io.error(out, :not_empty) }
 }
 
+// No file gets its name until all of them are finished and synced.
+fn write_files(
+  folder: Folder,
+  languages: [Language],
+  reel: Reel,
+  out: Path,
+  edit published: List<Text>,
+) {
+  dubs = cores.map(languages, language => {
+    file = io.create_new("{out}/{draft_name(language)}", none)
+    Dub { language, silence: splice.write(folder, language, reel, file) }
+  })
+
+  sheet = cue_sheet.text(folder.format.rate, reel, dubs)
+  file = io.create_new("{out}/{sheet_draft}", none)
+  file.add(sheet)
+  file.sync()
+
+  // The sheet says that the export is whole, so the other names have to be on the disk first.
+  for dub in dubs {
+    publish(out, draft_name(dub.language), file_name(dub), edit published)
+  }
+
+  io.sync(out)
+  publish(out, sheet_draft, sheet_name, edit published)
+  io.sync(out)
+  io.write_stdout(sheet)
+}
+
+fn draft_name(language: Str) -> Text { "{language}.wav.part" }
+
 fn file_name(dub: Dub) -> Text {
   if dub.silence.gaps.is_empty() { "{dub.language}.wav" } else { "{dub.language}.incomplete.wav" }
 }
 
-// Where a file is until it's finished and synced.
-fn draft(out: Path, stem: Str) -> Path { "{out}/{stem}.part" }
+fn publish(out: Path, draft: Str, name: Str, edit published: List<Text>) {
+  io.rename_new("{out}/{draft}", "{out}/{name}", durable: false) catch e {
+    // A rename that fails may have been made all the same. A name that was taken isn't ours.
+    if e.reason is not :exists { published.push(name) }
+    fail e
+  }
 
-fn publish(out: Path, stem: Str, name: Str) {
-  io.rename_new(draft(out, stem), "{out}/{name}", durable: false)
+  published.push(name)
+}
+
+// Removes the last file first, so that the sheet is never left without its reels.
+fn remove_files(out: Path, names: [Text]) {
+  for _, name in reverse names {
+    io.remove("{out}/{name}") catch e {
+      Log.line("a file may be left behind: {e}")
+      if name == sheet_name and (io.exists("{out}/{name}") catch _ { true }) {
+        Log.line("the reels are left with their sheet")
+        return
+      }
+    }
+  }
 }

@@ -6,9 +6,12 @@ import ./cue_sheet { Dub }
 import ./folder { Folder, Language }
 import ./reel { Reel }
 import ./splice
+import ./timeline { Format }
+import ./wav
 
 const sheet_name = "cues.txt"
 const sheet_draft = "cues.txt.part"
+const page_size = 4096
 
 // Returns the languages in a list such as `hi,en`, in the match's order. With no list, it's all.
 pub fn languages(folder: Folder, list: Str?) -> List<Language> {
@@ -30,6 +33,7 @@ pub fn languages(folder: Folder, list: Str?) -> List<Language> {
 pub fn save(folder: Folder, languages: [Language], reel: Reel, out: Path) {
   // This comes before the lock too, since locking a match's folder could keep its recorder out.
   fail_if_in_use(out)
+  fail_if_no_room(out, room_needed(folder.format, languages.size, reel.length))
   io.make_folders(out)
   _lock = io.lock("{out}/", 0s) catch io.Error { reason: :busy, .. } {
     fail error.other("another export is using {out.display()}")
@@ -46,6 +50,35 @@ pub fn save(folder: Folder, languages: [Language], reel: Reel, out: Path) {
 
 fn fail_if_in_use(out: Path) {
   if io.exists(out) and not io.list_names(out).is_empty() { fail io.error(out, :not_empty) }
+}
+
+// The disk gives out whole pages. The sheet gets one, since its size isn't known until the end.
+fn room_needed(format: Format, language_count: Size, length: Size) -> Size {
+  if Size.of(i128(length) * format.sample_bytes()) is none { fail reel.too_long() }
+  file_size = wav.file_size(format, length).round_up(page_size)
+  Size.of(i128(file_size) * language_count + page_size) else fail reel.too_long()
+}
+
+// Filling the disk would stop the feeds of a match that's being recorded on it.
+fn fail_if_no_room(out: Path, needed: Size) {
+  if free_space(out) is some(room) and room < needed {
+    fail error.other(
+      "no room in {out.display()}: the reel needs {needed} bytes, and the disk has {room}"
+    )
+  }
+}
+
+// Asks the deepest folder that exists on the way to `out`. Returns none if the disk doesn't say.
+fn free_space(out: Path) -> Int? {
+  for end in reverse 0..=out.encoded().size {
+    match Disk.open_above(:path(out), end) {
+      :ok(above) => return if Disk.free_space(above) is :ok(room) { room } else { none }
+      :failed(:missing | :invalid) => {}  // No folder's name ends there.
+      :failed(_) => return none
+    }
+  }
+
+  none
 }
 
 // No file gets its name until all of them are finished and synced.

@@ -921,3 +921,30 @@ test "an export neither replaces nor removes a file that someone else gives one 
     expect exporter.wait_for_exit(1m) == 1 and exported() == [("cues.txt", "mine")]
   })
 }
+
+test "export creates nothing unless the disk has room for every language" {
+  with_crashed_match(() => {
+    out = each("out", "out/day/1/")
+    main_host().edit_disk(disk => { disk.free_bytes = 20_479 })
+    expect run_command("export m {out} 0.1 0.2")
+      == refusal("no room in {out}: the reel needs 20480 bytes, and the disk has 20479")
+    expect not has_out()
+
+    languages = each("hi", "en,hi")
+    if languages != "hi" {
+      main_host().edit_disk(disk => { disk.free_bytes = 20_480 })
+    }
+
+    expect run_command("export m {out} 0.1 0.2 --languages {languages}").exit_code == 0
+  })
+}
+
+test "export refuses a reel whose size can't be counted" {
+  on_empty_disk(() => {
+    expect run_command("init m en hi --channels 64 --bits 32") == CommandResult {}
+    end = each(1 << 48, 1 << 56)
+    write_file("m/markers.txt", markers.encode([markers.Marker { ball: "0.1", start: 0, end }]))
+    expect run_command("export m out 0.1") == refusal("no disk has room for a reel so long")
+    expect not has_out()
+  })
+}

@@ -43,5 +43,7 @@ fn Reel.add(edit self, marker: Marker, may_share: Bool) {
 }
 
 fn lengthened(length: Size, samples: Size) -> Size {
-  Size.of(length + samples) else fail error.other("no disk has room for a reel so long")
+  Size.of(length + samples) else fail too_long()
 }
+
+pub fn too_long() -> error.Error { error.other("no disk has room for a reel so long") }

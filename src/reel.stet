@@ -9,6 +9,9 @@ pub data Span { start: Size, end: Size, at: Size } where start < end
 // Returns where a sample of the match is in the reel.
 pub fn Span.position_of(self, sample: Size) -> Size { @at + (sample - @start) }
 
+// Where the span ends in the reel.
+pub spec fn Span.past(self) -> Int { @at + @end - @start }
+
 // A ball, and where its clip starts in the reel.
 pub data Cue { marker: Marker, at: Size }
 
@@ -16,6 +19,24 @@ pub type Reel {
   pub readonly length: Size = 0,
   pub readonly spans: List<Span> = [],
   pub readonly cues: List<Cue> = [],
+}
+  // The spans fill the reel, with nothing between them.
+  claim every index, span in @spans { span.at == length_of(@spans[..index]) }
+  claim @length == length_of(@spans)
+
+  // All of each ball's clip plays, from where its cue says.
+  claim every cue in @cues {
+    any span in @spans { plays(span, cue) }
+  }
+
+pub spec fn length_of(spans: [Span]) -> Int {
+  if spans.size == 0 { 0 } else { spans[spans.size - 1].past() }
+}
+
+spec fn plays(span: Span, cue: Cue) -> Bool {
+  span.start <= cue.marker.start
+    and cue.marker.end <= span.end
+    and cue.at - span.at == cue.marker.start - span.start
 }
 
 // The rows have to be in the order of their starts.

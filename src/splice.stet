@@ -2,7 +2,8 @@
 import io
 import ./folder { Folder }
 import ./ledger
-import ./reel { Reel, Span }
+import ./packets
+import ./reel { Reel, Span, length_of }
 import ./repair
 import ./silence { Gap, Silence }
 import ./timeline { Format }
@@ -10,9 +11,72 @@ import ./wav
 
 type Source { format: Format, track: io.File, ledger: io.File }
 
+// Whether the last block that was judged matched its entry, and this write is just its share of the
+// span, at the place in the reel that the span gives it.
+spec fn places_sound(format: Format, span: Span, at: Int, bytes: [u8]) -> Bool {
+  last repair.judge(entry, block, samples, _) returned _
+    and samples.size == format.block_bytes()
+    and entry == :sound(packets.checksum(u64(block), samples))
+    and is_share(format, span, block, samples, at, bytes)
+}
+
+spec fn is_share(format: Format, span: Span, block: Int, samples: [u8], at: Int, bytes: [u8]) -> Bool {
+  (first, size) = (block * format.block_samples, format.sample_bytes())
+  from = max(span.start, first)
+  to = min(span.end, first + format.block_samples)
+  from < to
+    and at == 4096 + (span.at + from - span.start) * size
+    and samples.slice((from - first) * size, (to - first) * size) == bytes
+}
+
+// Whether any write has reached the sample at this position of the reel.
+spec fn is_written(format: Format, position: Int) -> Bool {
+  any io.File.write_at(_, at, bytes) returned _ {
+    at <= 4096 + position * format.sample_bytes() < at + bytes.size
+  }
+}
+
+// Whether each of these positions is either written or declared, and no later one is declared.
+spec fn is_settled(format: Format, silence: Silence, start: Int, end: Int) -> Bool {
+  silence.ends_by(end)
+    and every position in start..end { silence.has(position) != is_written(format, position) }
+}
+
+spec fn only_wrote(format: Format, start: Int, end: Int) -> Bool {
+  size = format.sample_bytes()
+  every io.File.write_at(_, at, bytes) returned _ {
+    4096 + start * size <= at and at + bytes.size <= 4096 + end * size
+  }
+}
+
 // Makes an empty file into this language's reel, and syncs it. Returns where it has no sound.
 // Nothing is written there, so those samples are zeros.
 pub fn write(folder: Folder, language: Str, reel: Reel, file: io.File) -> Silence {
+  spec format = folder.format
+
+  // It changes only the file that it's given, which gets a header and verified sound.
+  claim never uses files except [files.read, io.File.write_at, io.File.resize, io.File.sync]
+  claim before io.File.write_at(written, at, bytes) {
+    written.name == file.name
+      and ((at == 0 and bytes.size == 4096)
+        or any span in reel.spans { places_sound(format, span, at, bytes) })
+  }
+
+  // Exactly the samples that aren't written are declared.
+  claim if succeeds { is_settled(format, result, 0, reel.length) }
+
+  // The file's length and its header depend on the reel alone, and not on the language.
+  claim before io.File.resize(resized, size) {
+    resized.name == file.name and size == wav.file_size(format, reel.length)
+  }
+
+  claim if succeeds {
+    io.File.resize returned _
+      and last io.File.write_at(_, at, bytes) returned _
+      and at == 0
+      and bytes == wav.header_for_samples(format, reel.length)
+  }
+
   source = Source {
     format: folder.format,
     track: io.open(folder.track(language)),
@@ -20,7 +84,11 @@ pub fn write(folder: Folder, language: Str, reel: Reel, file: io.File) -> Silenc
   }
 
   var silence = Silence.new(), buffer = List.filled(folder.format.block_bytes(), u8(0))
-  for span in reel.spans {
+  for done, span in reel.spans {
+    invariant buffer.size == format.block_bytes()
+    invariant is_settled(format, silence, 0, length_of(reel.spans[..done]))
+    invariant only_wrote(format, 0, length_of(reel.spans[..done]))
+
     reached = source.copy_span(span, file, edit buffer, edit silence)
     if reached < span.end { silence.add(gap_in(span, reached, span.end)) }
   }
@@ -43,11 +111,30 @@ fn Source.copy_span(
   edit buffer: [u8],
   edit silence: Silence,
 ) -> Size {
+  proved require buffer.size == @format.block_bytes() and silence.ends_by(span.at)
+  claim before io.File.write_at(written, at, bytes) {
+    written.name == file.name and places_sound(@format, span, at, bytes)
+  }
+
+  claim if succeeds {
+    span.start <= result <= span.end
+      and is_settled(@format, silence, span.at, span.at + result - span.start)
+      and only_wrote(@format, span.at, span.at + result - span.start)
+  }
+
+  claim every position in 0..span.at { silence.has(position) == (old silence).has(position) }
+
   (block_samples, sample_bytes) = (@format.block_samples, @format.sample_bytes())
   var block = span.start / block_samples, from = span.start
   first_line = Size.of(block * ledger.line_size) else return from  // No ledger is that long.
   var lines = @ledger.reader(at: first_line)
   while from < span.end and lines.fill(ledger.line_size) >= ledger.line_size {
+    invariant span.start <= from <= span.end
+    invariant from == span.end or (from == max(span.start, block * block_samples) and from < (block + 1) * block_samples)
+    invariant is_settled(@format, silence, span.at, span.at + from - span.start)
+    invariant only_wrote(@format, span.at, span.at + from - span.start)
+    invariant every position in 0..span.at { silence.has(position) == (old silence).has(position) }
+
     entry = ledger.decode(lines.buffered()[..ledger.line_size])[0]
     lines.skip(ledger.line_size)
 

@@ -15,6 +15,9 @@ pub fn offset(format: Format, block: Size) -> Int {
 
 // Returns the size of a file with this many samples. WAV pads them to an even number of bytes.
 pub fn file_size(format: Format, samples: Int) -> Int {
+  spec length = samples * format.channels * (format.bits / 8)
+  claim if samples >= 0 { result % 2 == 0 and 4096 + length <= result <= 4097 + length }
+
   data_size = samples * format.sample_bytes()
   header_size + data_size + data_size % 2
 }

@@ -36,6 +36,10 @@ fn row(rate: Rate, cue: Cue, dubs: [Dub]) -> List<Text> {
 }
 
 fn verdict(cue: Cue, silence: Silence) -> Text {
+  spec past = cue.at + cue.marker.end - cue.marker.start
+  claim (result == "complete")
+    == every gap in silence.gaps { gap.end <= cue.at or past <= gap.start }
+
   lacking = silence.count(cue.at, cue.at + (cue.marker.end - cue.marker.start))
   if lacking == 0 { "complete" } else { "lacks {lacking}" }
 }

@@ -89,11 +89,14 @@ fn write_files(
   out: Path,
   edit published: List<Text>,
 ) {
-  dubs = cores.map(languages, language => {
-    file = io.create_new("{out}/{draft_name(language)}", none)
-    Dub { language, silence: splice.write(folder, language, reel, file) }
-  })
+  // A language's draft gets the plain name exactly when it was written with no gap.
+  claim before publish(_, draft, name, _) {
+    (draft == sheet_draft and name == sheet_name) or any write_draft(_, _, _, _) returned dub {
+      draft == draft_name(dub.language) and name == file_name(dub)
+    }
+  }
 
+  dubs = cores.map(languages, language => write_draft(folder, language, reel, out))
   sheet = cue_sheet.text(folder.format.rate, reel, dubs)
   file = io.create_new("{out}/{sheet_draft}", none)
   file.add(sheet)
@@ -110,9 +113,22 @@ fn write_files(
   io.write_stdout(sheet)
 }
 
+fn write_draft(folder: Folder, language: Str, reel: Reel, out: Path) -> Dub {
+  claim if succeeds {
+    result.language == language and any splice.write(_, spliced, played, _) returned silence {
+      spliced == language and played == reel and silence == result.silence
+    }
+  }
+
+  file = io.create_new("{out}/{draft_name(language)}", none)
+  Dub { language, silence: splice.write(folder, language, reel, file) }
+}
+
 fn draft_name(language: Str) -> Text { "{language}.wav.part" }
 
 fn file_name(dub: Dub) -> Text {
+  claim (result == "{dub.language}.wav") == dub.silence.gaps.is_empty()
+
   if dub.silence.gaps.is_empty() { "{dub.language}.wav" } else { "{dub.language}.incomplete.wav" }
 }
 

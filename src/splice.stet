@@ -20,13 +20,26 @@ spec fn places_sound(format: Format, span: Span, at: Int, bytes: [u8]) -> Bool {
     and is_share(format, span, block, samples, at, bytes)
 }
 
-spec fn is_share(format: Format, span: Span, block: Int, samples: [u8], at: Int, bytes: [u8]) -> Bool {
+spec fn is_share(
+  format: Format,
+  span: Span,
+  block: Int,
+  samples: [u8],
+  at: Int,
+  bytes: [u8],
+) -> Bool {
   (first, size) = (block * format.block_samples, format.sample_bytes())
   from = max(span.start, first)
   to = min(span.end, first + format.block_samples)
   from < to
     and at == 4096 + (span.at + from - span.start) * size
     and samples.slice((from - first) * size, (to - first) * size) == bytes
+}
+
+spec fn is_entered(ledger_name: Str, block: Int, entry: ledger.Entry) -> Bool {
+  every contents: List<u8> {
+    if io.holds(ledger_name, contents) { ledger.entry_in(contents, block) == entry }
+  }
 }
 
 // Whether any write has reached the sample at this position of the reel.
@@ -60,6 +73,18 @@ pub fn write(folder: Folder, language: Str, reel: Reel, file: io.File) -> Silenc
     written.name == file.name
       and ((at == 0 and bytes.size == 4096)
         or any span in reel.spans { places_sound(format, span, at, bytes) })
+  }
+
+  // What's judged is that block of this language's track, against that line of its ledger.
+  claim before repair.judge(_, block, samples, _) {
+    last io.File.read_at(track, at, into) returned size
+      and track.name == folder.track(language).display()
+      and at == 4096 + block * format.block_bytes()
+      and into.slice(0, size) == samples
+  }
+
+  claim before repair.judge(entry, block, _, _) {
+    is_entered(folder.ledger(language).display(), block, entry)
   }
 
   // Exactly the samples that aren't written are declared.
@@ -129,8 +154,10 @@ fn Source.copy_span(
   first_line = Size.of(block * ledger.line_size) else return from  // No ledger is that long.
   var lines = @ledger.reader(at: first_line)
   while from < span.end and lines.fill(ledger.line_size) >= ledger.line_size {
+    invariant lines.name == @ledger.name and lines.position() == block * 16
     invariant span.start <= from <= span.end
-    invariant from == span.end or (from == max(span.start, block * block_samples) and from < (block + 1) * block_samples)
+    invariant from == span.end
+      or (from == max(span.start, block * block_samples) and from < (block + 1) * block_samples)
     invariant is_settled(@format, silence, span.at, span.at + from - span.start)
     invariant only_wrote(@format, span.at, span.at + from - span.start)
     invariant every position in 0..span.at { silence.has(position) == (old silence).has(position) }

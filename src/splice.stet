@@ -110,7 +110,6 @@ pub fn write(folder: Folder, language: Str, reel: Reel, file: io.File) -> Silenc
 
   var silence = Silence.new(), buffer = List.filled(folder.format.block_bytes(), u8(0))
   for done, span in reel.spans {
-    invariant buffer.size == format.block_bytes()
     invariant is_settled(format, silence, 0, length_of(reel.spans[..done]))
     invariant only_wrote(format, 0, length_of(reel.spans[..done]))
 

@@ -2,7 +2,8 @@
 
 Records commentary in several languages from named pipes, as one growing WAV file for each. After a
 crash it keeps each track's verified sound, inserts declared silence up to the restart point, and
-lists which languages have a complete clip of each ball. It runs on Linux.
+lists which languages have a complete clip of each ball. It can also join picked balls into a reel in
+every language. It runs on Linux.
 
 Build it with `stet release -o out/instep`, and put out/ on your PATH.
 
@@ -37,9 +38,49 @@ ball  start   end     en        hi
 | `record DIR` | Repairs what a crash left, and records until SIGTERM, SIGINT or SIGHUP, or until every language has stopped. Then it levels the tracks |
 | `recover DIR [--restart-at BLOCK]` | Checks every sample, repairs the match, and prints the report above |
 | `clips DIR` | Checks the sound and prints the table of balls. It changes nothing, so it can run beside the recorder |
+| `export DIR OUT PICK... [--languages hi,en]` | Joins the picked balls into a reel for each language. It only reads the match, so it too can run beside the recorder |
 | `number DIR --first-block N` | Turns raw samples on standard input into packets, for a feed that can't make its own |
 
 The exit code is 0 for success, even with incomplete clips, 1 for a failure and 2 for a wrong command line.
+
+## Reels
+```sh
+instep export match reel 0.1..0.2
+```
+```text
+reel of 392000 samples (0:00:08.166)
+en: no silence
+hi: silence from 232000 to 392000
+
+ball  start   end     at      time         en        hi
+0.1   0       192000  0       0:00:00.000  complete  complete
+0.2   200000  400000  192000  0:00:04.000  complete  lacks 160000
+```
+
+Picks are rows of the table of `clips`, and play in the order given, with nothing between them.
+
+| Pick | Which rows |
+|-|-|
+| `14.3` | The row with that name. If several have it, that's refused, and the message lists them |
+| `14.3@2` | The second row with that name |
+| `14.1..14.3@2` | Every row from one to the other. Clips that overlap share those samples, which separate picks never do |
+
+A pick or an end that's exactly a ball's name means that name. Put `--` before a name that starts
+with a dash.
+
+OUT has to be missing or empty, and its disk needs room for the whole reel.
+
+| In OUT | What it holds |
+|-|-|
+| LANGUAGE.wav | A reel that's all verified sound, from byte 4,096. Past 4 GiB it's RF64 |
+| LANGUAGE.incomplete.wav | In its place, a reel with zeros for the blocks that are silence, damaged or not yet recorded |
+| cues.txt | The sheet above, which appears last. Its silence and `at` are positions in the reel, and `lacks` counts samples |
+
+An export that fails removes its files. One that's killed or loses power may leave unfinished files,
+whose names end in `.part`. Empty OUT before you try again.
+
+From a seven-hour day in six languages, one ball took 0.02 seconds, and the whole day 16 seconds and
+14 MB of memory. Memory grows with the markers and the sheet, and not with the sound.
 
 ## The pipes
 Block n holds the samples from n × the block size onward, counted from the start of the match. All
@@ -133,6 +174,17 @@ those in a crash is only tested.
   the clip is in a block that was found to be sound. No row comes from `record`'s quicker check.
 - `clips` changes no file. Nothing is repaired or recorded until the match's lock has been taken.
 
+**Exporting**
+- A reel's layout has nothing between its clips, and all of each clip is where its cue says.
+- Apart from its header, a language's reel is only written with parts of whole blocks that matched a
+  checksum, each where the layout puts it. They're the very bytes that were read from that block of
+  that track and checked, so this holds even if the track changes. The checksum is the one on that
+  block's line of the ledger, if the ledger doesn't change meanwhile.
+- The gaps that are found are exactly the samples that weren't written, in order, and no two touch.
+- The file's length, and the length in its header, depend only on the layout and the format.
+- The name that's chosen is LANGUAGE.wav exactly when there's no gap, and the word for a clip is
+  `complete` exactly when no gap is in it.
+
 ## What's only tested
 - Reading the pipes, finding the packets and markers in them, and handing those on to be stored.
 - That a failure stops just its own feed, whose pipe is still read, that the blocks before a failed
@@ -146,6 +198,11 @@ those in a crash is only tested.
 - That unverified/ gets all that `recover` takes out.
 - That a recorder or a recovery keeps its lock until it ends, so that a second one is kept out, and
   that `clips` can run beside it.
+- In an export: which rows a pick names, which clips share samples, that every language gets the same
+  layout, that no verified sound is left out, and that what isn't written reads as zeros. So are the
+  sheet's lines, times and counts, the refusals, renaming and removing the files, and that the match
+  stays as it was. Exports run against a plain model, on the simulated disk with its kills, power cuts
+  and failures, three at once, and for real beside a recorder and on a track that keeps changing.
 - Crashes, and that running a recovery again gives the same tracks. Recording and recovery run on a
   simulated disk, with tiny blocks and with full-size ones, and with kills, power cuts and failures at
   their file operations. That includes the copy of a track that's made after a failed sync (see

@@ -175,7 +175,8 @@ those in a crash is only tested.
 - `clips` changes no file. Nothing is repaired or recorded until the match's lock has been taken.
 
 **Exporting**
-- A reel's layout has nothing between its clips, and all of each clip is where its cue says.
+- A reel's layout gives each of its positions one moment of the match, and has all of each cued clip
+  where its cue says.
 - Apart from its header, a language's reel is only written with parts of whole blocks that matched a
   checksum, each where the layout puts it. They're the very bytes that were read from that block of
   that track and checked, so this holds even if the track changes. The checksum is the one on that
@@ -198,11 +199,12 @@ those in a crash is only tested.
 - That unverified/ gets all that `recover` takes out.
 - That a recorder or a recovery keeps its lock until it ends, so that a second one is kept out, and
   that `clips` can run beside it.
-- In an export: which rows a pick names, which clips share samples, that every language gets the same
-  layout, that no verified sound is left out, and that what isn't written reads as zeros. So are the
-  sheet's lines, times and counts, the refusals, renaming and removing the files, and that the match
-  stays as it was. Exports run against a plain model, on the simulated disk with its kills, power cuts
-  and failures, three at once, and for real beside a recorder and on a track that keeps changing.
+- In an export: which rows a pick names, that the reel has just their clips, which of them share
+  samples, that every language gets the same layout, that no verified sound is left out, and that what
+  isn't written reads as zeros. So are the sheet's lines, times and counts, the refusals, renaming and
+  removing the files, and that the match stays as it was. Exports run against a plain model, on the
+  simulated disk with its kills, power cuts and failures, three at once, and for real beside a
+  recorder and on a track that keeps changing.
 - Crashes, and that running a recovery again gives the same tracks. Recording and recovery run on a
   simulated disk, with tiny blocks and with full-size ones, and with kills, power cuts and failures at
   their file operations. That includes the copy of a track that's made after a failed sync (see

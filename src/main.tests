@@ -850,7 +850,10 @@ test "whatever fails during an export, no unfinished file has a finished one's n
 
     // A second fault can stop a removal, and then the log says what's left.
     if outcome.stderr.contains("the reels are left with their sheet") {
-      expect outcome.exit_code == 1 and exported() == two_ball_files
+      // If the sheet's rename wasn't synced, the power cut that `simulate` then adds undoes it.
+      sheet = if read_file("out/cues.txt") is none { "cues.txt.part" } else { "cues.txt" }
+      expect outcome.exit_code == 1 and exported()[0] == (sheet, two_balls)
+      expect exported()[1..] == two_ball_files[1..]
     } else if outcome.exit_code == 1 {
       for (name, _) in exported() {
         expect outcome.stderr.contains("left behind: \"out/{name}\"")

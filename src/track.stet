@@ -236,6 +236,7 @@ pub fn Track.store(edit self, take arrived: List<Packet>) -> Refused {
   prove failed is not none or not blocks.is_empty()
   if blocks.map(block => block.number).max() is some(last) {
     @sync_samples(first, max(@entries.size, last + 1))
+    prove is_all_synced()  // This too only speeds up that proof.
     @declare(blocks)
   }
 

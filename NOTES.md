@@ -3,9 +3,8 @@
 ## Open questions
 These were decided here. The owner may want them otherwise.
 
-- **Is `a..b@2` a row or a range, if a ball is named `a..b`?** It's that name's second row if there is one, since nothing else could pick that row, and the range can still be written `a@1..b@2`. Otherwise it's the range.
-- **Should `export` keep its files if only printing the sheet fails?** No. That's a failed write like any other, so exit code 1 never comes with a reel. A reader that hangs up early, as `head` may on a long sheet, therefore costs the export.
-- **Should `export` clear up after one that was killed?** No, since OUT has to be empty. The unfinished files end in `.part`, and the operator removes them.
+- **Should `--end-at` cut off verified sound?** No. The ticket says that the tracks end before BLOCK, but rule 2 says that good sound is never cut, so it's refused. So sound that was recorded after a mistyped restart point, with block numbers to match, keeps the match long.
+- **Should `--end-at` drop a ball that ends after BLOCK?** No, that's refused too. Keeping its marker would break rule 4, and dropping it rule 5. So a mistyped marker can't be taken back this way, unless the operator first removes its line from markers.txt.
 
 ## Rules that must always hold
 1. The same sample position is the same match moment in every language.
@@ -15,7 +14,7 @@ These were decided here. The owner may want them otherwise.
    - After `recover`, whatever isn't verified sound is declared silence, and all zeros, whatever had damaged it.
    - After the repair that `record` makes as it starts and stops, the same holds for all that a crash or a failed write can leave. It doesn't read a whole block that's entered as sound, or one that's declared silence. If a bad disk or another program has changed one, it keeps its entry until `recover`, though damaged sound is never called complete.
 5. A ball whose marker was saved is always listed, unless a bad disk or another program damages its line, which is logged.
-6. A crash during recovery does no harm: running it again gives the same tracks.
+6. A crash during recovery does no harm: running the same command again gives the same tracks.
 7. Only one recorder or recovery changes a match at a time.
 8. One feed's failure, or an unread log, never costs another feed a block or a marker.
 9. A stopped language keeps its verified sound, and nothing that was thrown away is called complete.
@@ -28,7 +27,7 @@ These were decided here. The owner may want them otherwise.
 ## Other rules
 - The feeds keep the time. They number their blocks from one shared clock, and the recorder never looks at its own. So it can't tell if a wrong number puts a block at the wrong moment.
 - A ball's marker gives both ends of its clip, so a lost marker changes no other clip.
-- The restart point is the furthest block that any ledger or marker reaches, or later if the operator says so.
+- The restart point is the furthest block that any ledger or marker reaches, or later if `--restart-at` says so. With `--end-at`, it's exactly that block.
 - `record` doesn't check every sample before it starts. So sound that has rotted on the disk can only be sent again after a `recover`, and until then a good copy is refused as a repeat.
 - A block that can't be read never becomes silence, since the fault may pass. It makes `recover` and `clips` fail for every language, until the track is replaced with a copy that can be read.
 - A marker's line has no checksum in the pipe, so that `echo` can send it, and is only safe if it's sent in one write. If a scorer dies partway through one, and the next opens the pipe before the recorder has seen it close, their bytes join. That marker is then refused, or saved wrongly, as when `14.` and `14.3` make the ball `14.14.3`.
@@ -39,7 +38,9 @@ These were decided here. The owner may want them otherwise.
 - `number` leaves out a last block that isn't full, and says so. Padding it would hide silence.
 - A block or a marker past `--max-hours`, a week by default, is logged and refused.
 - A marker may come before its sound. It stays listed even if the sound never comes.
-- The restart point never moves back. A mistaken marker or `--restart-at` leaves a long silence, which later blocks can still fill.
+- Only `--end-at` moves the restart point back. Otherwise a mistaken marker or `--restart-at` leaves a long silence, which later blocks can still fill.
+- `--end-at` is refused, and changes nothing, if any language has verified sound in that block or a later one, or a ball ends after that block's start. The message gives the earliest end that would do, and the sound or the ball that reaches it. Sound that no longer verifies and damaged markers don't count, and go to unverified/ even from past the new end.
+- An `--end-at` that a crash or a failing disk stops partway may have shortened only some tracks. Running it again finishes the job. A plain `recover` or a `record` would level them all to the longest ledger instead.
 - The same marker twice counts once. The same ball at other positions, as after a wide, is another row. Rows are in the order of their starts.
 - A marker's line needs its newline, and with that can be 4,096 bytes long. Any other is logged and refused.
 - While recording, a track whose feed is idle is shorter than the others, until its next block or the next recovery.
@@ -67,3 +68,6 @@ These were decided here. The owner may want them otherwise.
 - OUT is also in use if it's a file, or if another export is writing to it. Missing folders above it are made. An export that fails once it has begun to write leaves OUT there, empty.
 - If a failed export can't remove a file, it logs that. If that file is cues.txt, the reels stay with it.
 - The disk needs room for every file at its full length, silence included. If it can't say how much room it has, the export goes ahead.
+- If a ball is named `a..b`, the pick `a..b@2` is that name's second row if there is one, and otherwise a range. The range can always be written `a@1..b@2`.
+- An export fails, and removes its files, even if only printing the sheet fails, as when `head` hangs up early.
+- `export` doesn't clear up after one that was killed. The operator removes its `.part` files.

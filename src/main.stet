@@ -83,7 +83,7 @@ fn record(folder: Folder) {
 
   _lock = folder.lock()
   folder.make_pipes()
-  restart = recovery.recover(folder, 0, :quick).restart
+  restart = recovery.recover(folder, :at_least(0), :quick).restart
   (stopped, _) = sockets.until_signal([:int, :term, :hup], grace, () => {
     log_queue.vital("recording from block {restart}")
     recorder.record(folder)
@@ -98,7 +98,7 @@ fn record(folder: Folder) {
 
 // The feeds seldom stop at the same block.
 fn level(folder: Folder) {
-  end = recovery.recover(folder, 0, :quick).restart
+  end = recovery.recover(folder, :at_least(0), :quick).restart
   log_queue.vital("stopped at block {end}")
 }
 
@@ -110,7 +110,7 @@ fn recover(folder: Folder, restart_at: Size) {
   }
 
   _lock = folder.lock()
-  recovered = recovery.recover(folder, restart_at, :full)
+  recovered = recovery.recover(folder, :at_least(restart_at), :full)
   repairs = report.repairs(folder.format, recovered.restart, recovered.surveys)
   balls = report.balls(folder.format, recovered.markers, recovered.surveys)
   io.write_stdout("{repairs}\n{balls}")

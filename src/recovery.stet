@@ -12,6 +12,17 @@ import ./timeline { Format }
 import ./track
 import ./wav
 
+// Where a repair leaves the end of the match.
+pub type End =
+  | at_least(Size)  // at this block, or as far as any ledger or marker reaches
+  | exactly(Size)   // at this block, unless that would cut off verified sound or a ball
+
+fn End.block(self) -> Size {
+  match self {
+    :at_least(block) | :exactly(block) => block
+  }
+}
+
 // Every track now ends at the block `restart`. The surveys are from before the repairs.
 pub data Recovered { restart: Size, surveys: List<Survey>, markers: List<Marker> }
 
@@ -25,26 +36,31 @@ pub spec fn is_every_marker(folder: Folder, listed: [Marker]) -> Bool {
   }
 }
 
-// Repairs the match, up to the block `at_least` or beyond. The caller has to hold the folder's
-// lock.
-pub fn recover(folder: Folder, at_least: Size, depth: Depth) -> Recovered {
+// Repairs the match, and brings every track to one end. The caller has to hold the folder's lock.
+pub fn recover(folder: Folder, end: End, depth: Depth) -> Recovered {
   // The restart point is past the sound of every track, and past every marker.
   claim if succeeds {
-    result.restart >= at_least
-      and (every found in result.surveys { found.entries.size <= result.restart })
-      and every marker in result.markers {
-        marker.end <= result.restart * folder.format.block_samples
-      }
+    holds_all(folder.format, result.surveys, result.markers, result.restart)
+  }
+
+  // It's the exact end that was asked for. Otherwise it's also past every ledger.
+  claim if succeeds and end is :exactly(block) { result.restart == block }
+  claim if succeeds and end is :at_least(block) {
+    result.restart >= block
+      and every found in result.surveys { found.entries.size <= result.restart }
   }
 
   // It goes no further than one of those asks.
-  claim if succeeds {
-    result.restart == at_least
+  claim if succeeds and end is :at_least(block) {
+    result.restart == block
       or (any found in result.surveys { found.entries.size == result.restart })
       or any marker in result.markers {
         marker.end > (result.restart - 1) * folder.format.block_samples
       }
   }
+
+  // Only an exact end shortens a ledger, even in a repair that fails.
+  claim before mend(_, found, restart) { end is :exactly(_) or found.entries.size <= restart }
 
   // Every language is surveyed to this depth, and mended up to that one point.
   claim if succeeds { survey.covers(result.surveys, folder, depth) }
@@ -61,15 +77,23 @@ pub fn recover(folder: Folder, at_least: Size, depth: Depth) -> Recovered {
   claim before mend(_, found, _) { set_aside_unverified(found: found) returned _ }
   claim never uses files except [files.read, mend_markers, set_aside_unverified, mend]
 
-  if at_least > folder.format.max_blocks() {
+  if end.block() > folder.format.max_blocks() {
     fail error.other("the match ends at block {folder.format.max_blocks()}")
   }
 
   // Nothing changes until every file has been read.
   saved = markers.decode(io.read(folder.markers()))
   surveys = survey.of_all(folder, depth)
-  marked = markers.blocks_reached(saved.markers, folder.format.block_samples)
-  restart = repair.restart_point(surveys.map(found => found.entries.size), max(at_least, marked))
+  restart = match end {
+    :at_least(block) => {
+      marked = markers.blocks_reached(saved.markers, folder.format.block_samples)
+      repair.restart_point(surveys.map(found => found.entries.size), max(block, marked))
+    }
+    :exactly(block) => {
+      check_end(folder.format, surveys, saved.markers, block)
+      block
+    }
+  }
 
   mend_markers(folder, saved)
   for found in surveys {
@@ -82,6 +106,39 @@ pub fn recover(folder: Folder, at_least: Size, depth: Depth) -> Recovered {
   }
 
   Recovered { restart, surveys, markers: saved.markers }
+}
+
+// Whether a match of this many blocks has all the sound that was found, and all of every ball.
+spec fn holds_all(format: Format, surveys: [Survey], listed: [Marker], length: Int) -> Bool {
+  (every found in surveys {
+    every block, finding in found.findings {
+      if finding is :sound(_) { block < length }
+    }
+  }) and every marker in listed { marker.end <= length * format.block_samples }
+}
+
+// Refuses an end that would cut off verified sound or a ball, and names whichever reaches furthest.
+fn check_end(format: Format, surveys: [Survey], listed: [Marker], end: Size) {
+  claim succeeds == holds_all(format, surveys, listed, end)
+
+  var earliest = end, reason: LogLine? = none
+  for found in surveys {
+    heard = repair.sound_end(found.findings)
+    if heard > earliest {
+      (earliest, reason) = (heard, "{found.language} has verified sound in block {heard - 1}")
+    }
+  }
+
+  for marker in listed {
+    marked = marker.end.ceil_div(format.block_samples)
+    if marked > earliest {
+      (earliest, reason) = (marked, "ball {marker.ball} ends at sample {marker.end}")
+    }
+  }
+
+  if reason is some(why) {
+    fail error.other("the earliest end is block {earliest}: {why}")
+  }
 }
 
 spec fn is_spare(path: Path) -> Bool {
@@ -153,7 +210,7 @@ spec fn is_all_synced() -> Bool {
 }
 
 fn mend(folder: Folder, found: Survey, restart: Size) {
-  proved require found.entries.size <= restart
+  proved require repair.sound_end(found.findings) <= restart
 
   // No cut and no write reaches a byte of verified sound.
   claim before io.File.resize(_, size) {
@@ -179,9 +236,10 @@ fn mend(folder: Folder, found: Survey, restart: Size) {
 
   claim before io.save(path, _, _) { path.display() == folder.ledger(found.language).display() }
 
-  // Wherever it stops, the ledger still has all of the sound, and is no shorter.
+  // Wherever it stops, the ledger still has all of the sound, and is between its old length and its
+  // new one.
   claim before io.save(_, bytes, _) {
-    found.entries.size * 16 <= bytes.size <= restart * 16
+    min(found.entries.size, restart) * 16 <= bytes.size <= max(found.entries.size, restart) * 16
       and every block, finding in found.findings {
         if finding is :sound(checksum) { ledger.entry_in(bytes, block) == :sound(checksum) }
       }

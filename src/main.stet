@@ -44,7 +44,12 @@ data NumberOptions {
 }
 
 data RecoverOptions {
-  restart_at: Size = 0,  // insert silence up to this block, at least
+  restart_at: Size?,  // insert silence up to this block, at least
+  end_at: Size?,  // make the match exactly this many blocks long, if that cuts off no sound or ball
+} where restart_at is none or end_at is none, "--restart-at and --end-at can't both be given"
+
+fn RecoverOptions.end(self) -> recovery.End {
+  if @end_at is some(block) { :exactly(block) } else { :at_least(@restart_at else 0) }
 }
 
 data ExportOptions {
@@ -102,7 +107,7 @@ fn level(folder: Folder) {
   log_queue.vital("stopped at block {end}")
 }
 
-fn recover(folder: Folder, restart_at: Size) {
+fn recover(folder: Folder, end: recovery.End) {
   claim before report.balls(format, listed, surveys) {
     format == folder.format
       and recovery.is_every_marker(folder, listed)
@@ -110,7 +115,7 @@ fn recover(folder: Folder, restart_at: Size) {
   }
 
   _lock = folder.lock()
-  recovered = recovery.recover(folder, :at_least(restart_at), :full)
+  recovered = recovery.recover(folder, end, :full)
   repairs = report.repairs(folder.format, recovered.restart, recovered.surveys)
   balls = report.balls(folder.format, recovered.markers, recovered.surveys)
   io.write_stdout("{repairs}\n{balls}")
@@ -178,7 +183,7 @@ fn run(command: Command) {
     :number(dir, options) => number_blocks(folder.open(dir.path()).format, options.first_block)
     :record(dir) => record(folder.open(dir.path()))
     :clips(dir) => list_clips(folder.open(dir.path()))
-    :recover(dir, options) => recover(folder.open(dir.path()), options.restart_at)
+    :recover(dir, options) => recover(folder.open(dir.path()), options.end())
     :export(dir, out, picked, options) =>
       export_reel(folder.open(dir.path()), out.path(), picked, options)
   }

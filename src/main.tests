@@ -195,7 +195,7 @@ test "a recorder keeps other writers out" {
     set_disk_fault(:slow(1s))
     recorder = start_command("record m")
     wait(500ms)
-    for command in ["record m", "recover m"] {
+    for command in ["record m", "recover m", "recover m --end-at 3"] {
       expect run_command(command) == refusal("another recorder or recovery is using m")
     }
 
@@ -207,7 +207,7 @@ test "a recorder or a recovery keeps its lock until it ends, and clips can run b
   with_match(() => {
     feed_blocks([0, 2], [1])
     set_disk_fault(:slow(1s))
-    holder = start_command(each("record m", "recover m --restart-at 3"))
+    holder = start_command(each("record m", "recover m --restart-at 3", "recover m --end-at 4"))
 
     // Each sync takes a second, so there's a try during every one of them.
     var tries = 0
@@ -1021,3 +1021,134 @@ test "an export agrees with a plain list of samples" (fates: Fates, balls: Balls
 fn model_sample(position: Int) -> Text { "{Char(u8('a' + position))}12345" }
 
 fn numbers(from: Int, to: Int) -> List<Int> { List.filled_by(to - from, at => from + at) }
+
+// A block is 8 bytes. English has five of them, Hindi three, and the last ball ends in block 4.
+fn with_short_match(scene: fn()) {
+  on_empty_disk(() => {
+    write_settings(
+      `"en", "hi"`,
+      `"rate": 6, "channels": 1, "bits": 16, "block_samples": 4, "max_hours": 1`,
+    )
+    write_track("en", short_english, "3deabc08 9cf24bbd b91d4547 05b2a296 ef7448d7")
+    write_track("hi", short_hindi, "5db51c97 fcadeb22 d942e5d8")
+    write_file("m/markers.txt", "0.1 0 6 4a8f74c9\n0.2 10 19 d1ebb598\n")
+    scene()
+  })
+}
+
+const short_english = "EaEbEcEdEeEfEgEhEiEjEkElEmEnEoEpEqErEsEt"
+const short_hindi = "HaHbHcHdHeHfHgHhHiHjHkHl"
+
+// Checks that the short match is this long, with these samples and then only declared silence.
+fn expect_length(blocks: Int, hindi: Str = short_hindi, hindi_marks: Str = "###") {
+  for (language, samples, marks) in [("en", short_english, "#####"), ("hi", hindi, hindi_marks)] {
+    expect samples_of(language) == samples.pad_end(blocks * 8, '.')
+    expect ledger_of(language) == marks.pad_end(blocks, '.')
+    track = read_file_bytes("m/{language}.wav") else panic("the match has every track")
+    expect track.starts_with("RIFF") and track.le32(4) == 4088 + blocks * 8
+    expect track.le32(4092) == blocks * 8
+  }
+}
+
+test "--end-at takes back a mistyped restart point, and the match can grow again" {
+  with_short_match(() => {
+    balls = """
+      ball  start  end  en        hi
+      0.1   0      6    complete  complete
+      0.2   10     19   complete  -
+
+      """
+    for (options, blocks, english, hindi) in [
+      ("--restart-at 90", 90, "silence in blocks 5-89", "3-89"),
+      ("--end-at 9", 9, "silence in blocks 5-8", "3-8"),
+      ("", 9, "silence in blocks 5-8", "3-8"),
+      ("--end-at 5", 5, "no silence", "3-4"),
+      ("--end-at 7", 7, "silence in blocks 5-6", "3-6"),
+    ] {
+      expect run_command("recover m {options}") == CommandResult {
+        stdout: """
+          restart at block {blocks} (sample {blocks * 4})
+          en: {english}
+          hi: silence in blocks {hindi}
+
+          {balls}
+          """,
+      }
+
+      expect_length(blocks)
+    }
+
+    match_files = files_in("m")
+    expect run_command("recover m --end-at 6 --restart-at {each(0, 6)}").exit_code == 2
+    expect run_command("recover m --end-at 5401") == refusal("the match ends at block 5400")
+    expect files_in("m") == match_files
+  })
+}
+
+test "--end-at makes the usual repair" {
+  with_short_match(() => {
+    main_host().edit_disk(disk => {
+      disk.files["m/hi.wav"][4096 + 10..4096 + 12].fill('?')
+      disk.files["m/en.ledger"].extend("silence        \n".repeat(7))
+      disk.files["m/hi.ledger"].extend("silence        \n".repeat(9))
+    })
+
+    outcome = run_command("recover m --end-at 6")
+    expect outcome.exit_code == 0 and outcome.stdout == """
+      restart at block 6 (sample 24)
+      en: silence in block 5
+      hi: silence in block 1
+      hi: silence in blocks 3-5
+
+      ball  start  end  en        hi
+      0.1   0      6    complete  -
+      0.2   10     19   complete  -
+
+      """
+    expect_length(6, "HaHbHcHd........HiHjHkHl", "#.#")
+    expect read_file("m/unverified/hi.1.raw") == "He??HgHh"
+  })
+}
+
+test "an --end-at that would cut off sound or a ball names the furthest, and repairs nothing" {
+  with_match(() => {
+    feed_blocks([0, 1], [0, 3])
+    (ball_end, earliest, reason) = each(
+      (1, 4, "hi has verified sound in block 3"),
+      (8, 4, "hi has verified sound in block 3"),
+      (9, 5, "ball 0.2 ends at sample 9"),
+      (12, 6, "ball 0.2 ends at sample 12"),
+    )
+    set_feed("markers", "0.2 0 {ball_end}\n0.1 0 1\n")
+    expect run_command("record m").exit_code == 0
+    main_host().edit_disk(disk => {
+      disk.files["m/en.wav"].extend("torn")
+      disk.files["m/markers.txt"].extend("0.3 4")
+    })
+
+    match_files = files_in("m")
+    for end in 0..earliest {
+      expect run_command("recover m --end-at {end}")
+        == refusal("the earliest end is block {earliest}: {reason}")
+      expect files_in("m") == match_files
+    }
+
+    expect run_command("recover m --end-at {earliest}").exit_code == 0
+    expect_in_step()
+    expect ledger_of("hi") == "#..#".pad_end(earliest, '.')
+  })
+}
+
+test "record starts from the end that --end-at gave" {
+  with_match(() => {
+    feed_blocks([0], [1])
+    expect run_command("record m").exit_code == 0
+    expect run_command("recover m --restart-at 30").exit_code == 0
+    expect run_command("recover m --end-at 3").exit_code == 0
+
+    feed_blocks([3], [2, 4])
+    expect run_command("record m").stderr == "recording from block 3\nstopped at block 5\n"
+    expect_in_step()
+    expect ledger_of("en") == "#..#." and ledger_of("hi") == ".##.#"
+  })
+}

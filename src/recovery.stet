@@ -2,6 +2,7 @@
 // A crash at any point leaves files that the next recovery repairs to the same result.
 import error
 import io
+import system
 import ./folder { Folder }
 import ./ledger { Entry }
 import ./log_queue
@@ -125,14 +126,16 @@ fn check_end(format: Format, surveys: [Survey], listed: [Marker], end: Size) {
   for found in surveys {
     heard = repair.sound_end(found.findings)
     if heard > earliest {
-      (earliest, reason) = (heard, "{found.language} has verified sound in block {heard - 1}")
+      earliest = heard
+      reason = "{system.unquoted_line(found.language)} has verified sound in block {heard - 1}"
     }
   }
 
   for marker in listed {
     marked = marker.end.ceil_div(format.block_samples)
     if marked > earliest {
-      (earliest, reason) = (marked, "ball {marker.ball} ends at sample {marker.end}")
+      earliest = marked
+      reason = "ball {marker.ball} ends at sample {marker.end}"
     }
   }
 

@@ -1152,3 +1152,73 @@ test "record starts from the end that --end-at gave" {
     expect ledger_of("en") == "#..#." and ledger_of("hi") == ".##.#"
   })
 }
+
+// Hindi's last sound and some of its silence are damaged, as is a gap in English.
+fn with_mistyped_match(scene: fn()) {
+  with_match(() => {
+    feed_blocks([0, 2], [0, 4])
+    set_feed("markers", "0.1 0 2\n")
+    expect run_command("record m").exit_code == 0
+    expect run_command("recover m --restart-at 8").exit_code == 0
+    main_host().edit_disk(disk => {
+      disk.files["m/en.wav"][4096 + 4] = 'X'
+      disk.files["m/hi.wav"][4096 + 16] = 'Y'
+      disk.files["m/hi.wav"][4096 + 28] = 'Z'
+    })
+
+    scene()
+  })
+}
+
+test "whatever fails during --end-at, running it again gives the same match, which lasts" {
+  set_time_limit(300s)
+  with_mistyped_match(() => {
+    end = each(3, 9)
+    outcome = simulate(() => run_command("recover m --end-at {end}"))
+    if outcome.exit_code != 0 {
+      expect run_command("recover m --end-at {end}").exit_code == 0
+    }
+
+    power_loss()
+    expect_in_step()
+    expect ledger_of("en") == "#.#".pad_end(end, '.') and ledger_of("hi") == "#".pad_end(end, '.')
+    for (name, bytes) in [("en.1", "X\0\0\0"), ("hi.4", "Yi:4"), ("hi.7", "Z\0\0\0")] {
+      expect read_file("m/unverified/{name}.raw") == bytes
+    }
+
+    expect run_command("recover m").stdout.starts_with("restart at block {end} ")
+  })
+}
+
+test "whatever fails during --end-at, a plain repair after it levels the tracks and loses no sound" {
+  set_time_limit(300s)
+  with_mistyped_match(() => {
+    outcome = simulate(() => run_command("recover m --end-at 3"))
+    expect run_command("recover m").exit_code == 0
+    power_loss()
+    expect_in_step()
+
+    length = ledger_of("en").size
+    expect length == 3 or (length == 8 and outcome.exit_code != 0)
+    expect ledger_of("en") == "#.#".pad_end(length, '.')
+    expect ledger_of("hi") == "#".pad_end(length, '.')
+  })
+}
+
+test "whatever fails while --end-at cuts off full-size blocks, the track can grow again" {
+  set_time_limit(300s)
+  with_full_size_match(() => {
+    feed_letters("a.  e")
+    expect run_command("record m").exit_code == 0
+    expect run_command("recover m --restart-at 7").exit_code == 0
+    main_host().edit_disk(disk => { disk.files["m/en.wav"][4096 + 4 * full_size] = 'X' })
+
+    outcome = simulate(() => run_command("recover m --end-at 3"))
+    if outcome.exit_code != 0 { expect run_command("recover m --end-at 3").exit_code == 0 }
+
+    feed_letters("  c  f")
+    expect run_command("record m").stderr == "recording from block 3\nstopped at block 6\n"
+    power_loss()
+    expect letters_heard() == "a.c..f" and ledger_of("en") == "###..#"
+  })
+}

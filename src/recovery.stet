@@ -63,6 +63,18 @@ pub fn recover(folder: Folder, end: End, depth: Depth) -> Recovered {
   // Only an exact end shortens a ledger, even in a repair that fails.
   claim before mend(_, found, restart) { end is :exactly(_) or found.entries.size <= restart }
 
+  // No file changes for an end that's past the match's last hour, or would cut anything off.
+  claim before set_aside_unverified(_, _) { mend_markers returned _ }
+  claim before mend_markers(_, _) { end.block() <= folder.format.max_blocks() }
+  claim before mend_markers(_, saved) {
+    if end is :exactly(block) {
+      any survey.of_all(_, _) returned surveys {
+        survey.covers(surveys, folder, depth)
+          and holds_all(folder.format, surveys, saved.markers, block)
+      }
+    }
+  }
+
   // Every language is surveyed to this depth, and mended up to that one point.
   claim if succeeds { survey.covers(result.surveys, folder, depth) }
   claim if succeeds {
@@ -123,7 +135,11 @@ fn check_end(format: Format, surveys: [Survey], listed: [Marker], end: Size) {
   claim succeeds == holds_all(format, surveys, listed, end)
 
   var earliest = end, reason: LogLine? = none
-  for found in surveys {
+  for done, found in surveys {
+    invariant holds_all(format, surveys[..done], [], earliest)
+    invariant if reason is none { earliest == end } else { not holds_all(format, surveys, [], end) }
+    invariant earliest >= end
+
     heard = repair.sound_end(found.findings)
     if heard > earliest {
       earliest = heard
@@ -131,7 +147,16 @@ fn check_end(format: Format, surveys: [Survey], listed: [Marker], end: Size) {
     }
   }
 
-  for marker in listed {
+  for done, marker in listed {
+    invariant holds_all(format, surveys, listed[..done], earliest)
+    invariant if reason is none {
+      earliest == end
+    } else {
+      not holds_all(format, surveys, listed, end)
+    }
+
+    invariant earliest >= end
+
     marked = marker.end.ceil_div(format.block_samples)
     if marked > earliest {
       earliest = marked

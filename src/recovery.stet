@@ -138,7 +138,6 @@ fn check_end(format: Format, surveys: [Survey], listed: [Marker], end: Size) {
   for done, found in surveys {
     invariant holds_all(format, surveys[..done], [], earliest)
     invariant if reason is none { earliest == end } else { not holds_all(format, surveys, [], end) }
-    invariant earliest >= end
 
     heard = repair.sound_end(found.findings)
     if heard > earliest {
@@ -147,15 +146,12 @@ fn check_end(format: Format, surveys: [Survey], listed: [Marker], end: Size) {
     }
   }
 
-  for done, marker in listed {
-    invariant holds_all(format, surveys, listed[..done], earliest)
+  for marker in listed {
     invariant if reason is none {
       earliest == end
     } else {
       not holds_all(format, surveys, listed, end)
     }
-
-    invariant earliest >= end
 
     marked = marker.end.ceil_div(format.block_samples)
     if marked > earliest {

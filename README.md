@@ -37,11 +37,29 @@ ball  start   end     en        hi
 | `init DIR LANGUAGE...` | Sets up a match. `instep init --help` has the options for the sample format |
 | `record DIR` | Repairs what a crash left, and records until SIGTERM, SIGINT or SIGHUP, or until every language has stopped. Then it levels the tracks |
 | `recover DIR [--restart-at BLOCK]` | Checks every sample, repairs the match, and prints the report above |
+| `recover DIR --end-at BLOCK` | The same, but leaves the match exactly BLOCK blocks long. It can't be combined with `--restart-at` |
 | `clips DIR` | Checks the sound and prints the table of balls. It changes nothing, so it can run beside the recorder |
 | `export DIR OUT PICK... [--languages hi,en]` | Joins the picked balls into a reel for each language. It only reads the match, so it too can run beside the recorder |
 | `number DIR --first-block N` | Turns raw samples on standard input into packets, for a feed that can't make its own |
 
 The exit code is 0 for success, even with incomplete clips, 1 for a failure and 2 for a wrong command line.
+
+## Taking back a restart point
+```sh
+instep recover match --restart-at 1200000  # a slip for 120000
+instep recover match --end-at 120000
+```
+
+The tracks and their ledgers then end just before that block, and a track that's small enough is a
+plain WAV again. A match that was shorter is filled with declared silence. A later `recover` or
+`record` starts from the new end. If the command is interrupted, run it again.
+
+It never cuts off verified sound or a ball. It refuses such an end, changes nothing, and says which
+end would do, as in `the earliest end is block 100: en has verified sound in block 99`. What can't be
+verified goes to unverified/, even from past the new end.
+
+It reads all that it cuts off. In six languages, taking back 33 hours of silence took 10 seconds, and
+a week 50 seconds.
 
 ## Reels
 ```sh
@@ -162,7 +180,10 @@ those in a crash is only tested.
 **Repairing,** by `recover` or `record`
 - No cut or write reaches a byte that was found to be sound, and every ledger that's saved on the way
   keeps that sound. What's set aside only goes to a name that was found to be free.
-- The restart point is the furthest of the ledgers' ends, the markers' ends and `--restart-at`.
+- The restart point is the furthest of the ledgers' ends, the markers' ends and `--restart-at`. With
+  `--end-at` it's exactly that block, and only then does a ledger lose lines.
+- The check of an `--end-at` refuses it exactly when it would cut off sound that was found, or part of
+  a ball. No file is changed for such an end, or for one that's past `--max-hours`.
 - A repair that succeeds has brought every language's track to that point and synced it, with a header
   that gives that length. Its ledger has the sound that was found, and calls every other block silence.
 - Each of those other blocks has been zeroed or cut off, unless it was declared silence already.
@@ -196,7 +217,8 @@ those in a crash is only tested.
 - That each command passes on its options, and that `record` makes the quick repair at both ends.
 - That each language has files and a pipe of its own, and that a changed sample format is refused.
 - The sample format in a header, the report's headings, layout and list of silence, and printing it.
-- That unverified/ gets all that `recover` takes out.
+- That unverified/ gets all that `recover` takes out, apart from zeros.
+- The earliest end that a refused `--end-at` names, and that a later command starts from the new end.
 - That a recorder or a recovery keeps its lock until it ends, so that a second one is kept out, and
   that `clips` can run beside it.
 - In an export: which rows a pick names, that the reel has just their clips, which of them share
@@ -210,7 +232,7 @@ those in a crash is only tested.
   their file operations. That includes the copy of a track that's made after a failed sync (see
   NOTES.md). The tests mostly try one fault at a time. A kill before that copy is made can lose a
   block that's sent again. Real power cuts and failing disks haven't been tried.
-- Real pipes, signals, SIGKILL during six live feeds, and the last block of a week-long match, by the
-  scripts in test/. slow/day.sh times a whole day.
+- Real pipes, signals, SIGKILL during six live feeds, the last block of a week-long match, and taking
+  an RF64 track back to a plain WAV, by the scripts in test/. slow/day.sh times a whole day.
 
 The checksums are CRC-32s, so they catch accidents and not forgery.

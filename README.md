@@ -157,6 +157,10 @@ restart then takes about 10 seconds, and `recover` one to three minutes.
 The proofs are about the reads, writes and syncs that the program asks for. What a disk makes of
 those in a crash is only tested.
 
+They also assume that DIR is the same folder for as long as a command runs, and nothing checks that.
+So stop `record` before you move or remove DIR, or point a link to it elsewhere. Otherwise it can take
+blocks from, and damage, a new match of that name (see REVIEWS.md).
+
 **Setting up**
 - `init` makes no folder or file for a match that's over the limit of 200,000,000 blocks. That check
   refuses no match within the limit, and the hours that it works out are the most that fit.
@@ -186,22 +190,27 @@ those in a crash is only tested.
   a ball. No file is changed for such an end, or for one that's past `--max-hours`.
 - A repair that succeeds has brought every language's track to that point and synced it, with a header
   that gives that length. Its ledger has the sound that was found, and calls every other block silence.
-- Each of those other blocks has been zeroed or cut off, unless it was declared silence already.
-  `recover` has then read that it's all zeros, and `record` believes it.
-- Every good line of markers.txt is among the markers that are saved again, and those that are listed.
+- A block that isn't sound has been zeroed or cut off, unless it was declared silence already.
+  `recover` only leaves such a block if it has read that it's all zeros. `record` doesn't read it.
+- Every good line of markers.txt is saved again.
 
 **Reporting**
-- Each of those markers gets a row, which says `complete` for a language exactly when every sample of
-  the clip is in a block that was found to be sound. No row comes from `record`'s quicker check.
-- `clips` changes no file. Nothing is repaired or recorded until the match's lock has been taken.
+- Each good line of markers.txt gets a row, which says `complete` for a language exactly when every
+  sample of the clip is in a block that was found to be sound. No row comes from `record`'s quicker
+  check.
+- `clips` changes no file.
+
+**Locking**
+- Nothing is repaired or recorded until the step that takes the lock has returned. That this step
+  really locks the match is only tested.
 
 **Exporting**
 - A reel's layout gives each of its positions one moment of the match, and has all of each cued clip
   where its cue says.
-- Apart from its header, a language's reel is only written with parts of whole blocks that matched a
-  checksum, each where the layout puts it. They're the very bytes that were read from that block of
-  that track and checked, so this holds even if the track changes. The checksum is the one on that
-  block's line of the ledger, if the ledger doesn't change meanwhile.
+- Every sample that's written to a language's reel is where the layout puts it, and comes from a whole
+  block of that language's track that matched a checksum. The bytes that were checked are the ones
+  that are written, so this holds even if the track changes. The checksum is the one on that block's
+  line of the ledger, if the ledger doesn't change meanwhile.
 - The gaps that are found are exactly the samples that weren't written, in order, and no two touch.
 - The file's length, and the length in its header, depend only on the layout and the format.
 - The name that's chosen is LANGUAGE.wav exactly when there's no gap, and the word for a clip is
@@ -217,7 +226,8 @@ those in a crash is only tested.
 - That each command passes on its options, and that `record` makes the quick repair at both ends.
 - That each language has files and a pipe of its own, and that a changed sample format is refused.
 - The sample format in a header, the report's headings, layout and list of silence, and printing it.
-- That unverified/ gets all that `recover` takes out, apart from zeros.
+- That unverified/ gets all that `recover` takes out, apart from zeros. `record` can erase samples that
+  the ledger calls silence, and keeps no copy of those.
 - The earliest end that a refused `--end-at` names, and that a later command starts from the new end.
 - That a recorder or a recovery keeps its lock until it ends, so that a second one is kept out, and
   that `clips` can run beside it.

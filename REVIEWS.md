@@ -81,3 +81,84 @@ These follow from what README.md or NOTES.md says, but could hurt a user.
   most.
 
 Real power cuts and failing disks weren't tried.
+
+## 2027-01-08, of a9b8700
+One more bug was found. The code hasn't changed since the review above, so that bug is still open too.
+Everything below was seen with the release build.
+
+### Bug: on a slow disk, a feed that opens its pipe for each block falls far behind, and loses sound at SIGTERM
+**Input.** One language sends 20 seconds of sound in real time, with a new writer for each block. strace
+stands in for a disk whose syncs take half a second.
+
+```sh
+instep init m en
+strace -D -f -o /dev/null -e trace=fsync,fdatasync -e inject=fsync,fdatasync:delay_enter=500ms \
+  instep record m & recorder=$!
+sleep 5
+for n in $(seq 0 199); do
+  head -c 9600 /dev/urandom | instep number m --first-block $n > m/pipes/en; sleep 0.1
+done
+echo '0.1 720000 960000' > m/pipes/markers
+sleep 1; kill $recorder; wait $recorder; instep recover m
+```
+
+**Right answer.** All 200 blocks are stored, and 0.1 is complete. Every write to the pipe succeeded
+before the signal. README.md says that writers may come and go, and NOTES.md that after a signal only
+what's written after the last read is lost. It gives the 60-second limit only for a track's copy. With
+the pipe held open by `exec 9> m/pipes/en`, the same loop on the same disk is all stored, and `record`
+exits with 0 in 4 seconds.
+
+**What it did.** It logged nothing while it fell behind. A minute after the signal it printed `stopped:
+the grace period after a signal ran out` and a stack dump, and died with 143, without its closing
+repair. Then `recover` said `en: silence in blocks 86-199`, and 0.1 was `-`. Those blocks weren't in
+unverified/. A second run lost blocks 85-199, of which only 85 was set aside.
+
+| Each sync takes | Ended by | A writer for each block | The pipe held open |
+|-|-|-|-|
+| 100 ms | SIGKILL | Blocks 108-199 are lost | Nothing is lost |
+| 100 ms | SIGTERM | Nothing is lost, but it takes 17 s to stop | |
+| 300 ms | SIGTERM | Nothing is lost, but it takes 50 s | |
+| 400 ms | SIGTERM | Blocks 149-199 are silence, 14 of them set aside | Nothing is lost, in 3 s |
+
+With six such feeds at 500 ms, three languages lost 7, 82 and 113 blocks. It takes both that kind of feed
+and syncs that stay slow. It was only seen with strace's delay: heavy writes beside the recorder, on a
+fast disk, didn't bring it on.
+
+### For the owner to decide
+These could hurt a user, and aren't among the seven above.
+1. **Restarting `record` may not bring a feed back,** though README.md says to. If pipes/hi was removed
+   and the feed is started first, its `> m/pipes/hi` makes a regular file. The new `record` reads that
+   once, and records no more of hi. It logs nothing about that, and exits with 0. Should it say so?
+2. **A repair drops a lost block's checksum for good.** Cut en.wav short, as a copy that's still under
+   way would be, run `recover`, and then put the whole track back. Its sound no longer verifies, and the
+   next `recover` moves it to unverified/. Should the old ledger be kept there too?
+3. **An empty ledger silences its whole track.** NOTES.md says to put an empty file in place of a missing
+   one, without saying that `record` then moves all of that language to unverified/. If the repair fails
+   after that, each new try saves another full copy. Three tries left three.
+4. **A far marker can keep `record` from starting,** where files can't be that large. With files limited
+   to 4 GiB, the marker `0.1 0 4800000000` is saved, and every later `record` fails with `it's too
+   large`. `--end-at` refuses to cut the ball. Removing its line isn't enough, and the message names
+   neither step: it takes that and then `--end-at`.
+5. **Repairing a copy made with hard links cuts the original.** After `cp -al m b`, record 90 more blocks
+   in m, and run `recover b`. m's track loses them to b/unverified/, and its ball turns to `-`.
+6. **One slow write holds up every feed.** While a write to hi.wav took 5 seconds, the other five
+   writers were blocked for over 4, which a live source may not survive. A slow sync held up no other.
+7. **A repeated option is taken at its last value,** so `--languages hi --languages en` exports only en,
+   and exits with 0.
+
+### Also tried, with nothing wrong
+- 1,748 runs of `recover`, `clips` and `export` with real system calls made to fail, once or from then
+  on. Each gave the right files or exited with 1, and a second `recover` then gave the right ones. An
+  export only left files when it couldn't remove them, and logged that.
+- Every command that reads sound, with the files wholly or partly out of the page cache.
+- SIGTERM amid writers that come and go, 120 times, and with full 1 MB pipes, a stalled write, a far
+  block or 300 languages. All that was written before the signal was stored.
+- A failed sync, a failed write, a file that's too large and a pipe that's a link out of the folder,
+  each with a log that's read, stuck or gone. The log as a socket, a terminal, a shared file and
+  /dev/full, and closed standard streams.
+- 180,000 writers in a row, with one language sent backward, beside `clips` and `export`. No descriptors
+  or memory leaked, and every ball was complete.
+- Blocks of 256 MB, and the last blocks of a match of 198,000,000. Markers with CRLF, tabs, joiners and
+  huge numbers, picks such as `help`, `-1` and `0.1@0`, and folder names that aren't UTF-8.
+
+Real power cuts, failing disks and other file systems weren't tried.

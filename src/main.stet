@@ -71,6 +71,36 @@ claim never uses files except [
   export.save,
 ]
 
+// A name can pass to another match at any time. So a command opens at most one folder to change it,
+// and makes every change through that.
+claim before io.Folder.open_to_edit(_) { not has_opened_to_change() }
+claim before io.Folder.open_or_create(_) { not has_opened_to_change() }
+claim never uses files except [
+  files.read,
+  io.Folder.open_to_edit,
+  io.Folder.open_or_create,
+  io.Folder.lock,
+  io.Folder.make_folders,
+  io.Folder.open_to_write,
+  io.Folder.create_new,
+  io.Folder.save,
+  io.Folder.save_new,
+  io.Folder.save_with,
+  io.Folder.copy_file,
+  io.Folder.rename_new,
+  io.Folder.remove,
+  io.Folder.sync,
+  io.File.add,
+  io.File.write_at,
+  io.File.resize,
+  io.File.sync,
+  FileControl.make_pipe_in,
+]
+
+spec fn has_opened_to_change() -> Bool {
+  io.Folder.open_to_edit called or io.Folder.open_or_create called
+}
+
 // Nothing is repaired until the lock has been taken, or recorded until the match has been repaired.
 claim before recovery.recover(_, _, _) { Folder.lock returned _ }
 claim before track.replace_with_copy(_) { Folder.lock returned _ }

@@ -28,15 +28,15 @@ pub fn languages(folder: Folder, list: Str?) -> List<Language> {
   folder.languages.filter(language => named.has(language))
 }
 
-// Saves the reel in `out`, which has to be missing or empty, and prints its cue sheet. If that
-// fails, it removes what it wrote.
-pub fn save(folder: Folder, languages: [Language], reel: Reel, out: Path) {
+// Saves the reel in the folder at `path`, which has to be missing or empty, and prints its cue
+// sheet. If that fails, it removes what it wrote.
+pub fn save(folder: Folder, languages: [Language], reel: Reel, path: Path) {
   // This comes before the lock too, since locking a match's folder could keep its recorder out.
-  fail_if_in_use(out)
-  fail_if_no_room(out, room_needed(folder.format, languages.size, reel.length))
-  io.make_folders(out)
-  _lock = io.lock("{out}/", 0s) catch io.Error { reason: :busy, .. } {
-    fail error.other("another export is using {out.display()}")
+  if io.exists(path) { fail_if_in_use(io.Folder.open_to_read(path)) }
+  fail_if_no_room(path, room_needed(folder.format, languages.size, reel.length))
+  out = io.Folder.open_or_create(path)
+  _lock = out.lock(0s) catch io.Error { reason: :busy, .. } {
+    fail error.other("another export is using {path.display()}")
   }
 
   fail_if_in_use(out)
@@ -48,8 +48,8 @@ pub fn save(folder: Folder, languages: [Language], reel: Reel, out: Path) {
   }
 }
 
-fn fail_if_in_use(out: Path) {
-  if io.exists(out) and not io.list_names(out).is_empty() { fail io.error(out, :not_empty) }
+fn fail_if_in_use(out: io.Folder) {
+  if not out.list_names().is_empty() { fail out.error("", :not_empty) }
 }
 
 // The disk gives out whole pages. The sheet gets one, since its size isn't known until the end.
@@ -86,7 +86,7 @@ fn write_files(
   folder: Folder,
   languages: [Language],
   reel: Reel,
-  out: Path,
+  out: io.Folder,
   edit published: List<Text>,
 ) {
   // A language's draft gets the plain name exactly when it was written with no gap.
@@ -98,7 +98,7 @@ fn write_files(
 
   dubs = cores.map(languages, language => write_draft(folder, language, reel, out))
   sheet = cue_sheet.text(folder.format.rate, reel, dubs)
-  file = io.create_new("{out}/{sheet_draft}", none)
+  file = out.create_new(sheet_draft, none)
   file.add(sheet)
   file.sync()
 
@@ -107,20 +107,20 @@ fn write_files(
     publish(out, draft_name(dub.language), file_name(dub), edit published)
   }
 
-  io.sync(out)
+  out.sync()
   publish(out, sheet_draft, sheet_name, edit published)
-  io.sync(out)
+  out.sync()
   io.write_stdout(sheet)
 }
 
-fn write_draft(folder: Folder, language: Str, reel: Reel, out: Path) -> Dub {
+fn write_draft(folder: Folder, language: Str, reel: Reel, out: io.Folder) -> Dub {
   claim if succeeds {
     result.language == language and any splice.write(_, spliced, played, _) returned silence {
       spliced == language and played == reel and silence == result.silence
     }
   }
 
-  file = io.create_new("{out}/{draft_name(language)}", none)
+  file = out.create_new(draft_name(language), none)
   Dub { language, silence: splice.write(folder, language, reel, file) }
 }
 
@@ -132,8 +132,8 @@ fn file_name(dub: Dub) -> Text {
   if dub.silence.gaps.is_empty() { "{dub.language}.wav" } else { "{dub.language}.incomplete.wav" }
 }
 
-fn publish(out: Path, draft: Str, name: Str, edit published: List<Text>) {
-  io.rename_new("{out}/{draft}", "{out}/{name}", durable: false) catch e {
+fn publish(out: io.Folder, draft: Str, name: Str, edit published: List<Text>) {
+  out.rename_new(draft, name, durable: false) catch e {
     // A rename that fails may have been made all the same. A name that was taken isn't ours.
     if e.reason is not :exists { published.push(name) }
     fail e
@@ -143,11 +143,11 @@ fn publish(out: Path, draft: Str, name: Str, edit published: List<Text>) {
 }
 
 // Removes the last file first, so that the sheet is never left without its reels.
-fn remove_files(out: Path, names: [Text]) {
+fn remove_files(out: io.Folder, names: [Text]) {
   for _, name in reverse names {
-    io.remove("{out}/{name}") catch e {
+    out.remove(name) catch e {
       Log.line("a file may be left behind: {e}")
-      if name == sheet_name and (io.exists("{out}/{name}") catch _ { true }) {
+      if name == sheet_name and (out.exists(name) catch _ { true }) {
         Log.line("the reels are left with their sheet")
         return
       }

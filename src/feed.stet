@@ -3,6 +3,7 @@
 import io
 import queue
 import tasks
+import ./folder { Folder }
 
 // A read is at most 64 KB. When this many are waiting for the disk, the feed has to wait too.
 const max_waiting_reads = 256
@@ -16,25 +17,32 @@ const last_call = 200ms
 // How often to look for a pipe that has gone.
 const look_again = 100ms
 
-type Piece = bytes(List<u8>) | hang_up | failure(io.Error)
+type Piece = bytes(List<u8>) | hang_up | failure(Unreadable)
 
 // Bytes from one writer, and whether it hung up after them.
 pub data Arrival { bytes: List<u8>, has_hung_up: Bool = false }
 
-type Source { path: Path, is_pipe: Bool, reader: io.Reader }
+// Why no more can be taken from a feed's pipe.
+pub data Unreadable { reason: LogLine }
 
-fn is_pipe(path: Path) -> Bool { io.stat(path)?.kind == :pipe }
+type Source { is_pipe: Bool, reader: io.Reader }
 
-fn Source.open(path: Path) -> Source {
-  Source { path, is_pipe: is_pipe(path), reader: io.reader(path) }
+fn Source.open(folder: Folder, name: Str) -> Source {
+  file = folder.open_pipe(name)
+  Source { is_pipe: file.stat().kind == :pipe, reader: file.into_reader() }
 }
 
-// Calls `store` with a function that waits for what arrives next at `path`. That returns none once
-// the task has been canceled, and if the pipe fails, it fails after returning all that came before.
-// Writers may come and go. A regular file in place of the pipe is read once, to its end.
+// Calls `store` with a function that waits for what arrives next in the pipe. That returns none
+// once the task has been canceled, and if the pipe fails, it fails after returning all that came
+// before. Writers may come and go. A regular file in place of the pipe is read once, to its end.
 //
 // If `store` fails, `stop` is told why, and from then on what arrives is read and thrown away.
-pub fn follow<E>(path: Path, store: fn(fn() -> Arrival? fails io.Error) fails E, stop: fn(E)) {
+pub fn follow<E>(
+  folder: Folder,
+  name: Str,
+  store: fn(fn() -> Arrival? fails Unreadable) fails E,
+  stop: fn(E),
+) {
   queue.Queue<Piece>.new(max_waiting_reads).with_handle(pieces => {
     _ = tasks.all(
       // What has left the pipe can't be put back, so it's stored even after a cancel.
@@ -46,7 +54,7 @@ pub fn follow<E>(path: Path, store: fn(fn() -> Arrival? fails io.Error) fails E,
       }),
       () => {
         // A closed queue drops what's put in it, without waiting.
-        read_all(path, piece => {
+        read_all(folder, name, piece => {
           _ = tasks.uncanceled(forever, () => queue.put(pieces, piece))
         })
 
@@ -56,12 +64,13 @@ pub fn follow<E>(path: Path, store: fn(fn() -> Arrival? fails io.Error) fails E,
   })
 }
 
-// Throws away all that arrives through any pipe that's put at `path`, until the task is canceled.
-pub fn discard(path: Path) {
+// Throws away all that arrives through any pipe that's put in this one's place, until the task is
+// canceled.
+pub fn discard(folder: Folder, name: Str) {
   while tasks.sleep(look_again) is :woke {
     // The feed has stopped already, so another failure is no news.
-    if is_pipe(path) catch _ { false } {
-      read_all(path, _ => {})
+    if (folder.stat_pipe(name)?.kind == :pipe) catch _ { false } {
+      read_all(folder, name, _ => {})
     }
   }
 }
@@ -83,15 +92,15 @@ fn next_arrival(pieces: fn(take queue.Request<Piece>) -> queue.Response<Piece>) 
   Arrival { bytes }
 }
 
-fn read_all(path: Path, put: fn(take Piece)) {
+fn read_all(folder: Folder, name: Str, put: fn(take Piece)) {
   var leftovers = List<Piece>(), size = 0
   {
-    var source = Source.open(path)
-    while not tasks.is_canceled() and source.next() is some(piece) { put(piece) }
+    var source = Source.open(folder, name)
+    while not tasks.is_canceled() and source.next(folder, name) is some(piece) { put(piece) }
 
     // As far as the feed knows, what's still in the pipe has been delivered.
     tasks.uncanceled(last_call, () => {
-      while size < max_pipe_bytes and source.next() is some(piece) {
+      while size < max_pipe_bytes and source.next(folder, name) is some(piece) {
         if piece is :bytes(bytes) { size += bytes.size }
         leftovers.push(piece)
       }
@@ -99,7 +108,7 @@ fn read_all(path: Path, put: fn(take Piece)) {
 
     leftovers.push(:hang_up)
   } catch e {
-    leftovers.append([:hang_up, :failure(e)])
+    leftovers.append([:hang_up, :failure(Unreadable { reason: "{e}" })])
   }
 
   for piece in take leftovers { put(piece) }
@@ -107,7 +116,7 @@ fn read_all(path: Path, put: fn(take Piece)) {
 
 // Waits for the next piece. Returns none at a file's end, or if the task is canceled or out of
 // time.
-fn Source.next(edit self) -> Piece? {
+fn Source.next(edit self, folder: Folder, name: Str) -> Piece? {
   chunk = @reader.next() catch e {
     if tasks.is_canceled() and e.reason is :canceled | :busy { return none }
     fail e
@@ -117,6 +126,6 @@ fn Source.next(edit self) -> Piece? {
   if not @is_pipe { return none }
 
   // The new reader opens before the old one closes, so the next writer never finds the pipe closed.
-  self = Source.open(@path)
+  self = Source.open(folder, name)
   :hang_up
 }

@@ -4,6 +4,8 @@ import error
 import file_details
 import io
 import json { Json }
+import system
+import unix
 import ./timeline { Format }
 import ./wav
 
@@ -78,93 +80,174 @@ fn Settings.size_problem(self) -> LogLine? {
   "a match of over {max_total_blocks} blocks in all its languages is too large to repair: {advice}"
 }
 
-pub type Folder { top: Path, pub readonly languages: List<Language>, pub readonly format: Format }
+// The folder is held open, and its files are reached through `top`. So they're still this match's
+// after `path` has come to lead elsewhere.
+pub type Folder {
+  path: Path,
+  pub readonly top: io.Folder,
+  links: Links,
+  pub readonly languages: List<Language>,
+  pub readonly format: Format,
+}
+
+const settings_name = "match.json"
 
 // Sets up a new match in a folder that's missing or empty.
-pub fn create(top: Path, settings: Settings) {
+pub fn create(path: Path, settings: Settings) {
   // Nothing is made for a match that's too large to repair.
-  claim before io.make_folders(_, _) {
+  claim before io.Folder.open_or_create(_) {
     settings.languages.size * settings.format.max_blocks() <= 200_000_000
   }
 
-  claim before io.save_new(_, _) { io.make_folders returned _ }
+  claim before io.Folder.save_new(_, _, _) { io.Folder.open_or_create returned _ }
 
   if settings.problem() is some(problem) { fail error.other(problem) }
   if settings.size_problem() is some(problem) { fail error.other(problem) }
-  folder = Folder { top, languages: settings.languages, format: settings.format }
-  io.make_folders(top)
-  _lock = folder.lock()
-  if not io.list_names(top).is_empty() { fail io.error(top, :not_empty) }
-
-  for language in folder.languages {
-    io.save_new(folder.track(language), wav.header(folder.format, 0))
-    io.save_new(folder.ledger(language), [])
+  top = io.Folder.open_or_create(path)
+  folder = Folder {
+    path,
+    top,
+    links: Links {},
+    languages: settings.languages,
+    format: settings.format,
   }
 
-  io.save_new(folder.markers(), [])
+  _lock = folder.lock()
+  if not folder.top.list_names().is_empty() { fail io.error(path, :not_empty) }
+
+  for language in folder.languages {
+    folder.top.save_new(folder.track(language), wav.header(folder.format, 0))
+    folder.top.save_new(folder.ledger(language), [])
+  }
+
+  folder.top.save_new(folder.markers(), [])
   folder.make_pipes()
 
   // This comes last, so a folder that has settings has all its other files.
   saved = Settings { ..settings, format_checksum: checksum(settings.format) }
-  io.save_new("{top}/match.json", json.pretty(json.encode(saved)) + "\n")
+  folder.top.save_new(settings_name, json.pretty(json.encode(saved)) + "\n")
 }
 
-pub fn open(top: Path) -> Folder {
-  path: Path = "{top}/match.json"
-  settings = json.decode_saved<Settings>(io.read(path)) catch json.Error(e) {
-    fail error.other("{path.display()}: {e}")
+pub fn open_to_read(path: Path) -> Folder {
+  load(path, io.Folder.open_to_read(path) catch e { fail no_settings(path, e) })
+}
+
+pub fn open_to_edit(path: Path) -> Folder {
+  load(path, io.Folder.open_to_edit(path) catch e { fail no_settings(path, e) })
+}
+
+fn no_settings(path: Path, cause: io.Error) -> io.Error {
+  io.error("{path}/match.json", cause.reason)
+}
+
+fn load(path: Path, take top: io.Folder) -> Folder {
+  links = Links.find(path, top)
+  shown = top.name_of(settings_name)
+  settings = json.decode_saved<Settings>(
+    top.read(links.follow(settings_name))
+  ) catch json.Error(e) {
+    fail error.other("{shown}: {e}")
   }
 
-  if settings.problem() is some(problem) { fail error.other("{path.display()}: {problem}") }
-  Folder { top, languages: settings.languages, format: settings.format }
+  if settings.problem() is some(problem) { fail error.other("{shown}: {problem}") }
+  Folder { path, top, links, languages: settings.languages, format: settings.format }
 }
+
+// An open folder follows no links, so those that stay inside it are looked up beforehand.
+type Links { targets: Map<Text, Text> = Map() }
+
+fn Links.find(path: Path, top: io.Folder) -> Links {
+  var links = Links {}
+  for entry in top.list() {
+    if entry.stat.kind != :link { continue }
+
+    // A link that leads out, or nowhere, only fails a command that uses it.
+    target = file_details.resolve_inside_text(path, entry.name, :follow) catch _ { continue }
+    links.targets[entry.name] = target
+  }
+
+  links
+}
+
+fn Links.follow(self, name: Str) -> Text { @targets.get(name) else name }
 
 // Keeps other writers out. The system releases the lock however this process ends.
 pub fn Folder.lock(self) -> io.Lock {
-  claim never uses files except [io.lock]
-  claim before io.lock(_, _, is_shared) { not is_shared }
+  claim never uses files except [io.Folder.lock]
+  claim before io.Folder.lock(locked, _, is_shared) { locked.name == @top.name and not is_shared }
 
-  io.lock("{@top}/", 0s) catch io.Error { reason: :busy, .. } {
-    fail error.other("another recorder or recovery is using {@top.display()}")
+  @top.lock(0s) catch io.Error { reason: :busy, .. } {
+    fail error.other("another recorder or recovery is using {@path.display()}")
   }
 }
 
-pub fn Folder.track(self, language: Str) -> Path { "{@top}/{language}.wav" }
-pub fn Folder.ledger(self, language: Str) -> Path { "{@top}/{language}.ledger" }
-pub fn Folder.markers(self) -> Path { "{@top}/markers.txt" }
-pub fn Folder.marker_pipe(self) -> Path { "{@top}/pipes/markers" }
-
-// By default, a name that comes from data can't open a pipe. The program's limits still keep this
-// one inside the folder.
-pub fn Folder.pipe(self, language: Language) -> Path {
-  path: Path = "{@top}/pipes/{language}"
-  path.any_links()
-}
+// These are names in `top`.
+pub fn Folder.track(self, language: Str) -> Text { @links.follow("{language}.wav") }
+pub fn Folder.ledger(self, language: Str) -> Text { @links.follow("{language}.ledger") }
+pub fn Folder.markers(self) -> Text { @links.follow("markers.txt") }
 
 // Makes the named pipes that are missing.
 pub fn Folder.make_pipes(self) {
-  io.make_folders("{@top}/pipes")
-  for language in @languages { make_pipe(@pipe(language)) }
-  make_pipe(@marker_pipe())
+  @top.make_folders(@links.follow("pipes"))
+  pipes = @top.subfolder(@links.follow("pipes"))
+  for language in @languages { make_pipe(pipes, language) }
+  make_pipe(pipes, "markers")
 }
 
-fn make_pipe(path: Path) {
-  file_details.make_pipe(path, 0o666) catch io.Error { reason: :exists, .. } {}
+fn make_pipe(pipes: io.Folder, feed: Str) {
+  if FileControl.make_pipe_in(pipes.handle, feed, 0o666) is :failed(reason) and reason != :exists {
+    fail pipes.error(feed, reason)
+  }
+}
+
+// A pipe can only be opened by its path. By default, a name that comes from data can't open one.
+// The program's limits still keep this one inside the folder.
+fn Folder.pipe(self, feed: Str) -> Path {
+  path: Path = "{@path}/pipes/{feed}"
+  path.any_links()
+}
+
+// Describes a feed's pipe, or whatever is in its place. Fails if the match has left its path.
+pub fn Folder.stat_pipe(self, feed: Str) -> io.Stat? {
+  if not is_same_file(io.stat(@path), @top.stat()) {
+    fail error.other(
+      "{system.unquoted_line(@path.display())} is no longer the match that was locked"
+    )
+  }
+
+  io.stat(@pipe(feed))
+}
+
+// Opens a feed's pipe, or whatever is in its place, as long as that's this match's.
+pub fn Folder.open_pipe(self, feed: Str) -> io.File {
+  // Even to open another match's pipe would let its writer in.
+  _ = @stat_pipe(feed)
+  ours = @top.stat(file_details.resolve_inside_text(@path, "pipes/{feed}", :follow))
+  file = io.open(@pipe(feed))
+
+  // The path may have led elsewhere for just that moment.
+  if not is_same_file(ours, file.stat()) { fail file.error(:changed) }
+  file
+}
+
+fn is_same_file(one: io.Stat?, other: io.Stat?) -> Bool {
+  one is some(first) and other is some(second) and first.is_same_file(second)
 }
 
 // Returns a name that's still free, for bytes that recovery is about to take out of the match.
-pub fn Folder.new_unverified_file(self, stem: Str) -> Path {
-  claim never uses files except [files.read, io.make_folders]
+pub fn Folder.new_unverified_file(self, stem: Str) -> Text {
+  claim never uses files except [files.read, io.Folder.make_folders]
   claim if succeeds {
-    last io.exists(path) returned false and path.display() == result.display()
+    last io.Folder.exists(_, name) returned false and name == result
   }
 
-  io.make_folders("{@top}/unverified")
-  var name = "{stem}.raw", attempt = 1
-  while io.exists("{@top}/unverified/{name}") {
+  unverified = @links.follow("unverified")
+  @top.make_folders(unverified)
+  var name = "{unverified}/{stem}.raw", attempt = 1
+  while @top.exists(name) {
     attempt += 1
-    name = "{stem}~{attempt}.raw"
+    name = "{unverified}/{stem}~{attempt}.raw"
   }
 
-  "{@top}/unverified/{name}"
+  name
 }

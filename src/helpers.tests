@@ -8,7 +8,7 @@ pub const tiny = Format { rate: 1, channels: 1, bits: 16, block_samples: 2, max_
 
 pub fn new_match() -> Folder {
   folder.create("m", Settings { languages: ["en", "hi"], format: tiny })
-  folder.open("m")
+  folder.open_to_edit("m")
 }
 
 pub fn packet(number: u64, samples: Str) -> Packet {

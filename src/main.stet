@@ -5,6 +5,7 @@ import exec
 import io
 import sockets
 import system
+import unix
 import ./export
 import ./folder { Folder, Language, Settings }
 import ./log_queue
@@ -60,6 +61,7 @@ data ExportOptions {
 claim never uses files except [
   files.read,
   folder.create,
+  folder.open_to_edit,
   Folder.lock,
   Folder.make_pipes,
   recovery.recover,
@@ -75,6 +77,7 @@ claim never uses files except [
 // and makes every change through that.
 claim before io.Folder.open_to_edit(_) { not has_opened_to_change() }
 claim before io.Folder.open_or_create(_) { not has_opened_to_change() }
+
 claim never uses files except [
   files.read,
   io.Folder.open_to_edit,
@@ -166,7 +169,7 @@ fn list_clips(folder: Folder) {
 }
 
 fn read_markers(folder: Folder) -> List<Marker> {
-  saved = markers.decode(io.read(folder.markers()))
+  saved = markers.decode(folder.top.read(folder.markers()))
   if not saved.damaged.is_empty() {
     Log.line("markers: left out lines that are damaged or unfinished")
   }
@@ -210,12 +213,13 @@ fn run(command: Command) {
       format = Format { rate, channels, bits, block_samples, max_hours }
       folder.create(dir.path(), Settings { languages, format })
     }
-    :number(dir, options) => number_blocks(folder.open(dir.path()).format, options.first_block)
-    :record(dir) => record(folder.open(dir.path()))
-    :clips(dir) => list_clips(folder.open(dir.path()))
-    :recover(dir, options) => recover(folder.open(dir.path()), options.end())
+    :number(dir, options) =>
+      number_blocks(folder.open_to_read(dir.path()).format, options.first_block)
+    :record(dir) => record(folder.open_to_edit(dir.path()))
+    :clips(dir) => list_clips(folder.open_to_read(dir.path()))
+    :recover(dir, options) => recover(folder.open_to_edit(dir.path()), options.end())
     :export(dir, out, picked, options) =>
-      export_reel(folder.open(dir.path()), out.path(), picked, options)
+      export_reel(folder.open_to_read(dir.path()), out.path(), picked, options)
   }
 }
 

@@ -267,6 +267,9 @@ test "whenever another match takes a folder's name, the command neither changes 
     expect files_in(name) == other_files
     if command == "record m" and exit_code == 1 {
       expect process.stderr().contains("stopped: m is no longer the match that was locked\n")
+    } else if name != "m" and syncs == 0 {
+      // It had made its folder, and not yet opened it.
+      expect exit_code == 1 and process.stderr() == "instep: \"{name}\": the folder isn't empty\n"
     } else {
       expect exit_code == 0
     }
@@ -929,7 +932,7 @@ test "a sheet that can't be printed fails the export, which stays whole if it ca
   with_crashed_match(() => {
     is_stuck = each(false, true)
     faults = "error(Stdout.write_unbuffered, 1, failed(other))"
-      + if is_stuck { ", error(Fs.remove, 1, failed(other))" } else { "" }
+      + if is_stuck { ", error(FileControl.remove_in, 1, failed(other))" } else { "" }
     expect simulate(replay: faults, () => run_command("export m out 0.1 0.2")).exit_code == 1
     expect if is_stuck { exported() == two_ball_files } else { exported().is_empty() }
   })

@@ -3,7 +3,7 @@
 import io
 import system
 import tasks
-import ./feed { Arrival }
+import ./feed { Arrival, Unreadable }
 import ./folder { Folder, Language }
 import ./log_queue
 import ./markers { Marker }
@@ -18,9 +18,9 @@ pub fn record(folder: Folder) -> List<Text> {
   with Feeds = Progress { languages: folder.languages } {
     _ = tasks.cancel_when(
       () => tasks.all(
-        () => record_feed("markers", folder.marker_pipe(), next => store_markers(folder, next)),
+        () => record_feed(folder, "markers", next => store_markers(folder, next)),
         () => tasks.map(folder.languages, language => {
-          record_feed(language, folder.pipe(language), next => store_blocks(folder, language, next))
+          record_feed(folder, language, next => store_blocks(folder, language, next))
         }),
       ),
       () => { _ = progressed.wait_until(forever, () => Feeds.is_over()) },
@@ -55,16 +55,17 @@ fn Progress.stopped_names(self) -> List<Text> { @stopped }
 
 // A stopped feed's pipe is still read, since its writer may be writing to the other pipes too.
 fn record_feed(
+  folder: Folder,
   name: Str,
-  pipe: Path,
-  store: fn(fn() -> Arrival? fails io.Error) fails io.Error | CopyOwed,
+  store: fn(fn() -> Arrival? fails Unreadable) fails Unreadable | io.Error | CopyOwed,
 ) {
-  feed.follow(pipe, store, failure => {
+  feed.follow(folder, name, store, failure => {
     match failure {
-      io.Error(cause) => log_stop(name, cause)
+      Unreadable(pipe) => log_stop(name, pipe.reason)
+      io.Error(cause) => log_stop(name, "{cause}")
       CopyOwed(owed) => {
-        log_stop(name, owed.cause)
-        track.replace_with_copy(owed.path)
+        log_stop(name, "{owed.cause}")
+        track.replace_with_copy(folder, name)
       }
     }
 
@@ -73,23 +74,23 @@ fn record_feed(
   })
 
   Feeds.end()
-  if Feeds.stopped_names().has(name) { feed.discard(pipe) }
+  if Feeds.stopped_names().has(name) { feed.discard(folder, name) }
 }
 
 // The match's file of markers, and the ones that it has.
 type MarkerFile { file: io.File, known: Set<Marker> }
 
 fn MarkerFile.open(folder: Folder) -> MarkerFile {
-  claim never uses files except [files.read, io.open_to_write]
+  claim never uses files except [files.read, io.Folder.open_to_write]
   claim if succeeds {
-    result.file.name == folder.markers().display()
+    result.file.name == folder.top.name_of(folder.markers())
       and any io.File.read_all(opened, _) returned bytes {
         opened.name == result.file.name
           and every marker in result.known { markers.decode(bytes).markers.has(marker) }
       }
   }
 
-  file = io.open_to_write(folder.markers(), create: false)
+  file = folder.top.open_to_write(folder.markers(), create: false)
   known = Set.of(markers.decode(file.read_all()).markers)
   MarkerFile { file, known }
 }
@@ -141,7 +142,7 @@ fn append_markers(file: io.File, fresh: [Marker]) {
   file.sync()
 }
 
-fn store_markers(folder: Folder, next: fn() -> Arrival? fails io.Error) {
+fn store_markers(folder: Folder, next: fn() -> Arrival? fails Unreadable) {
   var saved = MarkerFile.open(folder), decoder = markers.Decoder.new()
   while next() is some(arrival) {
     decoded = decoder.add(arrival.bytes, arrival.has_hung_up)
@@ -173,7 +174,7 @@ fn Intake.add(edit self, bytes: [u8]) {
   log_refused(@language, refused.past_the_end, "past the end of the match")
 }
 
-fn store_blocks(folder: Folder, language: Language, next: fn() -> Arrival? fails io.Error) {
+fn store_blocks(folder: Folder, language: Language, next: fn() -> Arrival? fails Unreadable) {
   var intake = Intake.open(folder, language)
 
   // The checksums show where a writer broke off, so a hang-up needs no attention.
@@ -193,6 +194,6 @@ fn log_refused(language: Str, numbers: [u64], why: LogLine) {
   }
 }
 
-fn log_stop(name: Str, cause: io.Error) {
-  log_queue.vital("{system.unquoted_line(name)}: stopped: {cause}")
+fn log_stop(name: Str, reason: LogLine) {
+  log_queue.vital("{system.unquoted_line(name)}: stopped: {reason}")
 }

@@ -32,8 +32,8 @@ spec fn has_mended(found: Survey, restart: Int) -> Bool {
 }
 
 pub spec fn is_every_marker(folder: Folder, listed: [Marker]) -> Bool {
-  any io.read(path, _) returned bytes {
-    path.display() == folder.markers().display() and listed == markers.decode(bytes).markers
+  any io.Folder.read(_, name) returned bytes {
+    name == folder.markers() and listed == markers.decode(bytes).markers
   }
 }
 
@@ -95,7 +95,7 @@ pub fn recover(folder: Folder, end: End, depth: Depth) -> Recovered {
   }
 
   // Nothing changes until every file has been read.
-  saved = markers.decode(io.read(folder.markers()))
+  saved = markers.decode(folder.top.read(folder.markers()))
   surveys = survey.of_all(folder, depth)
   restart = match end {
     :at_least(block) => {
@@ -165,50 +165,51 @@ fn check_end(format: Format, surveys: [Survey], listed: [Marker], end: Size) {
   }
 }
 
-spec fn is_spare(path: Path) -> Bool {
-  any Folder.new_unverified_file(_, _) returned spare { spare.display() == path.display() }
+spec fn is_spare(name: Str) -> Bool {
+  any Folder.new_unverified_file(_, _) returned spare { spare == name }
 }
 
 // The file is always a new copy, for the same reason as a ledger is.
 fn mend_markers(folder: Folder, saved: markers.Saved) {
   // Wherever it stops, the file has every good marker, and no other file has been replaced.
-  claim never uses files except [Folder.new_unverified_file, io.save]
-  claim before io.save(path, bytes, durable) {
-    is_spare(path)
-      or (durable
-        and path.display() == folder.markers().display()
-        and bytes == markers.encode(saved.markers).bytes)
+  claim never uses files except [Folder.new_unverified_file, io.Folder.save]
+  claim before io.Folder.save(_, name, bytes, _, durable) {
+    is_spare(name)
+      or (durable and name == folder.markers() and bytes == markers.encode(saved.markers).bytes)
   }
 
   claim if succeeds {
-    last io.save(path, bytes, durable) returned _
+    last io.Folder.save(_, name, bytes, _, durable) returned _
       and durable
-      and path.display() == folder.markers().display()
+      and name == folder.markers()
       and bytes == markers.encode(saved.markers).bytes
   }
 
   if not saved.damaged.is_empty() {
-    path = folder.new_unverified_file("markers")
-    io.save(path, saved.damaged)
-    Log.line("markers: set aside damaged lines in {path.display()}")
+    name = folder.new_unverified_file("markers")
+    folder.top.save(name, saved.damaged)
+    Log.line("markers: set aside damaged lines in {folder.top.name_of(name)}")
   }
 
-  io.save(folder.markers(), markers.encode(saved.markers))
+  folder.top.save(folder.markers(), markers.encode(saved.markers))
 }
 
 // Samples that can't be verified may still be worth hearing, so they're copied before they're
 // silenced.
 fn set_aside_unverified(folder: Folder, found: Survey) {
-  claim never uses files except [files.read, Folder.new_unverified_file, io.save_with]
-  claim before io.save_with(path) { is_spare(path) }
+  claim never uses files except [files.read, Folder.new_unverified_file, io.Folder.save_with]
+  claim before io.Folder.save_with(_, name) { is_spare(name) }
 
-  file = io.open(folder.track(found.language))
+  file = folder.top.open(folder.track(found.language))
   for run in repair.runs_where(found.findings.size, block => found.findings[block] is :unverified) {
     start = wav.offset(folder.format, run.first)
     size = wav.offset(folder.format, run.last + 1) - start
-    path = folder.new_unverified_file("{found.language}.{run.first}")
-    io.save_with(path, add => file.read_with(at: start, max_bytes: size, piece => add(piece)))
-    Log.line("{found.language}: set aside {run} in {path.display()}")
+    name = folder.new_unverified_file("{found.language}.{run.first}")
+    folder.top.save_with(
+      name,
+      add => file.read_with(at: start, max_bytes: size, piece => add(piece)),
+    )
+    Log.line("{found.language}: set aside {run} in {folder.top.name_of(name)}")
   }
 }
 
@@ -247,22 +248,20 @@ fn mend(folder: Folder, found: Survey, restart: Size) {
 
   // It changes this language's track and ledger, and nothing else.
   claim never uses files except [
-    io.open_to_write,
+    io.Folder.open_to_write,
     io.File.write_at,
     io.File.resize,
     io.File.sync,
-    io.save,
+    io.Folder.save,
     track.replace_with_copy,
   ]
-  claim before io.open_to_write(path, _, _) {
-    path.display() == folder.track(found.language).display()
-  }
+  claim before io.Folder.open_to_write(_, name) { name == folder.track(found.language) }
 
-  claim before io.save(path, _, _) { path.display() == folder.ledger(found.language).display() }
+  claim before io.Folder.save(_, name) { name == folder.ledger(found.language) }
 
   // Wherever it stops, the ledger still has all of the sound, and is between its old length and its
   // new one.
-  claim before io.save(_, bytes, _) {
+  claim before io.Folder.save(_, _, bytes) {
     min(found.entries.size, restart) * 16 <= bytes.size <= max(found.entries.size, restart) * 16
       and every block, finding in found.findings {
         if finding is :sound(checksum) { ledger.entry_in(bytes, block) == :sound(checksum) }
@@ -295,7 +294,7 @@ fn mend(folder: Folder, found: Survey, restart: Size) {
   }
 
   claim if succeeds {
-    last io.save(_, bytes, durable) returned _
+    last io.Folder.save(_, _, bytes, _, durable) returned _
       and durable
       and ledger.spells(bytes, repair.repaired_entries(found.findings, restart))
   }
@@ -305,22 +304,22 @@ fn mend(folder: Folder, found: Survey, restart: Size) {
   // A block is entered as unknown before it's zeroed, and no ledger is saved ahead of the track.
   claim before write_zeros(_, _, blocks) {
     blocks.is_empty()
-      or (last io.save(_, bytes, _) returned _
+      or (last io.Folder.save(_, _, bytes) returned _
         and every block in blocks { ledger.entry_in(bytes, block) == :unknown })
   }
 
-  claim before io.save(_, _, _) { is_all_synced() }
+  claim before io.Folder.save(_, _, _) { is_all_synced() }
 
   // Inserted zeros never sit under a lost block's entry, where they could pass for a quiet feed's.
   claim before io.File.resize(_, size) {
     size == wav.offset(folder.format, repair.sound_end(found.findings))
-      or (last io.save(_, bytes, durable) returned _
+      or (last io.Folder.save(_, _, bytes, _, durable) returned _
         and durable
         and ledger.spells(bytes, repair.repaired_entries(found.findings, restart)))
   }
 
   format = folder.format
-  file = io.open_to_write(folder.track(found.language), create: false)
+  file = folder.top.open_to_write(folder.track(found.language), create: false)
   to_zero = repair.blocks_to_zero(found.entries, found.findings)
   if not to_zero.is_empty() { withdraw_entries(folder, found, to_zero) }
   write_zeros(file, format, to_zero)
@@ -328,7 +327,7 @@ fn mend(folder: Folder, found: Survey, restart: Size) {
   // The tail is cut and not zeroed, since only that frees what a failed sync left there.
   file.resize(wav.offset(format, repair.sound_end(found.findings)))
   file.sync() catch e {
-    if not to_zero.is_empty() { track.replace_with_copy(folder.track(found.language)) }
+    if not to_zero.is_empty() { track.replace_with_copy(folder, found.language) }
     fail e
   }
 
@@ -357,5 +356,5 @@ fn write_zeros(file: io.File, format: Format, blocks: [Size]) {
 }
 
 fn save_ledger(folder: Folder, language: Str, entries: [Entry]) {
-  io.save(folder.ledger(language), ledger.encode(entries))
+  folder.top.save(folder.ledger(language), ledger.encode(entries))
 }

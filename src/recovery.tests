@@ -1,4 +1,5 @@
 import system { FakeDisk, FakeLog }
+import ./folder { open_to_edit }
 import ./helpers { new_match, packet, shown, shown_ledger, tiny }
 
 with Fs, Disk, FileInfo, FileControl = FakeDisk.new(), Log = FakeLog.new()
@@ -86,7 +87,8 @@ test "an exact end takes back silence, or adds it, and the next repair keeps it"
   Disk.restart(each(0..5))
   expect_track("en", "aaaabbbbcccc" + "....".repeat(silent), "###" + ".".repeat(silent))
   expect_track("hi", "AAAA........" + "....".repeat(silent), "#.." + ".".repeat(silent))
-  expect recover(folder, :at_least(0), each(Depth.quick, Depth.full)).restart == 3 + silent
+  expect recover(open_to_edit("m"), :at_least(0), each(Depth.quick, Depth.full)).restart
+    == 3 + silent
 }
 
 test "a match with no sound can go back to nothing" {
@@ -273,7 +275,7 @@ test "whichever bit of the settings is flipped, a repair leaves good tracks as t
   before = copy Fs.files
 
   // Most changes are refused. One to the match's last hour does no harm.
-  opened = folder.open("m") catch _ { return }
+  opened = open_to_edit("m") catch _ { return }
   _ = recover(
     opened,
     :at_least(0),

@@ -78,13 +78,13 @@ pub fn write(folder: Folder, language: Str, reel: Reel, file: io.File) -> Silenc
   // What's judged is that block of this language's track, against that line of its ledger.
   claim before repair.judge(_, block, samples, _) {
     last io.File.read_at(track, at, into) returned size
-      and track.name == folder.track(language).display()
+      and track.name == folder.top.name_of(folder.track(language))
       and at == 4096 + block * format.block_bytes()
       and into.slice(0, size) == samples
   }
 
   claim before repair.judge(entry, block, _, _) {
-    is_entered(folder.ledger(language).display(), block, entry)
+    is_entered(folder.top.name_of(folder.ledger(language)), block, entry)
   }
 
   // Exactly the samples that aren't written are declared.
@@ -104,8 +104,8 @@ pub fn write(folder: Folder, language: Str, reel: Reel, file: io.File) -> Silenc
 
   source = Source {
     format: folder.format,
-    track: io.open(folder.track(language)),
-    ledger: io.open(folder.ledger(language)),
+    track: folder.top.open(folder.track(language)),
+    ledger: folder.top.open(folder.ledger(language)),
   }
 
   var silence = Silence.new(), buffer = List.filled(folder.format.block_bytes(), u8(0))

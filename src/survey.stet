@@ -76,7 +76,7 @@ pub fn of_all(folder: Folder, depth: Depth) -> List<Survey> {
   claim every contents: List<u8> {
     if succeeds {
       every found in result {
-        if io.holds(folder.track(found.language).display(), contents) {
+        if io.holds(folder.top.name_of(folder.track(found.language)), contents) {
           found.describes(folder.format, contents)
         }
       }
@@ -86,7 +86,7 @@ pub fn of_all(folder: Folder, depth: Depth) -> List<Survey> {
   claim every contents: List<u8> {
     if succeeds {
       every found in result {
-        if io.holds(folder.ledger(found.language).display(), contents) {
+        if io.holds(folder.top.name_of(folder.ledger(found.language)), contents) {
           found.entries == ledger.decode(contents)
         }
       }
@@ -103,20 +103,20 @@ fn survey(folder: Folder, language: Str, depth: Depth) -> Survey {
 
   // The entries are those of this language's ledger.
   claim every contents: List<u8> {
-    if succeeds and io.holds(folder.ledger(language).display(), contents) {
+    if succeeds and io.holds(folder.top.name_of(folder.ledger(language)), contents) {
       result.entries == ledger.decode(contents)
     }
   }
 
   // The findings cover all of this language's track, and each comes from its own block's bytes.
   claim every contents: List<u8> {
-    if succeeds and io.holds(folder.track(language).display(), contents) {
+    if succeeds and io.holds(folder.top.name_of(folder.track(language)), contents) {
       result.describes(folder.format, contents)
     }
   }
 
-  entries = ledger.decode(read_once(folder.ledger(language)))
-  file = io.open(folder.track(language))
+  entries = ledger.decode(read_once(folder.top.open(folder.ledger(language))))
+  file = folder.top.open(folder.track(language))
   block_bytes = folder.format.block_bytes()
   sample_bytes = max(file.size() - wav.header_size, 0)
 
@@ -147,14 +147,13 @@ fn survey(folder: Folder, language: Str, depth: Depth) -> Survey {
   Survey { language, depth, entries, findings }
 }
 
-// `io.read` gives up on a file that keeps changing in place, as a ledger does while a gap is being
+// `read_all` gives up on a file that keeps changing in place, as a ledger does while a gap is being
 // filled. A mix of its old and new lines will do, since each stands alone.
-fn read_once(path: Path) -> List<u8> {
+fn read_once(file: io.File) -> List<u8> {
   claim every contents: List<u8> {
-    if succeeds and io.holds(path.display(), contents) { result == contents }
+    if succeeds and io.holds(file.name, contents) { result == contents }
   }
 
-  file = io.open(path)
   file.read_exact(0, file.size()) else fail file.error(:changed)
 }
 

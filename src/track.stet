@@ -10,7 +10,6 @@ import ./wav
 
 pub type Track {
   pub readonly format: Format,
-  path: Path,
   file: io.File,
   ledger_file: io.File,
   entries: List<Entry>,
@@ -24,25 +23,24 @@ fn Block.entry(self) -> Entry { :sound(packets.checksum(u64(@number), @samples))
 pub data Refused { repeated: List<u64> = [], past_the_end: List<u64> = [] }
 
 // A sync failed while a gap was being filled, so the caller has to call `replace_with_copy`.
-pub data CopyOwed { path: Path, cause: io.Error }
+pub data CopyOwed { cause: io.Error }
 
 // The track has to be in good repair, so that its file ends where its ledger does.
 pub fn open(folder: Folder, language: Str) -> Track {
-  claim never uses files except [files.read, io.open_to_write]
+  claim never uses files except [files.read, io.Folder.open_to_write]
   claim if succeeds {
     result.format == folder.format
-      and result.file.name == folder.track(language).display()
-      and result.ledger_file.name == folder.ledger(language).display()
+      and result.file.name == folder.top.name_of(folder.track(language))
+      and result.ledger_file.name == folder.top.name_of(folder.ledger(language))
       and any io.File.read_all(opened, _) returned bytes {
         opened.name == result.ledger_file.name and result.entries == ledger.decode(bytes)
       }
   }
 
-  path = folder.track(language)
-  file = io.open_to_write(path, create: false)
-  ledger_file = io.open_to_write(folder.ledger(language), create: false)
+  file = folder.top.open_to_write(folder.track(language), create: false)
+  ledger_file = folder.top.open_to_write(folder.ledger(language), create: false)
   entries = ledger.decode(ledger_file.read_all())
-  Track { format: folder.format, path, file, ledger_file, entries }
+  Track { format: folder.format, file, ledger_file, entries }
 }
 
 // Whether the packet at this index is the first for a block of the match that has no sound yet.
@@ -308,33 +306,34 @@ fn Track.write_blocks(self, blocks: [Block]) -> FailedWrite? {
 // If a sync fails, the space that the file had just gained may lose all that's ever written to it,
 // though later syncs succeed. Recovery frees such space by cutting the file at its last sound. In a
 // gap before that, only a new copy of the file frees it.
-pub fn replace_with_copy(path: Path) {
-  claim never uses files except [files.read, io.copy_file]
-  claim before io.copy_file(from, to, _) { from.display() == to.display() }
+pub fn replace_with_copy(folder: Folder, language: Str) {
+  claim never uses files except [files.read, io.Folder.copy_file]
+  claim before io.Folder.copy_file(_, from, to) { from == to }
 
   // Nothing can be said after a kill, so the operator hears of the copy before it starts. If the
   // log is stuck, the copy goes ahead, since a longer wait only leaves more time for a kill.
   claim before log_queue.flush() { log_queue.vital called }
-  claim before io.copy_file(_, _, _) { log_queue.flush returned _ }
+  claim before io.Folder.copy_file(_, _, _) { log_queue.flush returned _ }
 
-  log_queue.vital("{path.display()}: a sync failed, so the track is being copied")
+  name = folder.track(language)
+  log_queue.vital("{folder.top.name_of(name)}: a sync failed, so the track is being copied")
   log_queue.vital(
     "replace the track with a copy of itself before recording again, unless this finishes"
   )
   _ = log_queue.flush()
-  cores.without_blocking(() => copy_in_place(path)) catch e {
+  cores.without_blocking(() => copy_in_place(folder.top, name)) catch e {
     log_queue.vital("the copy failed: {e}")
     return
   }
 
-  log_queue.vital("{path.display()}: the copy is made")
+  log_queue.vital("{folder.top.name_of(name)}: the copy is made")
 }
 
 // A copy that can't fit isn't begun, since filling the disk would stop the other feeds.
-fn copy_in_place(path: Path) {
-  file = io.open(path)
+fn copy_in_place(top: io.Folder, name: Str) {
+  file = top.open(name)
   if Disk.free_space(file.handle) is :ok(room) and room < file.size() { fail file.error(:full) }
-  io.copy_file(path, path)
+  top.copy_file(name, name)
 }
 
 // Syncs what's been written from the block `first` on, with a header for `length` blocks.
@@ -347,7 +346,7 @@ fn Track.sync_samples(self, first: Size, length: Size) {
   @file.sync() catch e {
     if @entries.find_last_where(entry => entry is :sound(_)) is some(last_sound)
         and first < last_sound {
-      fail CopyOwed { path: @path, cause: e }
+      fail CopyOwed { cause: e }
     }
 
     fail e

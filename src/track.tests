@@ -124,11 +124,11 @@ test "blocks that were written out of order before a failure aren't declared sil
 }
 
 test "a copy that can't fit takes none of the room that the other feeds need" {
-  path = new_match().track("en")
+  folder = new_match()
   (room, fits) = each((1, false), (4095, false), (10_000, true))
   Disk.free_bytes = room
   changes_before = Disk.changes_tried
-  replace_with_copy(path)
+  replace_with_copy(folder, "en")
   expect (Disk.changes_tried > changes_before) == fits
   expect Log.lines.any(line => line.starts_with("replace the track with a copy"))
   expect Log.lines.last() is some(verdict)

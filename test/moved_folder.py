@@ -59,3 +59,17 @@ send("link", "en", packets("en", range(10, 30)))
 new.stop()
 check_tracks("first", 0, en=[])
 check_tracks("second", 30, en=range(30))
+
+# Links that stay inside the match are still followed.
+run("init", "linked", "en")
+os.mkdir("linked/disk")
+for name in ["en.wav", "markers.txt", "match.json", "pipes/en", "pipes"]:
+    target = os.path.abspath(f"linked/disk/{os.path.basename(name)}")
+    os.rename(f"linked/{name}", target)
+    os.symlink(target, f"linked/{name}")
+recorder = Recorder("linked")
+send("linked", "en", packets("en", range(10)))
+send("linked", "markers", b"0.1 0 48000\n")
+recorder.stop()
+check_tracks("linked", 10, en=range(10))
+assert verdicts("linked") == {"0.1": ["complete"]} and os.path.islink("linked/markers.txt")

@@ -1,7 +1,5 @@
 #!/usr/bin/env python3
 """Gives the name of a running recorder's folder to another match."""
-import shutil
-
 from rig import *
 
 

@@ -3,6 +3,7 @@ import atexit
 import os
 import random
 import resource
+import shutil
 import signal
 import struct
 import subprocess
@@ -93,9 +94,20 @@ def check_tracks(match, length, **heard):
         assert os.path.getsize(f"{match}/{language}.wav") == 4096 + length * BLOCK_BYTES
 
 
+def slowed(calls, delay, path=None):
+    """The start of a command that delays these system calls, on one file or on all."""
+    if not shutil.which("strace"):
+        with open(os.environ["SKIP_FILE"], "w") as reason:
+            reason.write("it needs strace, to stand in for a slow disk")
+        raise SystemExit
+    only = ["-P", os.path.abspath(path)] if path else []
+    options = ["-e", f"trace={calls}", "-e", f"inject={calls}:delay_enter={delay}"]
+    return ["strace", "-D", "-f", "--seccomp-bpf", "-o", os.devnull, *only, *options]
+
+
 class Recorder:
-    def __init__(self, match):
-        self.process = subprocess.Popen([PROGRAM, "record", match], stderr=subprocess.PIPE, text=True)
+    def __init__(self, match, under=()):
+        self.process = subprocess.Popen([*under, PROGRAM, "record", match], stderr=subprocess.PIPE, text=True)
         atexit.register(self.process.kill)
         self.restart = int(self.wait_for("recording from block").split()[-1])
 

@@ -186,12 +186,18 @@ pub fn Folder.track(self, language: Str) -> Text { @links.follow("{language}.wav
 pub fn Folder.ledger(self, language: Str) -> Text { @links.follow("{language}.ledger") }
 pub fn Folder.markers(self) -> Text { @links.follow("markers.txt") }
 
+// The names of the pipes.
+pub fn Folder.feeds(self) -> List<Text> {
+  var names: List<Text> = ["markers"]
+  for language in @languages { names.push(language) }
+  names
+}
+
 // Makes the named pipes that are missing.
 pub fn Folder.make_pipes(self) {
   @top.make_folders(@links.follow("pipes"))
   pipes = @top.subfolder(@links.follow("pipes"))
-  for language in @languages { make_pipe(pipes, language) }
-  make_pipe(pipes, "markers")
+  for feed in @feeds() { make_pipe(pipes, feed) }
 }
 
 fn make_pipe(pipes: io.Folder, feed: Str) {

@@ -3,8 +3,9 @@
 import io
 import system
 import tasks
-import ./feed { Arrival, Unreadable }
+import ./feed
 import ./folder { Folder, Language }
+import ./inbox { Arrival, Inbox, Unreadable }
 import ./log_queue
 import ./markers { Marker }
 import ./packets
@@ -17,12 +18,7 @@ import ./track { CopyOwed, Track }
 pub fn record(folder: Folder) -> List<Text> {
   with Feeds = Progress { languages: folder.languages } {
     _ = tasks.cancel_when(
-      () => tasks.all(
-        () => record_feed(folder, "markers", next => store_markers(folder, next)),
-        () => tasks.map(folder.languages, language => {
-          record_feed(folder, language, next => store_blocks(folder, language, next))
-        }),
-      ),
+      () => tasks.map(folder.feeds(), name => record_feed(folder, name)),
       () => { _ = progressed.wait_until(forever, () => Feeds.is_over()) },
     )
     Feeds.stopped_names()
@@ -53,13 +49,24 @@ fn Progress.is_over(self) -> Bool {
 
 fn Progress.stopped_names(self) -> List<Text> { @stopped }
 
-// A stopped feed's pipe is still read, since its writer may be writing to the other pipes too.
-fn record_feed(
-  folder: Folder,
-  name: Str,
-  store: fn(fn() -> Arrival? fails Unreadable) fails Unreadable | io.Error | CopyOwed,
-) {
-  feed.follow(folder, name, store, failure => {
+// One task reads and another stores, so a slow disk doesn't hold up the feed's writer.
+fn record_feed(folder: Folder, name: Str) {
+  with Inbox = inbox.Waiting.new() {
+    _ = tasks.all(
+      () => feed.read_all(folder, name),
+      // What has left the pipe can't be put back, so it's stored even after a cancel.
+      () => tasks.uncanceled(forever, () => store_or_stop(folder, name)),
+    )
+    Feeds.end()
+
+    // A stopped feed's pipe is still read, since its writer may be writing to the other pipes too.
+    if Feeds.stopped_names().has(name) { feed.discard(folder, name) }
+  }
+}
+
+fn store_or_stop(folder: Folder, name: Str) {
+  store(folder, name) catch failure {
+    Inbox.abandon()
     match failure {
       Unreadable(pipe) => log_stop(name, pipe.reason)
       io.Error(cause) => log_stop(name, "{cause}")
@@ -71,10 +78,11 @@ fn record_feed(
 
     // This may end the recording, so it comes last, and the markers go on during a copy.
     Feeds.stop(name)
-  })
+  }
+}
 
-  Feeds.end()
-  if Feeds.stopped_names().has(name) { feed.discard(folder, name) }
+fn store(folder: Folder, name: Str) {
+  if name == "markers" { store_markers(folder) } else { store_blocks(folder, name) }
 }
 
 // The match's file of markers, and the ones that it has.
@@ -142,29 +150,35 @@ fn append_markers(file: io.File, fresh: [Marker]) {
   file.sync()
 }
 
-fn store_markers(folder: Folder, next: fn() -> Arrival? fails Unreadable) {
+fn store_markers(folder: Folder) {
   var saved = MarkerFile.open(folder), decoder = markers.Decoder.new()
-  while next() is some(arrival) {
-    decoded = decoder.add(arrival.bytes, arrival.has_hung_up)
-    for line in decoded.bad_lines {
-      log_queue.one_of_many("markers: refused {line}: not a whole `BALL START END` line")
+  while inbox.next() is some(arrivals) {
+    var arrived = List<Marker>()
+    for arrival in arrivals {
+      decoded = decoder.add(arrival.bytes, arrival.has_hung_up)
+      for line in decoded.bad_lines {
+        log_queue.one_of_many("markers: refused {line}: not a whole `BALL START END` line")
+      }
+
+      arrived.append(decoded.markers)
     }
 
-    saved.add(decoded.markers, folder.format)
+    saved.add(arrived, folder.format)
   }
 }
 
 // One language's way from its pipe to its track.
-type Intake { language: Language, decoder: packets.Decoder, track: Track }
+type Intake { language: Text, decoder: packets.Decoder, track: Track }
   claim @decoder.block_bytes == @track.format.block_bytes()
 
-fn Intake.open(folder: Folder, language: Language) -> Intake {
+fn Intake.open(folder: Folder, language: Str) -> Intake {
   decoder = packets.Decoder.new(folder.format.block_bytes())
   Intake { language, decoder, track: track.open(folder, language) }
 }
 
-fn Intake.add(edit self, bytes: [u8]) {
-  decoded = @decoder.add(bytes)
+fn Intake.add(edit self, arrivals: [Arrival]) {
+  // The checksums show where a writer broke off, so a hang-up needs no attention.
+  decoded = @decoder.add(arrivals.flat_map(arrival => arrival.bytes))
   if decoded.skipped_bytes > 0 {
     Log.line("{@language}: skipped {decoded.skipped_bytes} bytes that aren't a packet")
   }
@@ -174,11 +188,9 @@ fn Intake.add(edit self, bytes: [u8]) {
   log_refused(@language, refused.past_the_end, "past the end of the match")
 }
 
-fn store_blocks(folder: Folder, language: Language, next: fn() -> Arrival? fails Unreadable) {
+fn store_blocks(folder: Folder, language: Str) {
   var intake = Intake.open(folder, language)
-
-  // The checksums show where a writer broke off, so a hang-up needs no attention.
-  while next() is some(arrival) { intake.add(arrival.bytes) }
+  while inbox.next() is some(arrivals) { intake.add(arrivals) }
 
   left_over = intake.decoder.pending_bytes()
   if left_over > 0 {

@@ -49,6 +49,12 @@ def send(match, name, data):
         pipe.write(data)
 
 
+def item(name, number):
+    """A block, or the marker of a ball that lasts for that block."""
+    marker = f"ball-{number} {number * BLOCK_SAMPLES} {(number + 1) * BLOCK_SAMPLES}\n"
+    return marker.encode() if name == "markers" else packets(name, [number])
+
+
 def remove_pipe(match, name, last_words=b""):
     with open(f"{match}/pipes/{name}", "wb") as pipe:
         pipe.write(last_words)
@@ -111,10 +117,13 @@ class Recorder:
         atexit.register(self.process.kill)
         self.restart = int(self.wait_for("recording from block").split()[-1])
 
-    def wait_for(self, start):
+    def wait_for(self, start, seconds=0):
         """Reads the log up to a line that starts this way, and returns that line."""
+        left = signal.alarm(seconds) if seconds else 0
         for line in self.process.stderr:
             if line.startswith(start):
+                if seconds:
+                    signal.alarm(left)
                 return line
         raise AssertionError(f"the recorder ended without saying `{start}`")
 

@@ -75,12 +75,6 @@ def overfill(match, name):
     send(match, name, long_markers if name == "markers" else packets(name, [500]))
 
 
-def item(name, number):
-    """A block, or the marker of a ball that lasts for that block."""
-    marker = f"ball-{number} {number * BLOCK_SAMPLES} {(number + 1) * BLOCK_SAMPLES}\n"
-    return marker.encode() if name == "markers" else packets(name, [number])
-
-
 # However any feed fails, a program that writes to every pipe loses nothing in the other feeds.
 FEEDS = ["en", "hi", "markers"]
 for broken in FEEDS:

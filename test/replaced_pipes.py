@@ -30,3 +30,98 @@ recorder.wait_for("hi: stopped: ", seconds=2)
 send("removed", "en", packets("en", range(10)))
 recorder.stop(code=1)
 check_tracks("removed", 10, en=range(10), hi=[0])
+
+
+def stored(match, name):
+    if name == "markers":
+        return {int(ball.removeprefix("ball-")) for ball in verdicts(match)}
+    return stored_blocks(match, name)
+
+
+def send_soon(match, name, data):
+    """Opens the pipe as a writer that would only wait two seconds for a reader."""
+    deadline = time.monotonic() + 2
+    while True:
+        try:
+            pipe = os.open(f"{match}/pipes/{name}", os.O_WRONLY | os.O_NONBLOCK)
+            break
+        except OSError:
+            assert time.monotonic() < deadline, f"{match}: a writer is blocked"
+            time.sleep(0.01)
+    os.set_blocking(pipe, True)
+    os.write(pipe, data)
+    os.close(pipe)
+
+
+def put_in_place(path, make):
+    if make:
+        make(f"{path}.new")
+        os.replace(f"{path}.new", path)
+    else:
+        os.remove(path)
+
+
+def replace(name, writer, make):
+    match = f"{name}-{writer}-{make.__name__ if make else 'nothing'}"
+    path = f"{match}/pipes/{name}"
+    recorder = start(match)
+    expected, rest = set(), item(name, 1)
+    if writer in ["gone", "back", "partway"]:
+        send(match, name, item(name, 0))
+        expected.add(0)
+    old = open(path, "wb", 0) if writer in ["silent", "back", "partway"] else None
+    if writer == "partway":
+        old.write(rest[:9])
+        rest = rest[9:]
+    time.sleep(0.3)
+
+    put_in_place(path, make)
+    recorder.wait_for(f"{name}: its pipe was removed or replaced", seconds=2)
+
+    # A new pipe is recorded, even beside the old one, and so is the next after that.
+    if make == os.mkfifo:
+        send_soon(match, name, item(name, 2))
+        put_in_place(path, make)
+        send_soon(match, name, item(name, 3))
+        expected |= {2, 3}
+
+    if old:
+        time.sleep(0.6)
+        old.write(rest)
+        old.close()
+        expected.add(1)
+
+    # A file is only read if it was there by the time that a writer hung up.
+    stops = make is None or (make == os.mknod and not old)
+    if stops:
+        recorder.wait_for(f"{name}: stopped: ", seconds=2)
+        for _ in range(2):
+            put_in_place(path, os.mkfifo)
+            send_soon(match, name, item(name, 4))
+
+    send(match, "en", packets("en", range(5)))
+    recorder.stop(code=1 if stops else 0)
+    assert stored(match, name) == expected and stored(match, "en") == set(range(5)), match
+
+
+# Whatever takes whichever pipe's place, and whatever its writers have done, the log says so, and no
+# writer is blocked. All that's sent is stored, or else the feed stops and record fails.
+for name in ["hi", "markers"]:
+    for writer in ["never", "gone", "silent", "back", "partway"]:
+        for make in [None, os.mkfifo, os.mknod]:
+            replace(name, writer, make)
+
+# That holds even if the signal comes straight away.
+for make in [None, os.mknod]:
+    match = f"last-{make is None}"
+    recorder = start(match)
+    time.sleep(0.3)
+    put_in_place(f"{match}/pipes/hi", make)
+    assert recorder.stop(code=1).endswith("instep: feeds that failed: hi\n")
+
+# A recorder whose feeds are all idle notices that its whole folder has gone.
+recorder = start("idle")
+time.sleep(0.3)
+os.rename("idle", "elsewhere")
+recorder.wait_for("hi: stopped: idle is no longer the match that was locked", seconds=2)
+assert recorder.process.wait(30) == 1

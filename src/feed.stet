@@ -1,5 +1,7 @@
-// Reads a feed's named pipe into its inbox.
+// Reads a feed's named pipe into its inbox, along with any pipe that takes that one's place.
+import error
 import io
+import system
 import tasks
 import ./folder { Folder }
 import ./inbox { Arrival, Inbox, Unreadable }
@@ -10,64 +12,169 @@ const max_pipe_bytes = 1 << 20
 // How long a recorder that's stopping goes on reading, to empty the pipe.
 const last_call = 200ms
 
-// How often to look for a pipe that has gone.
-const look_again = 100ms
+// How often to look at what has the pipe's name.
+const look_again = 250ms
 
-type Source { is_pipe: Bool, reader: io.Reader }
+// A pipe or a file, opened once.
+type Tap { file: io.File, position: Size = 0 }
 
-fn Source.open(folder: Folder, name: Str) -> Source {
-  file = folder.open_pipe(name)
-  Source { is_pipe: file.stat().kind == :pipe, reader: file.into_reader() }
-}
-
-// Reads until the task is canceled or the pipe fails, and then closes the inbox. Writers may come
-// and go. A regular file in place of the pipe is read once, to its end.
-pub fn read_all(folder: Folder, name: Str) {
-  failure: Unreadable? = {
-    var source = Source.open(folder, name), size = 0
-    while not tasks.is_canceled() and source.next(folder, name) is some(arrival) {
-      Inbox.put(arrival)
-      inbox.wait_for_room()
+// Passes on what arrives, up to a hang-up or the file's end, and returns whether it got that far.
+// It gives up if the task is canceled or out of time.
+fn Tap.drain(edit self, lane: Size, is_last_call: Bool) -> Bool {
+  start = @position
+  while if is_last_call { @position - start < max_pipe_bytes } else { inbox.wait_for_room() } {
+    chunk = @file.next_at(edit @position) catch e {
+      if tasks.is_canceled() and e.reason is :canceled | :busy { return false }
+      fail e
     }
 
-    // As far as the feed knows, what's still in the pipe has been delivered.
-    tasks.uncanceled(last_call, () => {
-      while size < max_pipe_bytes and source.next(folder, name) is some(arrival) {
-        size += arrival.bytes.size
-        Inbox.put(arrival)
-      }
-    })
+    has_hung_up = chunk is none
+    Inbox.put(Arrival { lane, bytes: chunk else [], has_hung_up })
+    if has_hung_up { return true }
+  }
 
+  false
+}
+
+type State =
+  | named    // it has the feed's name, so writers may come and go
+  | unnamed  // it has lost that name, but a writer may still hold it
+  | over
+
+// A new tap waits for a writer. One that has seen a hang-up doesn't: it ends whenever there's none.
+// So the last of those is kept as a spare, since nothing else can tell if a pipe is still held.
+type Pipe { lane: Size, stat: io.Stat, tap: Tap, spare: Tap? = none, state: State = :named }
+
+fn Pipe.is_file(self, found: io.Stat?) -> Bool { found?.is_same_file(@stat) == true }
+
+// Reads until the pipe is over, or the task is canceled or out of time.
+fn Pipe.read(edit self, folder: Folder, name: Str, is_last_call: Bool) {
+  while @state != :over and @tap.drain(@lane, is_last_call) {
+    if @state == :unnamed {
+      @state = :over
+    } else if take reopen(folder, name, @stat) is some(file) {
+      @spare = replace(edit @tap, Tap { file })
+    } else {
+      @lose_name(name)
+    }
+  }
+}
+
+// Returns none if the name no longer leads to this pipe. `Source.look` then finds out why.
+fn reopen(folder: Folder, name: Str, pipe: io.Stat) -> io.File? {
+  folder.reopen_pipe(name, pipe) catch _ { none }
+}
+
+fn Pipe.lose_name(edit self, name: Str) {
+  Log.line("{system.unquoted_line(name)}: its pipe was removed or replaced")
+  @state = :unnamed
+}
+
+// Whether a pipe that's over had no writer when it lost its name, so that its newest tap still
+// waits.
+fn Pipe.was_idle(edit self) -> Bool {
+  edit spare = @spare else return false
+  not tasks.uncanceled(last_call, () => spare.drain(@lane, true))
+}
+
+// The pipes of one feed that are open. There's only more than one while a writer holds an old one.
+pub type Source { pipes: List<Pipe> = [] }
+
+pub fn Source.new() -> Source { Source {} }
+
+// Reads until the task is canceled or the feed fails, and then closes the inbox. A regular file in
+// place of the pipe is read once, to its end.
+pub fn Source.read_all(edit self, folder: Folder, name: Str) {
+  failure: Unreadable? = {
+    if take @follow_pipes(folder, name) is some(file) { read_once(file) }
     none
   } catch e {
     Unreadable { reason: "{e}" }
   }
 
-  Inbox.put(Arrival { bytes: [], has_hung_up: true })
+  for pipe in @pipes {
+    Inbox.put(Arrival { lane: pipe.lane, bytes: [], has_hung_up: true })
+  }
+
   Inbox.close(failure)
 }
 
-// Throws away all that arrives through any pipe that's put in this one's place, until the task is
-// canceled. The inbox has to be closed.
-pub fn discard(folder: Folder, name: Str) {
-  while tasks.sleep(look_again) is :woke {
+// Throws away all that arrives through the feed's pipes, until the task is canceled. The inbox has
+// to be closed.
+pub fn Source.discard(edit self, folder: Folder, name: Str) {
+  while not tasks.is_canceled() {
     // The feed has stopped already, so another failure is no news.
-    if (folder.stat_pipe(name)?.kind == :pipe) catch _ { false } { read_all(folder, name) }
+    _ = @look(folder, name) catch _ { none }
+    has_failed = {
+      @read_pipes(folder, name, false)
+      false
+    } catch _ {
+      true
+    }
+
+    if has_failed or @pipes.is_empty() { _ = tasks.sleep(look_again) }
   }
 }
 
-// Waits for the next arrival. Returns none at a file's end, or if the task is canceled or out of
-// time.
-fn Source.next(edit self, folder: Folder, name: Str) -> Arrival? {
-  chunk = @reader.next() catch e {
-    if tasks.is_canceled() and e.reason is :canceled | :busy { return none }
-    fail e
+// Reads the pipes until the task is canceled, or until something else is all that's left to read.
+fn Source.follow_pipes(edit self, folder: Folder, name: Str) -> io.File? {
+  while not tasks.is_canceled() {
+    if take @look(folder, name) is some(file) { return file }
+    @read_pipes(folder, name, false)
   }
 
-  if take chunk is some(bytes) { return Arrival { bytes } }
-  if not @is_pipe { return none }
+  // As far as the feed knows, what's still in a pipe has been delivered.
+  if take @look(folder, name) is some(file) { return file }
+  tasks.uncanceled(forever, () => @read_pipes(folder, name, true))
+  @look(folder, name)
+}
 
-  // The new reader opens before the old one closes, so the next writer never finds the pipe closed.
-  self = Source.open(folder, name)
-  Arrival { bytes: [], has_hung_up: true }
+// Reads until it's time for another look.
+fn Source.read_pipes(edit self, folder: Folder, name: Str, is_last_call: Bool) {
+  tasks.limit_waits(if is_last_call { last_call } else { look_again }, () => {
+    tasks.each(edit @pipes, (_, pipe) => pipe.read(folder, name, is_last_call))
+  })
+}
+
+// Brings the pipes up to date with what has the feed's name. If that isn't a pipe, it's opened and
+// returned once no pipe is left.
+fn Source.look(edit self, folder: Folder, name: Str) -> io.File? {
+  // A name that can't be looked up fails when it's opened, after any writer that's left has hung
+  // up.
+  found = folder.stat_pipe(name) catch io.Error(_) { none }
+  var was_idle = false
+  for edit pipe in @pipes {
+    if pipe.state == :named and not pipe.is_file(found) {
+      pipe.lose_name(name)
+      if edit pipe.spare is some(spare) { swap(edit pipe.tap, edit spare) }
+    } else if pipe.state == :over and found?.kind == :file and pipe.was_idle() {
+      was_idle = true
+    }
+  }
+
+  @pipes.retain(pipe => pipe.state != :over)
+  is_new_pipe = found?.kind == :pipe and not @pipes.any(pipe => pipe.is_file(found))
+  if not is_new_pipe and not @pipes.is_empty() { return none }
+  if was_idle {
+    fail error.other("a regular file has taken its pipe's place")
+  }
+
+  file = folder.open_pipe(name)
+  stat = file.stat()
+  if stat.kind != :pipe {
+    return if @pipes.is_empty() { file } else { none }
+  }
+
+  // This gives the first tap a hang-up to see, even if no feed ever comes.
+  folder.knock(name)
+  var lane = 0
+  while @pipes.any(pipe => pipe.lane == lane) { lane += 1 }
+  @pipes.push(Pipe { lane, stat, tap: Tap { file } })
+  none
+}
+
+fn read_once(take file: io.File) {
+  var tap = Tap { file }
+  if tap.drain(0, false) or tasks.uncanceled(last_call, () => tap.drain(0, true)) { return }
+  Inbox.put(Arrival { lane: 0, bytes: [], has_hung_up: true })
 }

@@ -1,6 +1,7 @@
 // A match's folder: its settings, and where each of its files is.
 import crc
 import error
+import exec
 import file_details
 import io
 import json { Json }
@@ -235,6 +236,16 @@ pub fn Folder.open_pipe(self, feed: Str) -> io.File {
   if not is_same_file(ours, file.stat()) { fail file.error(:changed) }
   file
 }
+
+// Opens the pipe that `opened` describes once more. Returns none if its name has gone to another.
+pub fn Folder.reopen_pipe(self, feed: Str, opened: io.Stat) -> io.File? {
+  if not is_same_file(io.stat(@pipe(feed)), opened) { return none }
+  file = io.open(@pipe(feed))
+  if file.stat().is_same_file(opened) { file } else { none }
+}
+
+// Opens a feed's pipe as a writer would, if it may, and hangs up without writing.
+pub fn Folder.knock(self, feed: Str) { _ = Exec.open_stream(@pipe(feed), :writes) }
 
 fn is_same_file(one: io.Stat?, other: io.Stat?) -> Bool {
   one is some(first) and other is some(second) and first.is_same_file(second)

@@ -5,15 +5,16 @@ import tasks
 // When this much is waiting for the disk, the feed has to wait too.
 const max_waiting_bytes = 16 << 20
 
-// Bytes from one writer, and whether it hung up after them.
-pub data Arrival { bytes: List<u8>, has_hung_up: Bool = false }
+// Bytes from one writer, and whether it hung up after them. Pipes that a feed has open at the same
+// time have different lanes, counted from 0, so that their bytes aren't mixed.
+pub data Arrival { lane: Size, bytes: List<u8>, has_hung_up: Bool = false }
 
 // Why no more can be taken from a feed's pipe.
 pub data Unreadable { reason: LogLine }
 
-// Waits until there's room for more, or the task is canceled.
-pub fn wait_for_room() {
-  _ = Inbox.changed().wait_until(forever, () => Inbox.has_room())
+// Waits until there's room for more. Returns false if the task is canceled or out of time.
+pub fn wait_for_room() -> Bool {
+  Inbox.changed().wait_until(forever, () => Inbox.has_room()) and not tasks.is_canceled()
 }
 
 // Waits for an arrival, and returns all that are waiting. After the last of them it returns none,
@@ -51,7 +52,9 @@ pub fn Waiting.new() -> Waiting { Waiting { notify: tasks.Notify.new() } }
 fn Waiting.put(edit self, take arrival: Arrival) {
   if @is_closed { return }
   @size += arrival.bytes.size
-  if edit @arrivals.last() is some(last) and (not last.has_hung_up or arrival.bytes.is_empty()) {
+  if edit @arrivals.last() is some(last)
+      and last.lane == arrival.lane
+      and (not last.has_hung_up or arrival.bytes.is_empty()) {
     last.bytes.extend(arrival.bytes)
     last.has_hung_up = last.has_hung_up or arrival.has_hung_up
   } else {

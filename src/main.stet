@@ -64,6 +64,7 @@ claim never uses files except [
   folder.open_to_edit,
   Folder.lock,
   Folder.make_pipes,
+  Folder.knock,
   recovery.recover,
   track.open,
   track.Track.store,
@@ -98,6 +99,7 @@ claim never uses files except [
   io.File.resize,
   io.File.sync,
   FileControl.make_pipe_in,
+  Folder.knock,  // This goes by a path, but writes nothing.
 ]
 
 spec fn has_opened_to_change() -> Bool {

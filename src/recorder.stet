@@ -52,15 +52,16 @@ fn Progress.stopped_names(self) -> List<Text> { @stopped }
 // One task reads and another stores, so a slow disk doesn't hold up the feed's writer.
 fn record_feed(folder: Folder, name: Str) {
   with Inbox = inbox.Waiting.new() {
+    var source = feed.Source.new()
     _ = tasks.all(
-      () => feed.read_all(folder, name),
+      () => source.read_all(folder, name),
       // What has left the pipe can't be put back, so it's stored even after a cancel.
       () => tasks.uncanceled(forever, () => store_or_stop(folder, name)),
     )
     Feeds.end()
 
     // A stopped feed's pipe is still read, since its writer may be writing to the other pipes too.
-    if Feeds.stopped_names().has(name) { feed.discard(folder, name) }
+    if Feeds.stopped_names().has(name) { source.discard(folder, name) }
   }
 }
 
@@ -151,11 +152,12 @@ fn append_markers(file: io.File, fresh: [Marker]) {
 }
 
 fn store_markers(folder: Folder) {
-  var saved = MarkerFile.open(folder), decoder = markers.Decoder.new()
+  var saved = MarkerFile.open(folder), decoders = List<markers.Decoder>()
   while inbox.next() is some(arrivals) {
     var arrived = List<Marker>()
     for arrival in arrivals {
-      decoded = decoder.add(arrival.bytes, arrival.has_hung_up)
+      decoders.grow_to(arrival.lane + 1, markers.Decoder.new())
+      decoded = decoders[arrival.lane].add(arrival.bytes, arrival.has_hung_up)
       for line in decoded.bad_lines {
         log_queue.one_of_many("markers: refused {line}: not a whole `BALL START END` line")
       }
@@ -167,23 +169,29 @@ fn store_markers(folder: Folder) {
   }
 }
 
-// One language's way from its pipe to its track.
-type Intake { language: Text, decoder: packets.Decoder, track: Track }
-  claim @decoder.block_bytes == @track.format.block_bytes()
+// One language's way from its pipes to its track. There's a decoder for each lane.
+type Intake { language: Text, track: Track, decoders: List<packets.Decoder> = [] }
+  claim every decoder in @decoders { decoder.block_bytes == @track.format.block_bytes() }
 
 fn Intake.open(folder: Folder, language: Str) -> Intake {
-  decoder = packets.Decoder.new(folder.format.block_bytes())
-  Intake { language, decoder, track: track.open(folder, language) }
+  Intake { language, track: track.open(folder, language) }
 }
 
 fn Intake.add(edit self, arrivals: [Arrival]) {
   // The checksums show where a writer broke off, so a hang-up needs no attention.
-  decoded = @decoder.add(arrivals.flat_map(arrival => arrival.bytes))
-  if decoded.skipped_bytes > 0 {
-    Log.line("{@language}: skipped {decoded.skipped_bytes} bytes that aren't a packet")
+  var arrived = List<packets.Packet>(), skipped_bytes = 0
+  for arrival in arrivals {
+    @decoders.grow_to(arrival.lane + 1, packets.Decoder.new(@track.format.block_bytes()))
+    decoded = @decoders[arrival.lane].add(arrival.bytes)
+    skipped_bytes += decoded.skipped_bytes
+    arrived.append(take decoded.packets)
   }
 
-  refused = @track.store(take decoded.packets)
+  if skipped_bytes > 0 {
+    Log.line("{@language}: skipped {skipped_bytes} bytes that aren't a packet")
+  }
+
+  refused = @track.store(arrived)
   log_refused(@language, refused.repeated, "already recorded")
   log_refused(@language, refused.past_the_end, "past the end of the match")
 }
@@ -192,7 +200,7 @@ fn store_blocks(folder: Folder, language: Str) {
   var intake = Intake.open(folder, language)
   while inbox.next() is some(arrivals) { intake.add(arrivals) }
 
-  left_over = intake.decoder.pending_bytes()
+  left_over = intake.decoders.sum(decoder => decoder.pending_bytes())
   if left_over > 0 {
     Log.line("{language}: skipped the last {left_over} bytes, which aren't a packet")
   }

@@ -1,5 +1,7 @@
 #!/usr/bin/env python3
 """Removes and replaces pipes while they're being recorded."""
+from concurrent.futures import ThreadPoolExecutor
+
 from rig import *
 
 
@@ -108,8 +110,8 @@ def replace(name, writer, make):
 # writer is blocked. All that's sent is stored, or else the feed stops and record fails.
 for name in ["hi", "markers"]:
     for writer in ["never", "gone", "silent", "back", "partway"]:
-        for make in [None, os.mkfifo, os.mknod]:
-            replace(name, writer, make)
+        with ThreadPoolExecutor() as pool:
+            list(pool.map(lambda make: replace(name, writer, make), [None, os.mkfifo, os.mknod]))
 
 # That holds even if the signal comes straight away.
 for make in [None, os.mknod]:

@@ -7,6 +7,7 @@ import shutil
 import signal
 import struct
 import subprocess
+import threading
 import time
 import wave
 import zlib
@@ -117,15 +118,16 @@ class Recorder:
         atexit.register(self.process.kill)
         self.restart = int(self.wait_for("recording from block").split()[-1])
 
-    def wait_for(self, start, seconds=0):
+    def wait_for(self, start, seconds=300):
         """Reads the log up to a line that starts this way, and returns that line."""
-        left = signal.alarm(seconds) if seconds else 0
+        deadline = threading.Timer(seconds, self.process.kill)
+        deadline.daemon = True
+        deadline.start()
         for line in self.process.stderr:
             if line.startswith(start):
-                if seconds:
-                    signal.alarm(left)
+                deadline.cancel()
                 return line
-        raise AssertionError(f"the recorder ended without saying `{start}`")
+        raise AssertionError(f"the recorder didn't say `{start}` before it ended, or in {seconds} s")
 
     def stop(self, how=signal.SIGTERM, code=0):
         """Returns the rest of its log."""

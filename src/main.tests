@@ -225,6 +225,29 @@ test "a recorder or a recovery keeps its lock until it ends, and clips can run b
   })
 }
 
+// What `record` says of the files that stand in for the pipes.
+const read_once = """
+  markers: not a pipe, so it's read once
+  en: not a pipe, so it's read once
+  hi: not a pipe, so it's read once
+
+  """
+
+test "record says that a file is read once, and its feed stops if it grows" {
+  with_match(() => {
+    feed_blocks([0], [0, 1])
+    set_disk_fault(:slow(1s))
+    recorder = start_command("record m")
+    while ledger_of("hi") != "##" { wait(100ms) }
+    main_host().edit_disk(disk => disk.files["m/pipes/hi"].extend(packets.encode(2, "hi:2")))
+
+    expect recorder.wait_for_exit(5m) == 1
+    expect recorder.stderr().starts_with("recording from block 0\n{read_once}hi: stopped: ")
+    expect recorder.stderr().ends_with("feeds that failed: hi\n")
+    expect ledger_of("en") == "#." and ledger_of("hi") == "##"
+  })
+}
+
 fn move_folder(from: Str, to: Str) {
   main_host().run_function(() => {
     io.rename("./{from}", "./{to}", durable: false) catch e { panic("{e}") }

@@ -1,4 +1,5 @@
 // These tests run the real main on a simulated machine.
+import file_details
 import server/scenarios {
   CommandResult, main_host, power_loss, read_file, read_file_bytes, run_command, set_disk_fault,
   start_command, wait, write_file,
@@ -245,6 +246,50 @@ test "record says that a file is read once, and its feed stops if it grows" {
     expect recorder.stderr().starts_with("recording from block 0\n{read_once}hi: stopped: ")
     expect recorder.stderr().ends_with("feeds that failed: hi\n")
     expect ledger_of("en") == "#." and ledger_of("hi") == "##"
+  })
+}
+
+type FileChange = grown | rewritten | removed | made_a_pipe
+
+fn change_feed(name: Str, change: FileChange) {
+  match change {
+    :grown => main_host().edit_disk(disk => disk.files["m/pipes/{name}"].extend("more"))
+    :rewritten => set_feed(name, read_file_bytes("m/pipes/{name}")?.reversed() else [])
+    :removed | :made_a_pipe => main_host().run_function(() => {
+      io.remove("m/pipes/{name}", durable: false) catch e { panic("{e}") }
+      if change == :made_a_pipe {
+        file_details.make_pipe("m/pipes/{name}", 0o666) catch e { panic("{e}") }
+      }
+    })
+  }
+}
+
+test "however and whenever a feed's file changes after it's read, that feed stops and record fails" {
+  set_time_limit(300s)
+  with_match(() => {
+    feed_blocks([0], [0, 1])
+    set_feed("markers", "0.1 0 2\n")
+    set_disk_fault(:slow(1s))
+    recorder = start_command("record m")
+    while not recorder.stderr().contains("recording from") { wait(100ms) }
+
+    // Each sync takes a second, so this is during every one of them, up to the closing repair's
+    // last.
+    syncs = each(0..=20)
+    if recorder.wait_for_exit(1s * syncs + 500ms) is some(exit_code) {
+      expect exit_code == 0
+      return
+    }
+
+    expect syncs < 20
+    set_disk_fault(:ok)
+    name = each("hi", "markers")
+    change_feed(name, each(FileChange.all))
+
+    expect recorder.wait_for_exit(5m) == 1 and recorder.stderr().count(": stopped: ") == 1
+    expect recorder.stderr().ends_with("feeds that failed: {name}\n")
+    expect ledger_of("en") == "#." and ledger_of("hi") == "##"
+    expect run_command("clips m").stdout.ends_with("complete  complete\n")
   })
 }
 

@@ -127,3 +127,26 @@ time.sleep(0.3)
 os.rename("idle", "elsewhere")
 recorder.wait_for("hi: stopped: idle is no longer the match that was locked", seconds=2)
 assert recorder.process.wait(30) == 1
+
+# A feed that's still adding to a file stops within two seconds, and a pipe that's put there is read.
+for name in ["hi", "markers"]:
+    match = f"{name}-growing"
+    run("init", match, "en", "hi")
+    os.remove(f"{match}/pipes/{name}")
+    with open(f"{match}/pipes/{name}", "wb", 0) as file:
+        file.write(item(name, 0))
+        recorder = Recorder(match)
+        recorder.wait_for(f"{name}: not a pipe, so it's read once", seconds=2)
+        wait_until(lambda: stored(match, name))
+        file.write(item(name, 1))
+    recorder.wait_for(f"{name}: stopped: ", seconds=2)
+    os.rename(file.name, f"{match}.rest")
+    os.mkfifo(file.name)
+    send_soon(match, name, item(name, 2))
+    recorder.stop(code=1)
+
+    # This is how README.md says to get the feed back.
+    recorder = Recorder(match)
+    send(match, name, open(f"{match}.rest", "rb").read())
+    recorder.stop()
+    assert stored(match, name) == {0, 1}

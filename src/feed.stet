@@ -5,6 +5,7 @@ import system
 import tasks
 import ./folder { Folder }
 import ./inbox { Arrival, Inbox, Unreadable }
+import ./log_queue
 
 // Linux's default limit on the size of a pipe.
 const max_pipe_bytes = 1 << 20
@@ -83,13 +84,14 @@ pub type Source { pipes: List<Pipe> = [] }
 pub fn Source.new() -> Source { Source {} }
 
 // Reads until the task is canceled or the feed fails, and then closes the inbox. A regular file in
-// place of the pipe is read once, to its end.
-pub fn Source.read_all(edit self, folder: Folder, name: Str) {
-  failure: Unreadable? = {
-    if take @follow_pipes(folder, name) is some(file) { read_once(file) }
-    none
+// place of the pipe is read once, to its end, and is returned.
+pub fn Source.read_all(edit self, folder: Folder, name: Str) -> SpentFile? {
+  var failure: Unreadable? = none
+  spent = {
+    if take @follow_pipes(folder, name) is some(file) { read_once(name, file) } else { none }
   } catch e {
-    Unreadable { reason: "{e}" }
+    failure = Unreadable { reason: "{e}" }
+    none
   }
 
   for pipe in @pipes {
@@ -97,6 +99,7 @@ pub fn Source.read_all(edit self, folder: Folder, name: Str) {
   }
 
   Inbox.close(failure)
+  spent
 }
 
 // Throws away all that arrives through the feed's pipes, until the task is canceled. The inbox has
@@ -173,8 +176,26 @@ fn Source.look(edit self, folder: Folder, name: Str) -> io.File? {
   none
 }
 
-fn read_once(take file: io.File) {
+// A file that has been read in place of a feed's pipe, and what it was like then.
+pub data SpentFile { name: Text, stat: io.Stat }
+
+fn read_once(name: Str, take file: io.File) -> SpentFile {
+  log_queue.vital("{system.unquoted_line(name)}: not a pipe, so it's read once")
+  stat = file.stat()
   var tap = Tap { file }
-  if tap.drain(0, false) or tasks.uncanceled(last_call, () => tap.drain(0, true)) { return }
-  Inbox.put(Arrival { lane: 0, bytes: [], has_hung_up: true })
+  if not tap.drain(0, false) and not tasks.uncanceled(last_call, () => tap.drain(0, true)) {
+    Inbox.put(Arrival { lane: 0, bytes: [], has_hung_up: true })
+  }
+
+  SpentFile { name, stat }
+}
+
+// Fails if the file has changed, since what its feed has sent meanwhile is never recorded.
+pub fn SpentFile.check(self, folder: Folder) {
+  if folder.stat_pipe(@name) != @stat { fail error.other("its file has changed since it was read") }
+}
+
+// Checks the file until the task is canceled.
+pub fn SpentFile.watch(self, folder: Folder) {
+  while tasks.sleep(look_again) is :woke { @check(folder) }
 }

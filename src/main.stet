@@ -118,22 +118,32 @@ const grace = 60s
 
 fn record(folder: Folder) {
   claim if succeeds {
-    any recorder.record(_) returned stopped { stopped.is_empty() }
+    any recorder.record(_) returned outcome { outcome.stopped.is_empty() }
+  }
+
+  claim if succeeds {
+    last recorder.Outcome.failed_feeds returned failed and failed.is_empty()
   }
 
   _lock = folder.lock()
   folder.make_pipes()
   restart = recovery.recover(folder, :at_least(0), :quick).restart
-  (stopped, _) = sockets.until_signal([:int, :term, :hup], grace, () => {
+  (outcome, _) = sockets.until_signal([:int, :term, :hup], grace, () => {
     log_queue.vital("recording from block {restart}")
     recorder.record(folder)
   })
 
-  if stopped.is_empty() { return level(folder) }
+  level(folder) catch e {
+    if outcome.stopped.is_empty() { fail e }
 
-  // What stopped a feed may well stop the repair too.
-  level(folder) catch e { log_queue.vital("instep: {e}") }
-  fail error.other("feeds that failed: {system.unquoted_line(stopped.join(", "))}")
+    // What stopped a feed may well stop the repair too.
+    log_queue.vital("instep: {e}")
+  }
+
+  failed = outcome.failed_feeds(folder)
+  if not failed.is_empty() {
+    fail error.other("feeds that failed: {system.unquoted_line(failed.join(", "))}")
+  }
 }
 
 // The feeds seldom stop at the same block.

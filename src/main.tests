@@ -1,5 +1,4 @@
 // These tests run the real main on a simulated machine.
-import file_details
 import server/scenarios {
   CommandResult, main_host, power_loss, read_file, read_file_bytes, run_command, set_disk_fault,
   start_command, wait, write_file,
@@ -144,12 +143,13 @@ test "record keeps the languages in step, through gaps and an early end" {
     set_feed("en", stream([(0, "aaaa"), (1, "bbbb"), (3, "dddd")]))
     set_feed("hi", stream([(1, "BBBB")]))
     expect run_command("record m")
-      == CommandResult { stderr: "recording from block 0\nstopped at block 4\n" }
+      == CommandResult { stderr: "recording from block 0\n{read_once}stopped at block 4\n" }
     expect samples_of("en") == "aaaabbbb....dddd" and samples_of("hi") == "....BBBB........"
 
     set_feed("en", stream([(5, "ffff")]))
     set_feed("hi", stream([(2, "CCCC"), (4, "EEEE")]))
-    expect run_command("record m").stderr == "recording from block 4\nstopped at block 6\n"
+    expect run_command("record m").stderr
+      == "recording from block 4\n{read_once}stopped at block 6\n"
     expect samples_of("en") == "aaaabbbb....dddd....ffff"
     expect samples_of("hi") == "....BBBBCCCC....EEEE...."
   })
@@ -179,7 +179,7 @@ test "record says what it refuses, and carries on" {
     set_feed("en", concat(["noise", blocks, "BLOK"]))
     expect run_command("record m").stderr == """
       recording from block 0
-      "en": skipped 5 bytes that aren't a packet
+      {read_once}"en": skipped 5 bytes that aren't a packet
       "en": refused block 0: already recorded
       "en": refused block 1099511627776 and 1 more: past the end of the match
       "en": skipped the last 4 bytes, which aren't a packet
@@ -249,18 +249,66 @@ test "record says that a file is read once, and its feed stops if it grows" {
   })
 }
 
-type FileChange = grown | rewritten | removed | made_a_pipe
+test "a match is recorded from files, and reading them again changes nothing" {
+  on_empty_disk(() => {
+    write_settings(
+      `"en", "hi"`,
+      `"rate": 6, "channels": 1, "bits": 16, "block_samples": 4, "max_hours": 1`,
+    )
+    for name in ["markers.txt", "en.wav", "en.ledger", "hi.wav", "hi.ledger"] {
+      write_file("m/{name}", "")
+    }
+
+    is_first = each(true, false)
+    english = stream([(0, "en0--aaf"), (1, "en1--abg"), (2, "en2--aiv")])
+    write_file("m/pipes/en", if is_first { english } else { stream([(1, "en1--abg")]) })
+    write_file("m/pipes/hi", if is_first { stream([(0, "hi0--abk")]) } else { [] })
+    write_file("m/pipes/markers", if is_first { "0.1 0 4\n0.2 4 12\n" } else { "0.1 4 8\n0.2 8 1" })
+    outcome = run_command("record m")
+    expect outcome.exit_code == 0 and outcome.stdout == "" and outcome.stderr.contains(read_once)
+    recorded = files_in("m")
+
+    if is_first {
+      balls = """
+        ball  start  end  en        hi
+        0.1   0      4    complete  complete
+        0.2   4      12   complete  -
+
+        """
+      expect run_command("clips m") == CommandResult { stdout: balls }
+      again = run_command("record m")
+      expect again.exit_code == 0 and again.stderr.contains("already recorded")
+      expect again.stderr.contains(read_once)
+      expect run_command("recover m").stdout
+        == "restart at block 3 (sample 12)\nen: no silence\nhi: silence in blocks 1-2\n\n{balls}"
+    } else {
+      expect read_file("m/markers.txt")?.count("\n") == 1
+      expect run_command("recover m").stdout == """
+        restart at block 2 (sample 8)
+        en: silence in block 0
+        hi: silence in blocks 0-1
+
+        ball  start  end  en        hi
+        0.1   4      8    complete  -
+
+        """
+    }
+
+    blocks = if is_first { 3 } else { 2 }
+    expect files_in("m") == recorded and files_in("m/unverified").is_empty()
+    for language in ["en", "hi"] {
+      expect samples_of(language).size == blocks * 8 and ledger_of(language).size == blocks
+    }
+  })
+}
+
+type FileChange = grown | rewritten | removed
 
 fn change_feed(name: Str, change: FileChange) {
   match change {
     :grown => main_host().edit_disk(disk => disk.files["m/pipes/{name}"].extend("more"))
     :rewritten => set_feed(name, read_file_bytes("m/pipes/{name}")?.reversed() else [])
-    :removed | :made_a_pipe => main_host().run_function(() => {
-      io.remove("m/pipes/{name}", durable: false) catch e { panic("{e}") }
-      if change == :made_a_pipe {
-        file_details.make_pipe("m/pipes/{name}", 0o666) catch e { panic("{e}") }
-      }
-    })
+    :removed => main_host().run_function(() => io.remove("m/pipes/{name}") catch e { panic("{e}") })
   }
 }
 
@@ -358,7 +406,7 @@ test "each marker is saved once, and a ball that's bowled again gets another" {
     for restart in [0, 4] {
       expect run_command("record m").stderr == """
         recording from block {restart}
-        markers: refused wide: not a whole `BALL START END` line
+        {read_once}markers: refused wide: not a whole `BALL START END` line
         markers: refused ball 9.9: past the end of the match
         markers: refused "0.2 8 1": not a whole `BALL START END` line
         stopped at block 4
@@ -1274,7 +1322,8 @@ test "record starts from the end that --end-at gave" {
     expect run_command("recover m --end-at 3").exit_code == 0
 
     feed_blocks([3], [2, 4])
-    expect run_command("record m").stderr == "recording from block 3\nstopped at block 5\n"
+    expect run_command("record m").stderr
+      == "recording from block 3\n{read_once}stopped at block 5\n"
     expect_in_step()
     expect ledger_of("en") == "#..#." and ledger_of("hi") == ".##.#"
   })
@@ -1344,7 +1393,13 @@ test "whatever fails while --end-at cuts off full-size blocks, the track can gro
     if outcome.exit_code != 0 { expect run_command("recover m --end-at 3").exit_code == 0 }
 
     feed_letters("  c  f")
-    expect run_command("record m").stderr == "recording from block 3\nstopped at block 6\n"
+    expect run_command("record m").stderr == """
+      recording from block 3
+      markers: not a pipe, so it's read once
+      en: not a pipe, so it's read once
+      stopped at block 6
+
+      """
     power_loss()
     expect letters_heard() == "a.c..f" and ledger_of("en") == "###..#"
   })

@@ -3,7 +3,7 @@
 import io
 import system
 import tasks
-import ./feed
+import ./feed { SpentFile }
 import ./folder { Folder, Language }
 import ./inbox { Arrival, Inbox, Unreadable }
 import ./log_queue
@@ -12,57 +12,87 @@ import ./packets
 import ./timeline { Format }
 import ./track { CopyOwed, Track }
 
-// Records until the task is canceled, every feed has ended or every language has stopped. Returns
-// the names of the feeds that a failure stopped. The caller has to hold the folder's lock, and to
-// have run a recovery.
-pub fn record(folder: Folder) -> List<Text> {
+// The feeds that a failure stopped, and the files that were read in place of pipes.
+pub data Outcome { stopped: List<Text>, files: List<SpentFile> }
+
+// Records until the task is canceled, every feed has ended or every language has stopped. The
+// caller has to hold the folder's lock, and to have run a recovery.
+pub fn record(folder: Folder) -> Outcome {
   with Feeds = Progress { languages: folder.languages } {
-    _ = tasks.cancel_when(
+    files = tasks.cancel_when(
       () => tasks.map(folder.feeds(), name => record_feed(folder, name)),
       () => { _ = progressed.wait_until(forever, () => Feeds.is_over()) },
     )
-    Feeds.stopped_names()
+    Outcome { stopped: Feeds.stopped_names(), files: files.filter_map(file => file) }
   }
 }
 
-shared port Feeds = Progress { stop, end, is_over, stopped_names }
+// Returns the feeds that have stopped by now, since a file can go on changing after the recording.
+pub fn Outcome.failed_feeds(self, folder: Folder) -> List<Text> {
+  claim result.size >= @stopped.size
+
+  var failed = copy @stopped
+  for file in @files {
+    if failed.has(file.name) { continue }
+    file.check(folder) catch e {
+      log_stop(file.name, "{e}")
+      failed.push(file.name)
+    }
+  }
+
+  failed
+}
+
+shared port Feeds = Progress { stop, end_task, is_over, stopped_names }
 
 const progressed = tasks.Notify.new()
 
-// A feed stops when it can store no more, and ends when there's no more to read.
-type Progress { languages: List<Language>, stopped: List<Text> = [], ended: Int = 0 }
+// A feed stops when it can store no more, and ends when both its reading and its storing have.
+type Progress { languages: List<Language>, stopped: List<Text> = [], ended_tasks: Int = 0 }
 
 fn Progress.stop(edit self, name: Str) {
-  @stopped.push(name)
+  if not @stopped.has(name) { @stopped.push(name) }
   progressed.wake_all()
 }
 
-fn Progress.end(edit self) {
-  @ended += 1
+fn Progress.end_task(edit self) {
+  @ended_tasks += 1
   progressed.wake_all()
 }
 
 fn Progress.is_over(self) -> Bool {
   feed_count = @languages.size + 1  // with the markers
-  @ended == feed_count or @languages.all(language => @stopped.has(language))
+  @ended_tasks == 2 * feed_count or @languages.all(language => @stopped.has(language))
 }
 
 fn Progress.stopped_names(self) -> List<Text> { @stopped }
 
 // One task reads and another stores, so a slow disk doesn't hold up the feed's writer.
-fn record_feed(folder: Folder, name: Str) {
+fn record_feed(folder: Folder, name: Str) -> SpentFile? {
   with Inbox = inbox.Waiting.new() {
-    var source = feed.Source.new()
-    _ = tasks.all(
-      () => source.read_all(folder, name),
+    (file, _) = tasks.all(
+      () => read_feed(folder, name),
       // What has left the pipe can't be put back, so it's stored even after a cancel.
       () => tasks.uncanceled(forever, () => store_or_stop(folder, name)),
     )
-    Feeds.end()
-
-    // A stopped feed's pipe is still read, since its writer may be writing to the other pipes too.
-    if Feeds.stopped_names().has(name) { source.discard(folder, name) }
+    file
   }
+}
+
+fn read_feed(folder: Folder, name: Str) -> SpentFile? {
+  var source = feed.Source.new()
+  spent = source.read_all(folder, name)
+  Feeds.end_task()
+  if spent is some(file) {
+    file.watch(folder) catch e {
+      if not Feeds.stopped_names().has(name) { log_stop(name, "{e}") }
+      Feeds.stop(name)
+    }
+  }
+
+  // A stopped feed's pipe is still read, since its writer may be writing to the other pipes too.
+  source.discard(folder, name)
+  spent
 }
 
 fn store_or_stop(folder: Folder, name: Str) {
@@ -80,6 +110,8 @@ fn store_or_stop(folder: Folder, name: Str) {
     // This may end the recording, so it comes last, and the markers go on during a copy.
     Feeds.stop(name)
   }
+
+  Feeds.end_task()
 }
 
 fn store(folder: Folder, name: Str) {

@@ -52,7 +52,7 @@ with open("m/pipes/en", "wb"):
     send("m", "en", packets("en", [201]))
 wait_until(lambda: 201 in stored_blocks("m", "en"))
 log = recorder.stop()
-assert log == "en: its pipe was removed or replaced\nstopped at block 202\n", log[:200]
+assert log == "en: its pipe was removed or replaced\nen: not a pipe, so it's read once\nstopped at block 202\n", log[:200]
 
 
 def is_idle(process):
@@ -81,7 +81,8 @@ for name in ["hi", "markers"]:
         recorder = replace_pipe(match, name, make)
         assert any(is_idle(recorder.process) for _ in range(25)), match
         send(match, "en", packets("en", [0]))
-        assert recorder.stop() == f"{name}: its pipe was removed or replaced\nstopped at block 1\n"
+        read_once = f"{name}: not a pipe, so it's read once\n" if make == os.mknod else ""
+        assert recorder.stop() == f"{name}: its pipe was removed or replaced\n{read_once}stopped at block 1\n"
 
     # A link that leaves the match's folder is a failure.
     recorder = replace_pipe(f"{name}-link", name, lambda path: os.symlink(os.devnull, path))

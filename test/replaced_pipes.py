@@ -150,3 +150,13 @@ for name in ["hi", "markers"]:
     send(match, name, open(f"{match}.rest", "rb").read())
     recorder.stop()
     assert stored(match, name) == {0, 1}
+
+# So does a feed whose file gives way to a pipe, and that pipe's writer isn't blocked.
+run("init", "piped", "en", "hi")
+put_in_place("piped/pipes/hi", os.mknod)
+recorder = Recorder("piped")
+recorder.wait_for("hi: not a pipe")
+put_in_place("piped/pipes/hi", os.mkfifo)
+send_soon("piped", "hi", item("hi", 0))
+recorder.wait_for("hi: stopped: ", seconds=2)
+recorder.stop(code=1)

@@ -585,6 +585,39 @@ test "while a track is being copied, the log says that it has stopped, and the o
   })
 }
 
+test "whichever of a feed's files hangs, and whenever, the other feeds are stored meanwhile" {
+  set_time_limit(300s)
+  with_match(() => {
+    write_file("m/markers.txt", markers.encode([markers.Marker { ball: "0.1", start: 0, end: 2 }]))
+    feed_blocks([0, 2], [0, 1])
+    set_feed("markers", "0.2 2 4\n")
+
+    // The opening repair ends with a sync of Hindi's track, which has grown to the first ball's
+    // end.
+    set_disk_fault(:slow(1s))
+    recorder = start_command("record m")
+    while samples_of("hi") == "" { wait(100ms) }
+    wait(1s * each(0..=3) + 300ms)
+
+    (feed, file) = each(
+      ("en", "en.wav"),
+      ("en", "en.ledger"),
+      ("en", "pipes/en"),
+      ("markers", "markers.txt"),
+      ("markers", "pipes/markers"),
+    )
+    set_disk_fault(:stalled("m/{file}"))
+    wait(10s)
+    expect ledger_of("hi").starts_with("##")
+    expect feed == "en" or ledger_of("en") == "#.#"
+    expect feed == "markers" or read_file("m/markers.txt")?.contains("0.2") == true
+
+    set_disk_fault(:ok)
+    expect recorder.wait_for_exit(1m) == 0 and ledger_of("en") == "#.#"
+    expect run_command("clips m").stdout.ends_with("0.2   2      4    -         complete\n")
+  })
+}
+
 test "a signal that comes before the first read loses nothing that was waiting" {
   with_match(() => {
     feed_blocks([0, 2], [0])

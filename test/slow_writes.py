@@ -1,5 +1,7 @@
 #!/usr/bin/env python3
 """Records while each write to one feed's file takes seconds."""
+from concurrent.futures import ThreadPoolExecutor
+
 from rig import *
 
 FEEDS = ["en", "hi", "markers"]
@@ -26,4 +28,5 @@ def record_with_slow(file, slow_feed):
     check_tracks(match, 500, en=range(1, 500), hi=[0] if slow_feed == "hi" else range(1, 500))
 
 
-record_with_slow("hi.wav", "hi")
+with ThreadPoolExecutor() as pool:
+    list(pool.map(record_with_slow, ["hi.wav", "hi.ledger", "markers.txt"], ["hi", "hi", "markers"]))

@@ -3,7 +3,7 @@ import error
 import io
 import system
 import tasks
-import ./folder { Folder }
+import ./folder { Folder, Opened }
 import ./inbox { Arrival, Inbox, Unreadable }
 import ./log_queue
 
@@ -88,7 +88,7 @@ pub fn Source.new() -> Source { Source {} }
 pub fn Source.read_all(edit self, folder: Folder, name: Str) -> SpentFile? {
   var failure: Unreadable? = none
   spent = {
-    if take @follow_pipes(folder, name) is some(file) { read_once(name, file) } else { none }
+    if take @follow_pipes(folder, name) is some(opened) { read_once(name, opened) } else { none }
   } catch e {
     failure = Unreadable { reason: "{e}" }
     none
@@ -120,14 +120,14 @@ pub fn Source.discard(edit self, folder: Folder, name: Str) {
 }
 
 // Reads the pipes until the task is canceled, or until something else is all that's left to read.
-fn Source.follow_pipes(edit self, folder: Folder, name: Str) -> io.File? {
+fn Source.follow_pipes(edit self, folder: Folder, name: Str) -> Opened? {
   while not tasks.is_canceled() {
-    if take @look(folder, name) is some(file) { return file }
+    if take @look(folder, name) is some(opened) { return opened }
     @read_pipes(folder, name, false)
   }
 
   // As far as the feed knows, what's still in a pipe has been delivered.
-  if take @look(folder, name) is some(file) { return file }
+  if take @look(folder, name) is some(opened) { return opened }
   tasks.uncanceled(forever, () => @read_pipes(folder, name, true))
   @look(folder, name)
 }
@@ -141,7 +141,7 @@ fn Source.read_pipes(edit self, folder: Folder, name: Str, is_last_call: Bool) {
 
 // Brings the pipes up to date with what has the feed's name. If that isn't a pipe, it's opened and
 // returned once no pipe is left.
-fn Source.look(edit self, folder: Folder, name: Str) -> io.File? {
+fn Source.look(edit self, folder: Folder, name: Str) -> Opened? {
   // A name that can't be looked up fails when it's opened, after any writer that's left has hung
   // up.
   found = folder.stat_pipe(name) catch io.Error(_) { none }
@@ -162,32 +162,30 @@ fn Source.look(edit self, folder: Folder, name: Str) -> io.File? {
     fail error.other("a regular file has taken its pipe's place")
   }
 
-  file = folder.open_pipe(name)
-  stat = file.stat()
-  if stat.kind != :pipe {
-    return if @pipes.is_empty() { file } else { none }
+  opened = folder.open_pipe(name)
+  if opened.stat.kind != :pipe {
+    return if @pipes.is_empty() { opened } else { none }
   }
 
   // This gives the first tap a hang-up to see, even if no feed ever comes.
   folder.knock(name)
   var lane = 0
   while @pipes.any(pipe => pipe.lane == lane) { lane += 1 }
-  @pipes.push(Pipe { lane, stat, tap: Tap { file } })
+  @pipes.push(Pipe { lane, stat: opened.stat, tap: Tap { file: take opened.file } })
   none
 }
 
 // A file that has been read in place of a feed's pipe, and what it was like then.
 pub data SpentFile { name: Text, stat: io.Stat }
 
-fn read_once(name: Str, take file: io.File) -> SpentFile {
+fn read_once(name: Str, take opened: Opened) -> SpentFile {
   log_queue.vital("{system.unquoted_line(name)}: not a pipe, so it's read once")
-  stat = file.stat()
-  var tap = Tap { file }
+  var tap = Tap { file: take opened.file }
   if not tap.drain(0, false) and not tasks.uncanceled(last_call, () => tap.drain(0, true)) {
     Inbox.put(Arrival { lane: 0, bytes: [], has_hung_up: true })
   }
 
-  SpentFile { name, stat }
+  SpentFile { name, stat: opened.stat }
 }
 
 // Fails if the file has changed, since what its feed has sent meanwhile is never recorded.

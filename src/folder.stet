@@ -1,4 +1,5 @@
 // A match's folder: its settings, and where each of its files is.
+import cores
 import crc
 import error
 import exec
@@ -6,6 +7,7 @@ import file_details
 import io
 import json { Json }
 import system
+import tasks
 import unix
 import ./timeline { Format }
 import ./wav
@@ -214,27 +216,42 @@ fn Folder.pipe(self, feed: Str) -> Path {
   path.any_links()
 }
 
+// Has other threads make these calls, so that a file that hangs holds up only its own feed.
+fn aside<R: Owned, E>(calls: concurrent fn() -> R fails E) -> R {
+  tasks.uncanceled(forever, () => cores.without_blocking(calls))
+}
+
 // Describes a feed's pipe, or whatever is in its place. Fails if the match has left its path.
 pub fn Folder.stat_pipe(self, feed: Str) -> io.Stat? {
+  aside(() => {
+    @fail_if_moved()
+    io.stat(@pipe(feed))
+  })
+}
+
+fn Folder.fail_if_moved(self) {
   if not is_same_file(io.stat(@path), @top.stat()) {
     fail error.other(
       "{system.unquoted_line(@path.display())} is no longer the match that was locked"
     )
   }
-
-  io.stat(@pipe(feed))
 }
 
-// Opens a feed's pipe, or whatever is in its place, as long as that's this match's.
-pub fn Folder.open_pipe(self, feed: Str) -> io.File {
-  // Even to open another match's pipe would let its writer in.
-  _ = @stat_pipe(feed)
-  ours = @top.stat(file_details.resolve_inside_text(@path, "pipes/{feed}", :follow))
-  file = io.open(@pipe(feed))
+pub data Opened { file: io.File, stat: io.Stat }
 
-  // The path may have led elsewhere for just that moment.
-  if not is_same_file(ours, file.stat()) { fail file.error(:changed) }
-  file
+// Opens a feed's pipe, or whatever is in its place, as long as that's this match's.
+pub fn Folder.open_pipe(self, feed: Str) -> Opened {
+  aside(() => {
+    // Even to open another match's pipe would let its writer in.
+    @fail_if_moved()
+    ours = @top.stat(file_details.resolve_inside_text(@path, "pipes/{feed}", :follow))
+    file = io.open(@pipe(feed))
+
+    // The path may have led elsewhere for just that moment.
+    stat = file.stat()
+    if not is_same_file(ours, stat) { fail file.error(:changed) }
+    Opened { file, stat }
+  })
 }
 
 // Opens the pipe that `opened` describes once more. Returns none if its name has gone to another.

@@ -27,7 +27,7 @@ pub fn next() -> List<Arrival>? {
   none
 }
 
-pub shared port Inbox = Waiting {
+pub locked port Inbox = Waiting {
   put,
   close,
   abandon,

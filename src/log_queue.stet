@@ -65,7 +65,7 @@ fn write_lines(stream: net.ConnId) {
   }
 }
 
-shared port Backlog = Lines { add, first, remove_first, drop_all_but_vital, is_empty }
+locked port Backlog = Lines { add, first, remove_first, drop_all_but_vital, is_empty }
 
 default Backlog = Lines { room: max_waiting_bytes }
 

@@ -1,5 +1,6 @@
 // Records every feed of a match at once. One that stalls, ends or fails has no effect on the
 // others.
+import cores
 import io
 import system
 import tasks
@@ -95,12 +96,14 @@ fn read_feed(folder: Folder, name: Str) -> SpentFile? {
   spent
 }
 
+// All the feeds share a core, so other threads make the calls on this one's files.
 fn store_or_stop(folder: Folder, name: Str) {
-  store(folder, name) catch failure {
+  cores.without_blocking(() => store(folder, name)) catch failure {
     Inbox.abandon()
     match failure {
       Unreadable(pipe) => log_stop(name, pipe.reason)
       io.Error(cause) => log_stop(name, "{cause}")
+      cores.Interrupted(_) => panic("storing is never canceled")
       CopyOwed(owed) => {
         log_stop(name, "{owed.cause}")
         track.replace_with_copy(folder, name)

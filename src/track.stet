@@ -110,11 +110,6 @@ fn admit(entries: [Entry], max_blocks: Size, take arrived: List<Packet>) -> (Lis
   (admitted, refused)
 }
 
-// Whether this write puts exactly this packet's samples at the moment that its number gives.
-spec fn places(format: Format, packet: Packet, at: Int, bytes: [u8]) -> Bool {
-  at == 4096 + packet.number * format.block_bytes() and bytes == packet.samples
-}
-
 // Whether a write misses all sound, in a file that has `size` bytes for each block from `start` on.
 spec fn spares_sound(entries: [Entry], start: Int, size: Int, at: Int, bytes: [u8]) -> Bool {
   every block, entry in entries {
@@ -143,13 +138,22 @@ pub fn Track.store(edit self, take arrived: List<Packet>) -> Refused {
   claim never uses files except [io.File.write_at, io.File.sync]
 
   // Apart from its header, the track only gets packets that are due, each at its own moment.
-  claim before io.File.write_at(file, at, bytes) {
-    file.name == old @ledger_file.name
-      or (at == 0 and bytes.size == 4096)
-      or any index, packet in sent {
-        is_due(entries, format.max_blocks(), sent, index) and places(format, packet, at, bytes)
+  claim before Track.write_run(track, run) {
+    track.format == format and every block in run {
+      any index, packet in sent {
+        is_due(entries, format.max_blocks(), sent, index)
+          and packet.number == block.number
+          and packet.samples == block.samples
       }
+    }
   }
+
+  claim never uses files except [
+    Track.write_run,
+    Track.sync_samples,
+    Track.withdraw_silence,
+    Track.declare,
+  ]
 
   // No write reaches the samples or the ledger's line of a block that already has sound.
   claim before io.File.write_at(file, at, bytes) {
@@ -242,9 +246,17 @@ pub fn Track.store(edit self, take arrived: List<Packet>) -> Refused {
   refused
 }
 
+spec fn is_each_once(blocks: [Block]) -> Bool {
+  every index, block in blocks {
+    every earlier in 0..index { blocks[earlier].number != block.number }
+  }
+}
+
 // Returns the written blocks that can still be entered. The one at `failed` may be partly written,
 // so the ledger can't grow past it, which would declare it silence.
 fn Track.salvage(self, blocks: [Block], failed: Size) -> List<Block> {
+  claim if is_each_once(blocks) { is_each_once(result) }
+
   end = max(@entries.size, blocks[failed].number)
   blocks[..failed].filter(block => block.number < end)
 }
@@ -277,30 +289,108 @@ fn Track.withdraw_silence(self, blocks: [Block]) {
 
 // Whether these samples have been written to the track, at the moment that the number gives.
 spec fn Track.has_written(self, number: Int, samples: [u8]) -> Bool {
-  any io.File.write_at(file, at, bytes) returned _ {
-    file.name == @file.name and at == 4096 + number * @format.block_bytes() and bytes == samples
+  any Track.write_run(track, run) returned _ {
+    track.file.name == @file.name
+      and track.format == @format
+      and any block in run { block.number == number and block.samples == samples }
   }
 }
 
 type FailedWrite { index: Size, error: io.Error }
 
-// Writes the samples of each block in turn, up to the first that fails.
+// Writes the samples of each block in turn, up to the first that fails. Blocks that follow on from
+// each other share a write, since handing one to another thread takes longer than making it.
 fn Track.write_blocks(self, blocks: [Block]) -> FailedWrite? {
+  proved require every block in blocks {
+    block.samples.size == @format.block_bytes() and not ledger.has_sound(@entries, block.number)
+  }
+
   claim before io.File.write_at(file, at, _) { file.name == @file.name and at >= 4096 }
   claim every index, block in blocks {
     if index < (result?.index else blocks.size) { @has_written(block.number, block.samples) }
   }
 
-  for index, block in blocks {
-    invariant every earlier in blocks[..index] { @has_written(earlier.number, earlier.samples) }
+  var start = 0
+  while start < blocks.size {
+    invariant every earlier in blocks[..start] { @has_written(earlier.number, earlier.samples) }
     invariant every io.File.write_at(file, _, _) returned _ { file.name == @file.name }
 
-    @file.write_at(wav.offset(@format, block.number), block.samples) catch error {
-      return FailedWrite { index, error }
+    end = run_end(blocks, start)
+    @write_run(blocks[start..end]) catch error {
+      // It doesn't say how far it got. If no other block fails on its own, the last is blamed.
+      while start < end - 1 {
+        invariant every earlier in blocks[..start] { @has_written(earlier.number, earlier.samples) }
+        invariant every io.File.write_at(file, _, _) returned _ { file.name == @file.name }
+
+        @write_run(blocks[start..start + 1]) catch _ { break }
+        start += 1
+      }
+
+      return FailedWrite { index: start, error }
     }
+
+    start = end
   }
 
   none
+}
+
+// Returns the index after the last block that follows on from the one at `start`.
+fn run_end(blocks: [Block], start: Size) -> Size {
+  require start < blocks.size
+  claim start < result <= blocks.size
+  claim every index in start..result {
+    blocks[index].number == blocks[start].number + index - start
+  }
+
+  var end = start + 1
+  while end < blocks.size and blocks[end].number == blocks[start].number + end - start { end += 1 }
+  end
+}
+
+// Whether this write has just these blocks' samples, each at the moment that its number gives.
+spec fn places(format: Format, run: [Block], at: Int, bytes: [u8]) -> Bool {
+  size = format.block_bytes()
+  bytes.size == run.size * size and every index, block in run {
+    at + index * size == 4096 + block.number * size
+      and bytes.slice(index * size, index * size + size) == block.samples
+  }
+}
+
+fn Track.write_run(self, run: [Block]) {
+  proved require every block in run { not ledger.has_sound(@entries, block.number) }
+  proved require not run.is_empty() and every index, block in run {
+    block.number == run[0].number + index and block.samples.size == @format.block_bytes()
+  }
+
+  claim before io.File.write_at(file, at, bytes) {
+    file.name == @file.name and places(@format, run, at, bytes)
+  }
+
+  claim before io.File.write_at(_, at, bytes) {
+    spares_sound(@entries, 4096, @format.block_bytes(), at, bytes)
+  }
+
+  claim if succeeds { io.File.write_at returned _ }
+
+  size = @format.block_bytes()
+  var samples = List<u8>()
+  samples.reserve(run.size * size)
+  for done, block in run {
+    invariant samples.size == done * size
+    invariant every index, earlier in run[..done] {
+      samples.slice(index * size, index * size + size) == earlier.samples
+    }
+
+    samples.extend(block.samples)
+  }
+
+  first = run[0].number
+  prove every number in first..(first + run.size) {
+    run[number - first].number == number and not ledger.has_sound(@entries, number)
+  }
+
+  @file.write_at(wav.offset(@format, first), samples)
 }
 
 // If a sync fails, the space that the file had just gained may lose all that's ever written to it,
@@ -369,9 +459,8 @@ spec fn is_true_entry(blocks: [Block], number: Int, entry: Entry?) -> Bool {
 
 // Enters these blocks in the ledger as sound, and any that they skip as silence.
 fn Track.declare(edit self, blocks: [Block]) {
-  proved require every index, block in blocks {
-    every earlier in 0..index { blocks[earlier].number != block.number }
-  }
+  proved require is_each_once(blocks)
+  proved require every block in blocks { not ledger.has_sound(@entries, block.number) }
 
   claim if succeeds {
     every block in blocks { @entries.get(block.number) == block.entry() }
@@ -390,6 +479,10 @@ fn Track.declare(edit self, blocks: [Block]) {
   }
 
   claim if succeeds { is_all_synced() }
+
+  claim before io.File.write_at(file, at, bytes) {
+    file.name == old @ledger_file.name and spares_sound(old @entries, 0, 16, at, bytes)
+  }
 
   // No line is written that isn't true.
   claim before io.File.write_at(_, at, bytes) {

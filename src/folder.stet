@@ -132,28 +132,34 @@ pub fn create(path: Path, settings: Settings) {
 }
 
 pub fn open_to_read(path: Path) -> Folder {
-  load(path, io.Folder.open_to_read(path) catch e { fail no_settings(path, e) })
+  load(path, io.Folder.open_to_read(path) catch e { fail io.error(settings_path(path), e.reason) })
 }
 
 pub fn open_to_edit(path: Path) -> Folder {
-  load(path, io.Folder.open_to_edit(path) catch e { fail no_settings(path, e) })
+  load(path, io.Folder.open_to_edit(path) catch e { fail io.error(settings_path(path), e.reason) })
 }
 
-fn no_settings(path: Path, cause: io.Error) -> io.Error {
-  io.error("{path}/match.json", cause.reason)
-}
+fn settings_path(path: Path) -> Path { "{path}/match.json" }
 
 fn load(path: Path, take top: io.Folder) -> Folder {
   links = Links.find(path, top)
-  shown = top.name_of(settings_name)
-  settings = json.decode_saved<Settings>(
-    top.read(links.follow(settings_name))
-  ) catch json.Error(e) {
+  settings = decode_settings(path, top.read(links.follow(settings_name)))
+  Folder { path, top, links, languages: settings.languages, format: settings.format }
+}
+
+// This needs no permission to list the folder, which a feed may not have.
+pub fn read_format(path: Path) -> Format {
+  decode_settings(path, io.read(settings_path(path))).format
+}
+
+fn decode_settings(path: Path, bytes: [u8]) -> Settings {
+  shown = settings_path(path).display()
+  settings = json.decode_saved<Settings>(bytes) catch json.Error(e) {
     fail error.other("{shown}: {e}")
   }
 
   if settings.problem() is some(problem) { fail error.other("{shown}: {problem}") }
-  Folder { path, top, links, languages: settings.languages, format: settings.format }
+  settings
 }
 
 // An open folder follows no links, so those that stay inside it are looked up beforehand.
@@ -244,7 +250,11 @@ pub fn Folder.open_pipe(self, feed: Str) -> Opened {
   aside(() => {
     // Even to open another match's pipe would let its writer in.
     @fail_if_moved()
-    ours = @top.stat(file_details.resolve_inside_text(@path, "pipes/{feed}", :follow))
+    name = file_details.resolve_inside_text(@path, "pipes/{feed}", :follow) catch e {
+      fail io.error(@pipe(feed), e.reason)
+    }
+
+    ours = @top.stat(name)
     file = io.open(@pipe(feed))
 
     // The path may have led elsewhere for just that moment.

@@ -225,8 +225,7 @@ fn run(command: Command) {
       format = Format { rate, channels, bits, block_samples, max_hours }
       folder.create(dir.path(), Settings { languages, format })
     }
-    :number(dir, options) =>
-      number_blocks(folder.open_to_read(dir.path()).format, options.first_block)
+    :number(dir, options) => number_blocks(folder.read_format(dir.path()), options.first_block)
     :record(dir) => record(folder.open_to_edit(dir.path()))
     :clips(dir) => list_clips(folder.open_to_read(dir.path()))
     :recover(dir, options) => recover(folder.open_to_edit(dir.path()), options.end())

@@ -86,5 +86,5 @@ for name in ["hi", "markers"]:
 
     # A link that leaves the match's folder is a failure.
     recorder = replace_pipe(f"{name}-link", name, lambda path: os.symlink(os.devnull, path))
-    assert "access is denied" in recorder.wait_for(f"{name}: stopped: ")
+    assert f'pipes/{name}": access is denied' in recorder.wait_for(f"{name}: stopped: ")
     recorder.stop(code=1)

@@ -23,6 +23,8 @@ These were decided here. The owner may want them otherwise.
 12. Every exported sample is either verified sound or a zero that the sheet declares, even if the track changes meanwhile.
 13. An exported file named LANGUAGE.wav holds no inserted silence.
 14. An export changes none of the match's files, never leaves an unfinished file under a finished one's name, and saves cues.txt last.
+15. A command never changes, or takes blocks from, a match that it didn't lock. `clips` and `export` take no lock, and only read the match that they first opened.
+16. One feed's slow file never holds up another feed.
 
 ## Other rules
 - The feeds keep the time. They number their blocks from one shared clock, and the recorder never looks at its own. So it can't tell if a wrong number puts a block at the wrong moment.
@@ -45,7 +47,12 @@ These were decided here. The owner may want them otherwise.
 - A marker's line needs its newline, and with that can be 4,096 bytes long. Any other is logged and refused.
 - While recording, a track whose feed is idle is shorter than the others, until its next block or the next recovery.
 - Once recording has begun, a failure of a language's pipe, track or ledger stops only that language, and one of the markers' pipe or file only the markers. The log says so once, straight away, as in `hi: stopped: REASON`. A failure in the opening repair ends `record`.
-- A removed pipe is only noticed when a writer of it hangs up. All that came through it is stored first.
+- If DIR stops leading to the match that `record` locked, each feed stops within a quarter of a second or so, even if a writer holds its pipe. `record` levels that match wherever it now is, and exits with 1. `recover`, `init` and `export` finish in the folder that they opened.
+- A link in the match is followed if it stays inside. Apart from the pipes' links, it's looked up once, as the command starts.
+- A pipe's name is looked at four times a second, and after each hang-up. If it has been removed or replaced, the log says `hi: its pipe was removed or replaced`. A new pipe is recorded at once, even while a writer holds the old one.
+- If no pipe has the name, the feed stops as soon as the old one has no writer. All that came through it is stored before the log says so. The exception is a regular file that's there when the old pipe's writer hangs up, which is read once. Until then nothing reads that file.
+- `record` opens each pipe once as a writer, and writes nothing, so that it can tell later whether anyone holds it. If it has no permission to, a removed pipe that no feed ever opened is logged, but doesn't stop its feed.
+- While a feed's files are slow, 16 MB of what it sends can wait in memory. Past that, its own writer has to wait, and no other.
 - A stopped feed stores nothing more until the next `record`. What arrives in its pipe, or in a new pipe that's put in its place, is read and thrown away.
 - `record` also ends once every language has stopped. If any feed stopped, it tries its usual repair, then says `instep: feeds that failed: hi, markers`, and exits with 1.
 - If a block can't be written, those that arrived before it are still stored. The exception is one that arrived along with it, out of order, and lies beyond both that block and the track's end.
@@ -57,6 +64,7 @@ These were decided here. The owner may want them otherwise.
 - Before it exits, `record` gives its log 1.5 seconds to catch up, and then as long again for just those lines and the count of the rest. What's still unwritten is lost, even a line about a stopped feed, and doesn't change the exit code.
 - After a signal, the recorder reads its pipes, or the files in their place, for 200 ms or 1 MB more, and stores that too. What a feed writes after that last read is lost, and it gets a broken pipe once the pipe has closed.
 - A regular file in place of a pipe is read once. If there are only such files, `record` ends when they do.
+- Once such a file has been opened, any change to it stops its feed: growing, being written anew or touched, being removed or giving way to a pipe. It's looked at four times a second, and last after the closing repair.
 - No crash removes a file, so a missing track, ledger or markers.txt is an error. To go on without one, put an empty file there.
 - A match.json without a `format_checksum` is believed as it is.
 - `init` only uses a folder that's missing or empty.

@@ -123,6 +123,27 @@ If a feed's pipe or one of its files fails, only that feed stops, and the log sa
 to all the pipes can go on. To record that feed again, restart `record`. A `record` in which any feed
 stopped names them as it ends, and exits with 1.
 
+If a pipe is removed or replaced, the log names its feed. A new pipe is recorded, and a writer that
+still holds the old one is recorded until it hangs up. With no pipe left, the feed stops.
+
+If a pipe is missing, a feed's `>` makes a regular file in its place. `record` reads such a file once,
+and says `hi: not a pipe, so it's read once`. If the file then grows, that feed stops, and a restart
+alone doesn't bring it back. Stop `record` and the feed's program, and then:
+
+```sh
+mv match/pipes/hi hi.rest
+instep record match &          # this makes the pipe again
+until [ -p match/pipes/hi ]; do sleep 0.1; done
+cat hi.rest > match/pipes/hi   # what it already has is refused as a repeat
+```
+
+Then start the feed's program again.
+
+If DIR is moved or removed, or is a link that's pointed elsewhere, `record` stops, says why and exits
+with 1. It keeps what it had stored, and doesn't touch a new match of that name.
+
+A slow file holds up no other feed, and its own only once 16 MB are waiting for it.
+
 Recording never waits for the log. If nobody reads standard error, about 1 MB of lines wait, and the
 rest are dropped and counted. Lines about a stopped feed or a track's copy always wait, until `record`
 exits. NOTES.md has the details.
@@ -156,10 +177,6 @@ restart then takes about 10 seconds, and `recover` one to three minutes.
 ## What's proved
 The proofs are about the reads, writes and syncs that the program asks for. What a disk makes of
 those in a crash is only tested.
-
-They also assume that DIR is the same folder for as long as a command runs, and nothing checks that.
-So stop `record` before you move or remove DIR, or point a link to it elsewhere. Otherwise it can take
-blocks from, and damage, a new match of that name (see REVIEWS.md).
 
 **Setting up**
 - `init` makes no folder or file for a match that's over the limit of 200,000,000 blocks. That check
@@ -203,6 +220,9 @@ blocks from, and damage, a new match of that name (see REVIEWS.md).
 **Locking**
 - Nothing is repaired or recorded until the step that takes the lock has returned. That this step
   really locks the match is only tested.
+- A command opens at most one folder to change it, and changes no file by its path. So another match
+  that takes DIR's name isn't changed. Pipes have to be opened by path, and that they're the right
+  match's is only tested.
 
 **Exporting**
 - A reel's layout gives each of its positions one moment of the match, and has all of each cued clip
@@ -220,6 +240,10 @@ blocks from, and damage, a new match of that name (see REVIEWS.md).
 - Reading the pipes, finding the packets and markers in them, and handing those on to be stored.
 - That a failure stops just its own feed, whose pipe is still read, that the blocks before a failed
   write are kept, and that the other feeds go on during a track's copy.
+- That a moved folder, a replaced pipe or a changed file in its place is noticed, and that links inside
+  a match are followed.
+- That writers who come and go keep up with slow syncs, and that a slow file holds up no other feed.
+  strace's delays and the simulated disk stand in for a slow disk.
 - That a stuck log holds nothing up, and which lines are kept, dropped and counted.
 - That a block's checksum covers its number and all of its samples. The proofs take it as given.
 - Which lines of markers.txt are good, and that a saved marker reads back.

@@ -1,4 +1,6 @@
 # Reviews
+Both bugs below have since been fixed, as have point 3 of the first review, and points 1 and 6 of the
+second.
 
 ## 2027-01-08, of 73d0906
 One bug was found. Everything below was seen with the built program.

@@ -136,6 +136,7 @@ fn check_end(format: Format, surveys: [Survey], listed: [Marker], end: Size) {
 
   var earliest = end, reason: LogLine? = none
   for done, found in surveys {
+    // The earliest end so far keeps the sound of every track that has been looked at.
     invariant holds_all(format, surveys[..done], [], earliest)
     invariant if reason is none { earliest == end } else { not holds_all(format, surveys, [], end) }
 

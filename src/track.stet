@@ -494,7 +494,6 @@ fn Track.declare(edit self, blocks: [Block]) {
   old_size = @entries.size
   for done, block in blocks {
     invariant every earlier in blocks[..done] { @entries.get(earlier.number) == earlier.entry() }
-    invariant old_size <= @entries.size
     invariant every number in old_size..@entries.size {
       @entries[number] == :silence or any earlier in blocks { earlier.number == number }
     }

@@ -60,7 +60,7 @@ These were decided here. The owner may want them otherwise.
 - A copy that the disk has no room for fails without being begun. A signal gives a copy that's under way 60 seconds to finish, and then ends `record` as a kill would.
 - Only a failed sync costs that copy, and a plain crash doesn't. If the copy fails or is killed, and the operator doesn't make it, a block that's then sent into the gap verifies while it's in memory, and may be lost afterward. `clips` and `recover` then report it, and no other sound is harmed.
 - `record` never waits for its log to store anything, to obey a signal or to level the tracks, even if the log's reader has gone. About 1 MB of lines can wait. Past that, lines are dropped until the reader has caught up, and then one says `log: dropped N lines that couldn't be written in time`.
-- Lines about a stopped feed, a track's copy, or how `record` started and ended are never dropped for lack of room.
+- Lines about a stopped feed, a lost pipe, a file in a pipe's place, a track's copy, or how `record` started and ended are never dropped for lack of room.
 - Before it exits, `record` gives its log 1.5 seconds to catch up, and then as long again for just those lines and the count of the rest. What's still unwritten is lost, even a line about a stopped feed, and doesn't change the exit code.
 - After a signal, the recorder reads its pipes, or the files in their place, for 200 ms or 1 MB more, and stores that too. What a feed writes after that last read is lost, and it gets a broken pipe once the pipe has closed.
 - A regular file in place of a pipe is read once. If there are only such files, `record` ends when they do.

@@ -145,8 +145,8 @@ with 1. It keeps what it had stored, and doesn't touch a new match of that name.
 A slow file holds up no other feed, and its own only once 16 MB are waiting for it.
 
 Recording never waits for the log. If nobody reads standard error, about 1 MB of lines wait, and the
-rest are dropped and counted. Lines about a stopped feed or a track's copy always wait, until `record`
-exits. NOTES.md has the details.
+rest are dropped and counted. Lines about a stopped feed, a lost pipe or a track's copy always wait,
+until `record` exits. NOTES.md has the details.
 
 ## The files
 | In DIR | What it holds |

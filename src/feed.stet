@@ -67,7 +67,7 @@ fn reopen(folder: Folder, name: Str, pipe: io.Stat) -> io.File? {
 }
 
 fn Pipe.lose_name(edit self, name: Str) {
-  Log.line("{system.unquoted_line(name)}: its pipe was removed or replaced")
+  log_queue.vital("{system.unquoted_line(name)}: its pipe was removed or replaced")
   @state = :unnamed
 }
 

@@ -11,7 +11,8 @@ const max_waiting_bytes = 1 << 20
 // How long `flush` waits for the log's reader.
 const patience = 1500ms
 
-// Logs a line that's never dropped for lack of room. No input may cause more than a few of these.
+// Logs a line that's never dropped for lack of room. Nothing that a feed sends may cause more than
+// a few of these.
 pub fn vital(line: LogLine) { logging.line(:error, line) }
 
 // Logs a line and gives the writer a turn, so that a long loop can't overflow a log that keeps up.

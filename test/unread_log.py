@@ -110,6 +110,7 @@ def count_dropped(log):
     counts = [int(line.split()[2]) for line in log.splitlines() if line.startswith("log: dropped ")]
     assert len(counts) <= 1 and log.count("markers: refused ") + sum(counts) == FLOOD, counts
     assert log.count("\nmarkers: stopped: ") == 1 and "feeds that failed: markers\n" in log
+    assert log.count("\nmarkers: its pipe was removed or replaced\n") == 1
     return sum(counts)
 
 

@@ -1,11 +1,5 @@
 # Notes
 
-## Open questions
-These were decided here. The owner may want them otherwise.
-
-- **Should `--end-at` cut off verified sound?** No. The ticket says that the tracks end before BLOCK, but rule 2 says that good sound is never cut, so it's refused. So sound that was recorded after a mistyped restart point, with block numbers to match, keeps the match long.
-- **Should `--end-at` drop a ball that ends after BLOCK?** No, that's refused too. Keeping its marker would break rule 4, and dropping it rule 5. So a mistyped marker can't be taken back this way, unless the operator first removes its line from markers.txt.
-
 ## Rules that must always hold
 1. The same sample position is the same match moment in every language.
 2. Good sound is never cut or written over, whatever happens to another track.
@@ -42,6 +36,7 @@ These were decided here. The owner may want them otherwise.
 - A marker may come before its sound. It stays listed even if the sound never comes.
 - Only `--end-at` moves the restart point back. Otherwise a mistaken marker or `--restart-at` leaves a long silence, which later blocks can still fill.
 - `--end-at` is refused, and changes nothing, if any language has verified sound in that block or a later one, or a ball ends after that block's start. The message gives the earliest end that would do, and the sound or the ball that reaches it. Sound that no longer verifies and damaged markers don't count, and go to unverified/ even from past the new end.
+- So sound that was recorded after a mistyped restart point, with block numbers to match, keeps the match long. So does a mistyped marker, until the operator removes its line from markers.txt.
 - An `--end-at` that a crash or a failing disk stops partway may have shortened only some tracks. Running it again finishes the job. A plain `recover` or a `record` would level them all to the longest ledger instead.
 - The same marker twice counts once. The same ball at other positions, as after a wide, is another row. Rows are in the order of their starts.
 - A marker's line needs its newline, and with that can be 4,096 bytes long. Any other is logged and refused.

@@ -3,9 +3,10 @@ import error
 import io
 import system
 import tasks
-import ./folder { Folder, Opened }
+import ./folder { Folder }
 import ./inbox { Arrival, Inbox, Unreadable }
 import ./log_queue
+import ./pipe_path { Opened, PipePath }
 
 // Linux's default limit on the size of a pipe.
 const max_pipe_bytes = 1 << 20
@@ -49,21 +50,21 @@ type Pipe { lane: Size, stat: io.Stat, tap: Tap, spare: Tap? = none, state: Stat
 fn Pipe.is_file(self, found: io.Stat?) -> Bool { found?.is_same_file(@stat) == true }
 
 // Reads until the pipe is over, or the task is canceled or out of time.
-fn Pipe.read(edit self, folder: Folder, name: Str, is_last_call: Bool) {
+fn Pipe.read(edit self, path: PipePath, is_last_call: Bool) {
   while @state != :over and @tap.drain(@lane, is_last_call) {
     if @state == :unnamed {
       @state = :over
-    } else if take reopen(folder, name, @stat) is some(file) {
+    } else if take reopen(path, @stat) is some(file) {
       @spare = replace(edit @tap, Tap { file })
     } else {
-      @lose_name(name)
+      @lose_name(path.feed)
     }
   }
 }
 
 // Returns none if the name no longer leads to this pipe. `Source.look` then finds out why.
-fn reopen(folder: Folder, name: Str, pipe: io.Stat) -> io.File? {
-  folder.reopen_pipe(name, pipe) catch _ { none }
+fn reopen(path: PipePath, pipe: io.Stat) -> io.File? {
+  path.reopen(pipe) catch _ { none }
 }
 
 fn Pipe.lose_name(edit self, name: Str) {
@@ -85,10 +86,10 @@ pub fn Source.new() -> Source { Source {} }
 
 // Reads until the task is canceled or the feed fails, and then closes the inbox. A regular file in
 // place of the pipe is read once, to its end, and is returned.
-pub fn Source.read_all(edit self, folder: Folder, name: Str) -> SpentFile? {
+pub fn Source.read_all(edit self, path: PipePath) -> SpentFile? {
   var failure: Unreadable? = none
   spent = {
-    if take @follow_pipes(folder, name) is some(opened) { read_once(name, opened) } else { none }
+    if take @follow_pipes(path) is some(opened) { read_once(path.feed, opened) } else { none }
   } catch e {
     failure = Unreadable { reason: "{e}" }
     none
@@ -104,12 +105,12 @@ pub fn Source.read_all(edit self, folder: Folder, name: Str) -> SpentFile? {
 
 // Throws away all that arrives through the feed's pipes, until the task is canceled. The inbox has
 // to be closed.
-pub fn Source.discard(edit self, folder: Folder, name: Str) {
+pub fn Source.discard(edit self, path: PipePath) {
   while not tasks.is_canceled() {
     // The feed has stopped already, so another failure is no news.
-    _ = @look(folder, name) catch _ { none }
+    _ = @look(path) catch _ { none }
     has_failed = {
-      @read_pipes(folder, name, false)
+      @read_pipes(path, false)
       false
     } catch _ {
       true
@@ -120,35 +121,35 @@ pub fn Source.discard(edit self, folder: Folder, name: Str) {
 }
 
 // Reads the pipes until the task is canceled, or until something else is all that's left to read.
-fn Source.follow_pipes(edit self, folder: Folder, name: Str) -> Opened? {
+fn Source.follow_pipes(edit self, path: PipePath) -> Opened? {
   while not tasks.is_canceled() {
-    if take @look(folder, name) is some(opened) { return opened }
-    @read_pipes(folder, name, false)
+    if take @look(path) is some(opened) { return opened }
+    @read_pipes(path, false)
   }
 
   // As far as the feed knows, what's still in a pipe has been delivered.
-  if take @look(folder, name) is some(opened) { return opened }
-  tasks.uncanceled(forever, () => @read_pipes(folder, name, true))
-  @look(folder, name)
+  if take @look(path) is some(opened) { return opened }
+  tasks.uncanceled(forever, () => @read_pipes(path, true))
+  @look(path)
 }
 
 // Reads until it's time for another look.
-fn Source.read_pipes(edit self, folder: Folder, name: Str, is_last_call: Bool) {
+fn Source.read_pipes(edit self, path: PipePath, is_last_call: Bool) {
   tasks.limit_waits(if is_last_call { last_call } else { look_again }, () => {
-    tasks.each(edit @pipes, (_, pipe) => pipe.read(folder, name, is_last_call))
+    tasks.each(edit @pipes, (_, pipe) => pipe.read(path, is_last_call))
   })
 }
 
 // Brings the pipes up to date with what has the feed's name. If that isn't a pipe, it's opened and
 // returned once no pipe is left.
-fn Source.look(edit self, folder: Folder, name: Str) -> Opened? {
+fn Source.look(edit self, path: PipePath) -> Opened? {
   // A name that can't be looked up fails when it's opened, after any writer that's left has hung
   // up.
-  found = folder.stat_pipe(name) catch io.Error(_) { none }
+  found = path.stat() catch io.Error(_) { none }
   var was_idle = false
   for edit pipe in @pipes {
     if pipe.state == :named and not pipe.is_file(found) {
-      pipe.lose_name(name)
+      pipe.lose_name(path.feed)
       if edit pipe.spare is some(spare) { swap(edit pipe.tap, edit spare) }
     } else if pipe.state == :over and found?.kind == :file and pipe.was_idle() {
       was_idle = true
@@ -162,13 +163,13 @@ fn Source.look(edit self, folder: Folder, name: Str) -> Opened? {
     fail error.other("a regular file has taken its pipe's place")
   }
 
-  opened = folder.open_pipe(name)
+  opened = path.open()
   if opened.stat.kind != :pipe {
     return if @pipes.is_empty() { opened } else { none }
   }
 
   // This gives the first tap a hang-up to see, even if no feed ever comes.
-  folder.knock(name)
+  path.knock()
   var lane = 0
   while @pipes.any(pipe => pipe.lane == lane) { lane += 1 }
   @pipes.push(Pipe { lane, stat: opened.stat, tap: Tap { file: take opened.file } })
@@ -190,7 +191,9 @@ fn read_once(name: Str, take opened: Opened) -> SpentFile {
 
 // Fails if the file has changed, since what its feed has sent meanwhile is never recorded.
 pub fn SpentFile.check(self, folder: Folder) {
-  if folder.stat_pipe(@name) != @stat { fail error.other("its file has changed since it was read") }
+  if PipePath { folder, feed: @name }.stat() != @stat {
+    fail error.other("its file has changed since it was read")
+  }
 }
 
 // Checks the file until the task is canceled.

@@ -1,13 +1,10 @@
 // A match's folder: its settings, and where each of its files is.
-import cores
 import crc
 import error
-import exec
 import file_details
 import io
 import json { Json }
 import system
-import tasks
 import unix
 import ./timeline { Format }
 import ./wav
@@ -86,7 +83,7 @@ fn Settings.size_problem(self) -> LogLine? {
 // The folder is held open, and its files are reached through `top`. So they're still this match's
 // after `path` has come to lead elsewhere.
 pub type Folder {
-  path: Path,
+  pub readonly path: Path,
   pub readonly top: io.Folder,
   links: Links,
   pub readonly languages: List<Language>,
@@ -213,69 +210,6 @@ fn make_pipe(pipes: io.Folder, feed: Str) {
   if FileControl.make_pipe_in(pipes.handle, feed, 0o666) is :failed(reason) and reason != :exists {
     fail pipes.error(feed, reason)
   }
-}
-
-// A pipe can only be opened by its path. By default, a name that comes from data can't open one.
-// The program's limits still keep this one inside the folder.
-fn Folder.pipe(self, feed: Str) -> Path {
-  path: Path = "{@path}/pipes/{feed}"
-  path.any_links()
-}
-
-// Has other threads make these calls, so that a file that hangs holds up only its own feed.
-fn aside<R: Owned, E>(calls: concurrent fn() -> R fails E) -> R {
-  tasks.uncanceled(forever, () => cores.without_blocking(calls))
-}
-
-// Describes a feed's pipe, or whatever is in its place. Fails if the match has left its path.
-pub fn Folder.stat_pipe(self, feed: Str) -> io.Stat? {
-  aside(() => {
-    @fail_if_moved()
-    io.stat(@pipe(feed))
-  })
-}
-
-fn Folder.fail_if_moved(self) {
-  if not is_same_file(io.stat(@path), @top.stat()) {
-    fail error.other(
-      "{system.unquoted_line(@path.display())} is no longer the match that was locked"
-    )
-  }
-}
-
-pub data Opened { file: io.File, stat: io.Stat }
-
-// Opens a feed's pipe, or whatever is in its place, as long as that's this match's.
-pub fn Folder.open_pipe(self, feed: Str) -> Opened {
-  aside(() => {
-    // Even to open another match's pipe would let its writer in.
-    @fail_if_moved()
-    name = file_details.resolve_inside_text(@path, "pipes/{feed}", :follow) catch e {
-      fail io.error(@pipe(feed), e.reason)
-    }
-
-    ours = @top.stat(name)
-    file = io.open(@pipe(feed))
-
-    // The path may have led elsewhere for just that moment.
-    stat = file.stat()
-    if not is_same_file(ours, stat) { fail file.error(:changed) }
-    Opened { file, stat }
-  })
-}
-
-// Opens the pipe that `opened` describes once more. Returns none if its name has gone to another.
-pub fn Folder.reopen_pipe(self, feed: Str, opened: io.Stat) -> io.File? {
-  if not is_same_file(io.stat(@pipe(feed)), opened) { return none }
-  file = io.open(@pipe(feed))
-  if file.stat().is_same_file(opened) { file } else { none }
-}
-
-// Opens a feed's pipe as a writer would, if it may, and hangs up without writing.
-pub fn Folder.knock(self, feed: Str) { _ = Exec.open_stream(@pipe(feed), :writes) }
-
-fn is_same_file(one: io.Stat?, other: io.Stat?) -> Bool {
-  one is some(first) and other is some(second) and first.is_same_file(second)
 }
 
 // Returns a name that's still free, for bytes that recovery is about to take out of the match.

@@ -10,6 +10,7 @@ import ./inbox { Arrival, Inbox, Unreadable }
 import ./log_queue
 import ./markers { Marker }
 import ./packets
+import ./pipe_path { PipePath }
 import ./timeline { Format }
 import ./track { CopyOwed, Track }
 
@@ -81,8 +82,9 @@ fn record_feed(folder: Folder, name: Str) -> SpentFile? {
 }
 
 fn read_feed(folder: Folder, name: Str) -> SpentFile? {
+  path = PipePath { folder, feed: name }
   var source = feed.Source.new()
-  spent = source.read_all(folder, name)
+  spent = source.read_all(path)
   Feeds.end_task()
   if spent is some(file) {
     file.watch(folder) catch e {
@@ -92,7 +94,7 @@ fn read_feed(folder: Folder, name: Str) -> SpentFile? {
   }
 
   // A stopped feed's pipe is still read, since its writer may be writing to the other pipes too.
-  source.discard(folder, name)
+  source.discard(path)
   spent
 }
 

@@ -4,80 +4,14 @@ import io
 import system
 import tasks
 import ./folder { Folder }
-import ./inbox { Arrival, Inbox, Unreadable }
+import ./inbox { Inbox, Unreadable }
 import ./log_queue
+import ./pipe { Pipe }
 import ./pipe_path { Opened, PipePath }
-
-// Linux's default limit on the size of a pipe.
-const max_pipe_bytes = 1 << 20
-
-// How long a recorder that's stopping goes on reading, to empty the pipe.
-const last_call = 200ms
+import ./tap { Pace, Tap }
 
 // How often to look at what has the pipe's name.
 const look_again = 250ms
-
-// A pipe or a file, opened once.
-type Tap { file: io.File, position: Size = 0 }
-
-// Passes on what arrives, up to a hang-up or the file's end, and returns whether it got that far.
-// It gives up if the task is canceled or out of time.
-fn Tap.drain(edit self, lane: Size, is_last_call: Bool) -> Bool {
-  start = @position
-  while if is_last_call { @position - start < max_pipe_bytes } else { inbox.wait_for_room() } {
-    chunk = @file.next_at(edit @position) catch e {
-      if tasks.is_canceled() and e.reason is :canceled | :busy { return false }
-      fail e
-    }
-
-    has_hung_up = chunk is none
-    Inbox.put(Arrival { lane, bytes: chunk else [], has_hung_up })
-    if has_hung_up { return true }
-  }
-
-  false
-}
-
-type State =
-  | named    // it has the feed's name, so writers may come and go
-  | unnamed  // it has lost that name, but a writer may still hold it
-  | over
-
-// A new tap waits for a writer. One that has seen a hang-up doesn't: it ends whenever there's none.
-// So the last of those is kept as a spare, since nothing else can tell if a pipe is still held.
-type Pipe { lane: Size, stat: io.Stat, tap: Tap, spare: Tap? = none, state: State = :named }
-
-fn Pipe.is_file(self, found: io.Stat?) -> Bool { found?.is_same_file(@stat) == true }
-
-// Reads until the pipe is over, or the task is canceled or out of time.
-fn Pipe.read(edit self, path: PipePath, is_last_call: Bool) {
-  while @state != :over and @tap.drain(@lane, is_last_call) {
-    if @state == :unnamed {
-      @state = :over
-    } else if take reopen(path, @stat) is some(file) {
-      @spare = replace(edit @tap, Tap { file })
-    } else {
-      @lose_name(path.feed)
-    }
-  }
-}
-
-// Returns none if the name no longer leads to this pipe. `Source.look` then finds out why.
-fn reopen(path: PipePath, pipe: io.Stat) -> io.File? {
-  path.reopen(pipe) catch _ { none }
-}
-
-fn Pipe.lose_name(edit self, name: Str) {
-  log_queue.vital("{system.unquoted_line(name)}: its pipe was removed or replaced")
-  @state = :unnamed
-}
-
-// Whether a pipe that's over had no writer when it lost its name, so that its newest tap still
-// waits.
-fn Pipe.was_idle(edit self) -> Bool {
-  edit spare = @spare else return false
-  not tasks.uncanceled(last_call, () => spare.drain(@lane, true))
-}
 
 // The pipes of one feed that are open. There's only more than one while a writer holds an old one.
 pub type Source { pipes: List<Pipe> = [] }
@@ -95,10 +29,7 @@ pub fn Source.read_all(edit self, path: PipePath) -> SpentFile? {
     none
   }
 
-  for pipe in @pipes {
-    Inbox.put(Arrival { lane: pipe.lane, bytes: [], has_hung_up: true })
-  }
-
+  for pipe in @pipes { pipe.hang_up() }
   Inbox.close(failure)
   spent
 }
@@ -110,7 +41,7 @@ pub fn Source.discard(edit self, path: PipePath) {
     // The feed has stopped already, so another failure is no news.
     _ = @look(path) catch _ { none }
     has_failed = {
-      @read_pipes(path, false)
+      @read_pipes(path, :steady)
       false
     } catch _ {
       true
@@ -124,19 +55,19 @@ pub fn Source.discard(edit self, path: PipePath) {
 fn Source.follow_pipes(edit self, path: PipePath) -> Opened? {
   while not tasks.is_canceled() {
     if take @look(path) is some(opened) { return opened }
-    @read_pipes(path, false)
+    @read_pipes(path, :steady)
   }
 
   // As far as the feed knows, what's still in a pipe has been delivered.
   if take @look(path) is some(opened) { return opened }
-  tasks.uncanceled(forever, () => @read_pipes(path, true))
+  tasks.uncanceled(forever, () => @read_pipes(path, :last_call))
   @look(path)
 }
 
 // Reads until it's time for another look.
-fn Source.read_pipes(edit self, path: PipePath, is_last_call: Bool) {
-  tasks.limit_waits(if is_last_call { last_call } else { look_again }, () => {
-    tasks.each(edit @pipes, (_, pipe) => pipe.read(path, is_last_call))
+fn Source.read_pipes(edit self, path: PipePath, pace: Pace) {
+  tasks.limit_waits(if pace == :last_call { tap.last_call_time } else { look_again }, () => {
+    tasks.each(edit @pipes, (_, pipe) => pipe.read(path, pace))
   })
 }
 
@@ -148,16 +79,14 @@ fn Source.look(edit self, path: PipePath) -> Opened? {
   found = path.stat() catch io.Error(_) { none }
   var was_idle = false
   for edit pipe in @pipes {
-    if pipe.state == :named and not pipe.is_file(found) {
-      pipe.lose_name(path.feed)
-      if edit pipe.spare is some(spare) { swap(edit pipe.tap, edit spare) }
-    } else if pipe.state == :over and found?.kind == :file and pipe.was_idle() {
+    pipe.check_name(path.feed, found)
+    if pipe.is_over() and found?.kind == :file and pipe.drain_spare() == :interrupted {
       was_idle = true
     }
   }
 
-  @pipes.retain(pipe => pipe.state != :over)
-  is_new_pipe = found?.kind == :pipe and not @pipes.any(pipe => pipe.is_file(found))
+  @pipes.retain(pipe => not pipe.is_over())
+  is_new_pipe = found?.kind == :pipe and not @pipes.any(pipe => pipe.is_same_file(found))
   if not is_new_pipe and not @pipes.is_empty() { return none }
   if was_idle {
     fail error.other("a regular file has taken its pipe's place")
@@ -168,11 +97,9 @@ fn Source.look(edit self, path: PipePath) -> Opened? {
     return if @pipes.is_empty() { opened } else { none }
   }
 
-  // This gives the first tap a hang-up to see, even if no feed ever comes.
-  path.knock()
   var lane = 0
   while @pipes.any(pipe => pipe.lane == lane) { lane += 1 }
-  @pipes.push(Pipe { lane, stat: opened.stat, tap: Tap { file: take opened.file } })
+  @pipes.push(pipe.start(path, opened, lane))
   none
 }
 
@@ -181,11 +108,8 @@ pub data SpentFile { name: Text, stat: io.Stat }
 
 fn read_once(name: Str, take opened: Opened) -> SpentFile {
   log_queue.vital("{system.unquoted_line(name)}: not a pipe, so it's read once")
-  var tap = Tap { file: take opened.file }
-  if not tap.drain(0, false) and not tasks.uncanceled(last_call, () => tap.drain(0, true)) {
-    Inbox.put(Arrival { lane: 0, bytes: [], has_hung_up: true })
-  }
-
+  var tap = Tap.new(take opened.file, lane: 0)
+  if tap.drain(:steady) == :interrupted and tap.make_last_call() == :interrupted { tap.hang_up() }
   SpentFile { name, stat: opened.stat }
 }
 

@@ -12,7 +12,7 @@ import ./log_queue
 import ./markers { Marker }
 import ./packets
 import ./picks
-import ./pipe_path { PipePath }
+import ./pipe
 import ./recorder
 import ./recovery
 import ./reel
@@ -65,7 +65,7 @@ claim never uses files except [
   folder.open_to_edit,
   Folder.lock,
   Folder.make_pipes,
-  PipePath.knock,
+  pipe.knock,
   recovery.recover,
   track.open,
   track.Track.store,
@@ -100,7 +100,7 @@ claim never uses files except [
   io.File.resize,
   io.File.sync,
   FileControl.make_pipe_in,
-  PipePath.knock,  // This goes by a path, but writes nothing.
+  pipe.knock,  // This goes by a path, but writes nothing.
 ]
 
 spec fn has_opened_to_change() -> Bool {

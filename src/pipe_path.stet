@@ -2,7 +2,6 @@
 // only be opened by its path, which may have come to lead to another match. So that's checked here.
 import cores
 import error
-import exec
 import file_details
 import io
 import system
@@ -53,9 +52,6 @@ pub fn PipePath.reopen(self, opened: io.Stat) -> io.File? {
   file = io.open(@path())
   if file.stat().is_same_file(opened) { file } else { none }
 }
-
-// Opens the pipe as a writer would, if it may, and hangs up without writing.
-pub fn PipePath.knock(self) { _ = Exec.open_stream(@path(), :writes) }
 
 fn fail_if_moved(folder: Folder) {
   if not is_same_file(io.stat(folder.path), folder.top.stat()) {

@@ -1,29 +1,25 @@
-// Reads a feed's named pipe into its inbox, along with any pipe that takes that one's place.
+// Follows a feed's name from one pipe to the next, and reads them all into its inbox. It takes
+// turns at looking at what has the name, and reading until it's time for another look.
 import error
 import io
-import system
 import tasks
-import ./folder { Folder }
 import ./inbox { Inbox, Unreadable }
-import ./log_queue
 import ./pipe { Pipe }
-import ./pipe_path { Opened, PipePath }
-import ./tap { Pace, Tap }
+import ./pipe_path { Opened, PipePath, look_again }
+import ./spent_file { SpentFile }
+import ./tap { Pace }
 
-// How often to look at what has the pipe's name.
-const look_again = 250ms
+// There's only more than one pipe while a writer holds an old one.
+pub type Follower { path: PipePath, pipes: List<Pipe> = [] }
 
-// The pipes of one feed that are open. There's only more than one while a writer holds an old one.
-pub type Source { pipes: List<Pipe> = [] }
-
-pub fn Source.new() -> Source { Source {} }
+pub fn Follower.new(path: PipePath) -> Follower { Follower { path } }
 
 // Reads until the task is canceled or the feed fails, and then closes the inbox. A regular file in
 // place of the pipe is read once, to its end, and is returned.
-pub fn Source.read_all(edit self, path: PipePath) -> SpentFile? {
+pub fn Follower.read_all(edit self) -> SpentFile? {
   var failure: Unreadable? = none
   spent = {
-    if take @follow_pipes(path) is some(opened) { read_once(path.feed, opened) } else { none }
+    if take @follow_pipes() is some(file) { spent_file.read_once(@path.feed, file) } else { none }
   } catch e {
     failure = Unreadable { reason: "{e}" }
     none
@@ -36,12 +32,12 @@ pub fn Source.read_all(edit self, path: PipePath) -> SpentFile? {
 
 // Throws away all that arrives through the feed's pipes, until the task is canceled. The inbox has
 // to be closed.
-pub fn Source.discard(edit self, path: PipePath) {
+pub fn Follower.discard(edit self) {
   while not tasks.is_canceled() {
     // The feed has stopped already, so another failure is no news.
-    _ = @look(path) catch _ { none }
+    _ = @look() catch _ { none }
     has_failed = {
-      @read_pipes(path, :steady)
+      @read_pipes(:steady)
       false
     } catch _ {
       true
@@ -52,75 +48,82 @@ pub fn Source.discard(edit self, path: PipePath) {
 }
 
 // Reads the pipes until the task is canceled, or until something else is all that's left to read.
-fn Source.follow_pipes(edit self, path: PipePath) -> Opened? {
+fn Follower.follow_pipes(edit self) -> Opened? {
   while not tasks.is_canceled() {
-    if take @look(path) is some(opened) { return opened }
-    @read_pipes(path, :steady)
+    if take @look() is some(file) { return file }
+    @read_pipes(:steady)
   }
 
   // As far as the feed knows, what's still in a pipe has been delivered.
-  if take @look(path) is some(opened) { return opened }
-  tasks.uncanceled(forever, () => @read_pipes(path, :last_call))
-  @look(path)
+  if take @look() is some(file) { return file }
+  tasks.uncanceled(forever, () => @read_pipes(:last_call))
+  @look()
 }
 
 // Reads until it's time for another look.
-fn Source.read_pipes(edit self, path: PipePath, pace: Pace) {
-  tasks.limit_waits(if pace == :last_call { tap.last_call_time } else { look_again }, () => {
-    tasks.each(edit @pipes, (_, pipe) => pipe.read(path, pace))
-  })
+fn Follower.read_pipes(edit self, pace: Pace) {
+  time = match pace {
+    :steady => look_again
+    :last_call => tap.last_call_time
+  }
+
+  tasks.limit_waits(time, () => tasks.each(edit @pipes, (_, pipe) => pipe.read(@path, pace)))
 }
 
 // Brings the pipes up to date with what has the feed's name. If that isn't a pipe, it's opened and
 // returned once no pipe is left.
-fn Source.look(edit self, path: PipePath) -> Opened? {
+fn Follower.look(edit self) -> Opened? {
   // A name that can't be looked up fails when it's opened, after any writer that's left has hung
   // up.
-  found = path.stat() catch io.Error(_) { none }
-  var was_idle = false
+  found = @path.stat() catch io.Error(_) { none }
+  succession = @close_finished_pipes(found)
+  for edit pipe in @pipes { pipe.check_name(@path.feed, found) }
+
+  if not @should_open(found) { return none }
+  if succession == :refused {
+    fail error.other("a regular file has taken its pipe's place")
+  }
+
+  @open()
+}
+
+// Whether what has the feed's name may take over from the pipes that have just been closed.
+type Succession = allowed | refused
+
+// A regular file only takes over from a pipe whose writer hung up. If the pipe was idle, the file
+// is most likely one that a feed's `>` has made, and is still writing.
+fn Follower.close_finished_pipes(edit self, found: io.Stat?) -> Succession {
+  var succession = Succession.allowed
   for edit pipe in @pipes {
-    pipe.check_name(path.feed, found)
     if pipe.is_over() and found?.kind == :file and pipe.drain_spare() == :interrupted {
-      was_idle = true
+      succession = :refused
     }
   }
 
   @pipes.retain(pipe => not pipe.is_over())
+  succession
+}
+
+// A new pipe is opened at once. Anything else waits until the old pipes' writers have gone.
+fn Follower.should_open(self, found: io.Stat?) -> Bool {
   is_new_pipe = found?.kind == :pipe and not @pipes.any(pipe => pipe.is_same_file(found))
-  if not is_new_pipe and not @pipes.is_empty() { return none }
-  if was_idle {
-    fail error.other("a regular file has taken its pipe's place")
+  is_new_pipe or @pipes.is_empty()
+}
+
+// Opens what has the feed's name. A pipe joins the others, and anything else is returned if it's
+// all that there is to read.
+fn Follower.open(edit self) -> Opened? {
+  opened = @path.open()
+  if opened.stat.kind == :pipe {
+    @pipes.push(pipe.start(@path, opened, @free_lane()))
+    return none
   }
 
-  opened = path.open()
-  if opened.stat.kind != :pipe {
-    return if @pipes.is_empty() { opened } else { none }
-  }
+  if @pipes.is_empty() { opened } else { none }
+}
 
+fn Follower.free_lane(self) -> Size {
   var lane = 0
   while @pipes.any(pipe => pipe.lane == lane) { lane += 1 }
-  @pipes.push(pipe.start(path, opened, lane))
-  none
-}
-
-// A file that has been read in place of a feed's pipe, and what it was like then.
-pub data SpentFile { name: Text, stat: io.Stat }
-
-fn read_once(name: Str, take opened: Opened) -> SpentFile {
-  log_queue.vital("{system.unquoted_line(name)}: not a pipe, so it's read once")
-  var tap = Tap.new(take opened.file, lane: 0)
-  if tap.drain(:steady) == :interrupted and tap.make_last_call() == :interrupted { tap.hang_up() }
-  SpentFile { name, stat: opened.stat }
-}
-
-// Fails if the file has changed, since what its feed has sent meanwhile is never recorded.
-pub fn SpentFile.check(self, folder: Folder) {
-  if PipePath { folder, feed: @name }.stat() != @stat {
-    fail error.other("its file has changed since it was read")
-  }
-}
-
-// Checks the file until the task is canceled.
-pub fn SpentFile.watch(self, folder: Folder) {
-  while tasks.sleep(look_again) is :woke { @check(folder) }
+  lane
 }

@@ -8,6 +8,9 @@ import system
 import tasks
 import ./folder { Folder }
 
+// How often to look at what has a feed's name.
+pub const look_again = 250ms
+
 pub data PipePath { folder: read Folder, feed: Str }
 
 // By default, a name that comes from data can't open a pipe. The program's limits still keep this

@@ -4,13 +4,14 @@ import cores
 import io
 import system
 import tasks
-import ./feed { SpentFile }
+import ./feed { Follower }
 import ./folder { Folder, Language }
 import ./inbox { Arrival, Inbox, Unreadable }
 import ./log_queue
 import ./markers { Marker }
 import ./packets
 import ./pipe_path { PipePath }
+import ./spent_file { SpentFile }
 import ./timeline { Format }
 import ./track { CopyOwed, Track }
 
@@ -35,10 +36,10 @@ pub fn Outcome.failed_feeds(self, folder: Folder) -> List<Text> {
 
   var failed = copy @stopped
   for file in @files {
-    if failed.has(file.name) { continue }
+    if failed.has(file.feed) { continue }
     file.check(folder) catch e {
-      log_stop(file.name, "{e}")
-      failed.push(file.name)
+      log_stop(file.feed, "{e}")
+      failed.push(file.feed)
     }
   }
 
@@ -82,9 +83,8 @@ fn record_feed(folder: Folder, name: Str) -> SpentFile? {
 }
 
 fn read_feed(folder: Folder, name: Str) -> SpentFile? {
-  path = PipePath { folder, feed: name }
-  var source = feed.Source.new()
-  spent = source.read_all(path)
+  var follower = Follower.new(PipePath { folder, feed: name })
+  spent = follower.read_all()
   Feeds.end_task()
   if spent is some(file) {
     file.watch(folder) catch e {
@@ -94,7 +94,7 @@ fn read_feed(folder: Folder, name: Str) -> SpentFile? {
   }
 
   // A stopped feed's pipe is still read, since its writer may be writing to the other pipes too.
-  source.discard(path)
+  follower.discard()
   spent
 }
 

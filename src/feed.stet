@@ -73,6 +73,8 @@ fn Follower.read_pipes(edit self, pace: Pace) {
 // Brings the pipes up to date with what has the feed's name. If that isn't a pipe, it's opened and
 // returned once no pipe is left.
 fn Follower.look(edit self) -> Opened? {
+  _held_open = @take_successors()
+
   // A name that can't be looked up fails when it's opened, after any writer that's left has hung
   // up.
   found = @path.stat() catch io.Error(_) { none }
@@ -85,6 +87,15 @@ fn Follower.look(edit self) -> Opened? {
   }
 
   @open()
+}
+
+fn Follower.take_successors(edit self) -> List<io.File> {
+  var files = List<io.File>()
+  for edit pipe in @pipes {
+    if take pipe.take_successor() is some(file) { files.push(file) }
+  }
+
+  files
 }
 
 // Whether what has the feed's name may take over from the pipes that have just been closed.

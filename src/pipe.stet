@@ -26,6 +26,7 @@ pub type Pipe {
   tap: Tap,
   spare: Tap? = none,
   state: State = :named,
+  successor: io.File? = none,  // what took its name, if that was opened by mistake
 }
 
 // Begins on the pipe that has just been opened at `path`.
@@ -46,7 +47,7 @@ pub fn Pipe.read(edit self, path: PipePath, pace: Pace) {
   while @state != :over and @tap.drain(pace) == :hung_up {
     if @state == :unnamed {
       @state = :over
-    } else if take reopen(path, @stat) is some(file) {
+    } else if take @reopen(path) is some(file) {
       @spare = replace(edit @tap, Tap.new(file, @lane))
     } else {
       // This tap has just seen a hang-up, so the spare needn't take over.
@@ -56,9 +57,16 @@ pub fn Pipe.read(edit self, path: PipePath, pace: Pace) {
 }
 
 // Returns none if the name no longer leads to this pipe. The feed's next look finds out why.
-fn reopen(path: PipePath, stat: io.Stat) -> io.File? {
-  path.reopen(stat) catch _ { none }
+fn Pipe.reopen(edit self, path: PipePath) -> io.File? {
+  opened = try (path.reopen(@stat) catch _ { none })
+  if @is_same_file(opened.stat) { return take opened.file }
+  @successor = take opened.file
+  none
 }
+
+// A pipe that was opened by mistake may have let a writer in. So the caller has to keep this open
+// until it has opened that pipe itself, or what the writer sends would be lost.
+pub fn Pipe.take_successor(edit self) -> io.File? { @successor.take() }
 
 // Notices if the name has gone from this pipe, given what `found` has it now.
 pub fn Pipe.check_name(edit self, feed: Str, found: io.Stat?) {

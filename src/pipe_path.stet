@@ -50,10 +50,13 @@ pub fn PipePath.open(self) -> Opened {
 }
 
 // Opens the pipe that `opened` describes once more. Returns none if its name has gone to another.
-pub fn PipePath.reopen(self, opened: io.Stat) -> io.File? {
+// If that happens at this very moment, it's the other that's opened and returned.
+pub fn PipePath.reopen(self, opened: io.Stat) -> Opened? {
   if not is_same_file(io.stat(@path()), opened) { return none }
   file = io.open(@path())
-  if file.stat().is_same_file(opened) { file } else { none }
+  stat = file.stat()
+  if not stat.is_same_file(opened) { fail_if_moved(@folder) }
+  Opened { file, stat }
 }
 
 fn fail_if_moved(folder: Folder) {

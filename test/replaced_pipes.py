@@ -160,3 +160,23 @@ put_in_place("piped/pipes/hi", os.mkfifo)
 send_soon("piped", "hi", item("hi", 0))
 recorder.wait_for("hi: stopped: ", seconds=2)
 recorder.stop(code=1)
+
+
+def replace_after_hang_up(delay):
+    match = f"reopened-{delay}"
+    run("init", match, "en", "hi")
+    recorder = Recorder(match, slowed("openat2", "100ms"))
+    with open(f"{match}/pipes/hi", "wb", 0) as pipe:
+        pipe.write(item("hi", 0))
+        wait_until(lambda: stored_blocks(match, "hi"))
+    time.sleep(delay / 1000)
+    put_in_place(f"{match}/pipes/hi", os.mkfifo)
+    send(match, "hi", item("hi", 1))
+    recorder.stop()
+    check_tracks(match, 2, en=[], hi=[0, 1])
+
+
+# After a hang-up, the recorder looks at the name and then opens it. A pipe that takes the name
+# between the two lets its writer in, and what that sends is stored.
+with ThreadPoolExecutor(8) as pool:
+    list(pool.map(replace_after_hang_up, range(100, 300, 25)))

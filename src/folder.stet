@@ -14,9 +14,22 @@ pub type Language = Text
   where is_language(it), "has to be lower-case letters, digits and dashes, and not `markers`"
 
 fn is_language(name: Str) -> Bool {
-  name != "markers"
+  name != markers_feed
     and not name.is_empty()
     and name.bytes.all(byte => byte is 'a'..='z' | '0'..='9' | '-')
+}
+
+// What comes through one of the match's pipes.
+pub type Feed = markers | language(Language)
+
+const markers_feed = "markers"
+
+// This names its pipe, and its lines in the log.
+pub fn Feed.name(self) -> Str {
+  match self {
+    :markers => markers_feed
+    :language(language) => language
+  }
 }
 
 pub data Settings {
@@ -192,18 +205,17 @@ pub fn Folder.track(self, language: Str) -> Text { @links.follow("{language}.wav
 pub fn Folder.ledger(self, language: Str) -> Text { @links.follow("{language}.ledger") }
 pub fn Folder.markers(self) -> Text { @links.follow("markers.txt") }
 
-// The names of the pipes.
-pub fn Folder.feeds(self) -> List<Text> {
-  var names: List<Text> = ["markers"]
-  for language in @languages { names.push(language) }
-  names
+pub fn Folder.feeds(self) -> List<Feed> {
+  var feeds: List<Feed> = [:markers]
+  for language in @languages { feeds.push(:language(language)) }
+  feeds
 }
 
 // Makes the named pipes that are missing.
 pub fn Folder.make_pipes(self) {
   @top.make_folders(@links.follow("pipes"))
   pipes = @top.subfolder(@links.follow("pipes"))
-  for feed in @feeds() { make_pipe(pipes, feed) }
+  for feed in @feeds() { make_pipe(pipes, feed.name()) }
 }
 
 fn make_pipe(pipes: io.Folder, feed: Str) {

@@ -9,6 +9,7 @@ import unix
 import ./export
 import ./folder { Folder, Language, Settings }
 import ./log_queue
+import ./marker_file
 import ./markers { Marker }
 import ./packets
 import ./picks
@@ -70,8 +71,8 @@ claim never uses files except [
   track.open,
   track.Track.store,
   track.replace_with_copy,
-  recorder.MarkerFile.open,
-  recorder.append_markers,
+  marker_file.MarkerFile.open,
+  marker_file.append_markers,
   export.save,
 ]
 
@@ -112,7 +113,7 @@ claim before recovery.recover(_, _, _) { Folder.lock returned _ }
 claim before track.replace_with_copy(_) { Folder.lock returned _ }
 claim before recorder.record(_) { recovery.recover returned _ }
 claim before track.open(_, _) { recovery.recover returned _ }
-claim before recorder.MarkerFile.open(_) { recovery.recover returned _ }
+claim before marker_file.MarkerFile.open(_) { recovery.recover returned _ }
 
 // How long the recorder has, after a signal, to store what it has read.
 const grace = 60s

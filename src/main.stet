@@ -4,7 +4,6 @@ import error
 import exec
 import io
 import sockets
-import system
 import unix
 import ./export
 import ./folder { Folder, Language, Settings }
@@ -14,6 +13,7 @@ import ./markers { Marker }
 import ./packets
 import ./picks
 import ./pipe
+import ./progress { Feeds, Progress }
 import ./recorder
 import ./recovery
 import ./reel
@@ -119,32 +119,33 @@ claim before marker_file.MarkerFile.open(_) { recovery.recover returned _ }
 const grace = 60s
 
 fn record(folder: Folder) {
-  claim if succeeds {
-    any recorder.record(_) returned outcome { outcome.stopped.is_empty() }
+  // It only succeeds if no feed has stopped, by the end of the recording and of the last check.
+  claim if succeeds { progress.fail_if_any_stopped returned _ }
+  claim before progress.fail_if_any_stopped() {
+    recorder.record returned _ and recorder.check_files returned _
   }
 
-  claim if succeeds {
-    last recorder.Outcome.failed_feeds returned failed and failed.is_empty()
-  }
+  // Those all share one list of the stopped feeds.
+  claim Progress.new.calls.size <= 1
 
   _lock = folder.lock()
   folder.make_pipes()
   restart = recovery.recover(folder, :at_least(0), :quick).restart
-  (outcome, _) = sockets.until_signal([:int, :term, :hup], grace, () => {
-    log_queue.vital("recording from block {restart}")
-    recorder.record(folder)
-  })
+  with Feeds = Progress.new(folder) {
+    (spent_files, _) = sockets.until_signal([:int, :term, :hup], grace, () => {
+      log_queue.vital("recording from block {restart}")
+      recorder.record(folder)
+    })
 
-  level(folder) catch e {
-    if outcome.stopped.is_empty() { fail e }
+    level(folder) catch e {
+      if Feeds.stopped_names().is_empty() { fail e }
 
-    // What stopped a feed may well stop the repair too.
-    log_queue.vital("instep: {e}")
-  }
+      // What stopped a feed may well stop the repair too.
+      log_queue.vital("instep: {e}")
+    }
 
-  failed = outcome.failed_feeds(folder)
-  if not failed.is_empty() {
-    fail error.other("feeds that failed: {system.unquoted_line(failed.join(", "))}")
+    recorder.check_files(folder, spent_files)
+    progress.fail_if_any_stopped()
   }
 }
 

@@ -5,69 +5,34 @@ import io
 import system
 import tasks
 import ./feed { Follower }
-import ./folder { Feed, Folder, Language }
+import ./folder { Feed, Folder }
 import ./inbox { Inbox, Unreadable }
 import ./intake
 import ./log_queue
 import ./marker_file
 import ./pipe_path { PipePath }
+import ./progress { Feeds }
 import ./spent_file { SpentFile }
 import ./track { CopyOwed }
 
-// The feeds that a failure stopped, and the files that were read in place of pipes.
-pub data Outcome { stopped: List<Text>, files: List<SpentFile> }
+// Records until the task is canceled, every feed has ended or every language has stopped. Returns
+// the files that were read in place of pipes. The caller has to hold the folder's lock, and to have
+// run a recovery.
+pub fn record(folder: Folder) -> List<SpentFile> {
+  files = tasks.cancel_when(
+    () => tasks.map(folder.feeds(), feed => record_feed(folder, feed)),
+    () => progress.wait_until_over(),
+  )
+  files.filter_map(file => file)
+}
 
-// Records until the task is canceled, every feed has ended or every language has stopped. The
-// caller has to hold the folder's lock, and to have run a recovery.
-pub fn record(folder: Folder) -> Outcome {
-  with Feeds = Progress { languages: folder.languages } {
-    files = tasks.cancel_when(
-      () => tasks.map(folder.feeds(), feed => record_feed(folder, feed)),
-      () => { _ = progressed.wait_until(forever, () => Feeds.is_over()) },
-    )
-    Outcome { stopped: Feeds.stopped_names(), files: files.filter_map(file => file) }
+// Stops each feed whose file has changed, since that can still happen after the recording.
+pub fn check_files(folder: Folder, files: [SpentFile]) {
+  for file in files {
+    if Feeds.has_stopped(file.feed) { continue }
+    file.check(folder) catch e { stop_feed(folder, file.feed, Failure { reason: "{e}" }) }
   }
 }
-
-// Returns the feeds that have stopped by now, since a file can go on changing after the recording.
-pub fn Outcome.failed_feeds(self, folder: Folder) -> List<Text> {
-  claim result.size >= @stopped.size
-
-  var failed = copy @stopped
-  for file in @files {
-    if failed.has(file.feed) { continue }
-    file.check(folder) catch e {
-      log_stop(file.feed, "{e}")
-      failed.push(file.feed)
-    }
-  }
-
-  failed
-}
-
-shared port Feeds = Progress { stop, end_task, is_over, stopped_names }
-
-const progressed = tasks.Notify.new()
-
-// A feed stops when it can store no more, and ends when both its reading and its storing have.
-type Progress { languages: List<Language>, stopped: List<Text> = [], ended_tasks: Int = 0 }
-
-fn Progress.stop(edit self, name: Str) {
-  if not @stopped.has(name) { @stopped.push(name) }
-  progressed.wake_all()
-}
-
-fn Progress.end_task(edit self) {
-  @ended_tasks += 1
-  progressed.wake_all()
-}
-
-fn Progress.is_over(self) -> Bool {
-  feed_count = @languages.size + 1  // with the markers
-  @ended_tasks == 2 * feed_count or @languages.all(language => @stopped.has(language))
-}
-
-fn Progress.stopped_names(self) -> List<Text> { @stopped }
 
 // One task reads and another stores, so a slow disk doesn't hold up the feed's writer.
 fn record_feed(folder: Folder, feed: Feed) -> SpentFile? {
@@ -75,20 +40,21 @@ fn record_feed(folder: Folder, feed: Feed) -> SpentFile? {
     (file, _) = tasks.all(
       () => read_feed(folder, feed.name()),
       // What has left the pipe can't be put back, so it's stored even after a cancel.
-      () => tasks.uncanceled(forever, () => store_or_stop(folder, feed)),
+      () => tasks.uncanceled(forever, () => store_feed(folder, feed)),
     )
     file
   }
 }
 
+// A pipe's failure goes through the inbox, so that the feed only stops once all that came before it
+// has been stored.
 fn read_feed(folder: Folder, name: Str) -> SpentFile? {
   var follower = Follower.new(PipePath { folder, feed: name })
   spent = follower.read_all()
-  Feeds.end_task()
+  Feeds.end_reading(name)
   if spent is some(file) {
     file.watch(folder) catch e {
-      if not Feeds.stopped_names().has(name) { log_stop(name, "{e}") }
-      Feeds.stop(name)
+      if not Feeds.has_stopped(name) { stop_feed(folder, name, Failure { reason: "{e}" }) }
     }
   }
 
@@ -98,34 +64,38 @@ fn read_feed(folder: Folder, name: Str) -> SpentFile? {
 }
 
 // All the feeds share a core, so other threads make the calls on this one's files.
-fn store_or_stop(folder: Folder, feed: Feed) {
-  name = feed.name()
-  cores.without_blocking(() => store(folder, feed)) catch failure {
+fn store_feed(folder: Folder, feed: Feed) {
+  cores.without_blocking(() => store_all(folder, feed)) catch e {
     Inbox.abandon()
-    match failure {
-      Unreadable(pipe) => log_stop(name, pipe.reason)
-      io.Error(cause) => log_stop(name, "{cause}")
+    failure = match e {
+      Unreadable(pipe) => Failure { reason: pipe.reason }
+      io.Error(cause) => Failure { reason: "{cause}" }
+      CopyOwed(owed) => Failure { reason: "{owed.cause}", is_copy_owed: true }
       cores.Interrupted(_) => panic("storing is never canceled")
-      CopyOwed(owed) => {
-        log_stop(name, "{owed.cause}")
-        track.replace_with_copy(folder, name)
-      }
     }
 
-    // This may end the recording, so it comes last, and the markers go on during a copy.
-    Feeds.stop(name)
+    stop_feed(folder, feed.name(), failure)
   }
 
-  Feeds.end_task()
+  Feeds.end_storing(feed.name())
 }
 
-fn store(folder: Folder, feed: Feed) {
+fn store_all(folder: Folder, feed: Feed) {
   match feed {
     :markers => marker_file.store_all(folder)
     :language(language) => intake.store_all(folder, language)
   }
 }
 
-fn log_stop(name: Str, reason: LogLine) {
-  log_queue.vital("{system.unquoted_line(name)}: stopped: {reason}")
+type Failure { reason: LogLine, is_copy_owed: Bool = false }
+
+// This is the only way that a feed stops.
+fn stop_feed(folder: Folder, name: Str, failure: Failure) {
+  claim Feeds.note_stop(name) called
+
+  log_queue.vital("{system.unquoted_line(name)}: stopped: {failure.reason}")
+  if failure.is_copy_owed { track.replace_with_copy(folder, name) }
+
+  // This may end the recording, so it comes last, and the markers go on during a copy.
+  Feeds.note_stop(name)
 }

@@ -1,20 +1,25 @@
 // These tests run the real main on a simulated machine.
+import io
+import tasks
 import server/scenarios {
   CommandResult, main_host, power_loss, read_file, read_file_bytes, run_command, set_disk_fault,
   start_command, wait, write_file,
 }
-import tasks
-import ./helpers { shown, shown_ledger }
+import ./helpers { shown }
 import ./markers
 import ./packets
+import ./scenes/full_size {
+  copy_track_if_owed, feed_letters, full_size, letters_heard, with_full_size_match,
+}
+import ./scenes/machine { files_in, refusal }
+import ./scenes/matches {
+  expect_in_step, feed_blocks, ledger_of, read_once_lines, samples_of, set_feed, stream, with_match,
+  write_lettered_settings, write_settings, write_track,
+}
 
 with scenarios
 
-fn on_empty_disk(scene: fn()) { scenarios.run(main, autostart: false, scene) }
-
-fn refusal(message: Str) -> CommandResult {
-  CommandResult { exit_code: 1, stderr: "instep: {message}\n" }
-}
+pub fn on_empty_disk(scene: fn()) { scenarios.run(main, autostart: false, scene) }
 
 test "init makes an empty track for each language" {
   on_empty_disk(() => {
@@ -114,42 +119,18 @@ test "recover gives the restart point, and declares each track's silence" {
   })
 }
 
-// Two languages, with blocks of 2 samples, which are 4 bytes.
-fn with_match(scene: fn()) {
-  on_empty_disk(() => {
-    expect run_command("init m en hi --block-samples 2 --max-hours 1") == CommandResult {}
-    for name in ["en", "hi", "markers"] { set_feed(name, "") }
-    scene()
-  })
-}
-
-// The simulated disk can't carry bytes through a named pipe, so a file stands in for it. The
-// scripts in test/ use real pipes.
-fn set_feed(name: Str, bytes: [u8]) {
-  main_host().run_function(() => io.remove("m/pipes/{name}") catch e { panic("{e}") })
-  write_file("m/pipes/{name}", bytes)
-}
-
-fn stream(blocks: [(u64, Str)]) -> List<u8> {
-  blocks.flat_map(((number, samples)) => packets.encode(number, samples))
-}
-
-fn samples_of(language: Str) -> Text {
-  shown(read_file_bytes("m/{language}.wav") else panic("init makes every track"))
-}
-
 test "record keeps the languages in step, through gaps and an early end" {
   with_match(() => {
     set_feed("en", stream([(0, "aaaa"), (1, "bbbb"), (3, "dddd")]))
     set_feed("hi", stream([(1, "BBBB")]))
     expect run_command("record m")
-      == CommandResult { stderr: "recording from block 0\n{read_once}stopped at block 4\n" }
+      == CommandResult { stderr: "recording from block 0\n{read_once_lines}stopped at block 4\n" }
     expect samples_of("en") == "aaaabbbb....dddd" and samples_of("hi") == "....BBBB........"
 
     set_feed("en", stream([(5, "ffff")]))
     set_feed("hi", stream([(2, "CCCC"), (4, "EEEE")]))
     expect run_command("record m").stderr
-      == "recording from block 4\n{read_once}stopped at block 6\n"
+      == "recording from block 4\n{read_once_lines}stopped at block 6\n"
     expect samples_of("en") == "aaaabbbb....dddd....ffff"
     expect samples_of("hi") == "....BBBBCCCC....EEEE...."
   })
@@ -179,7 +160,7 @@ test "record says what it refuses, and carries on" {
     set_feed("en", concat(["noise", blocks, "BLOK"]))
     expect run_command("record m").stderr == """
       recording from block 0
-      {read_once}"en": skipped 5 bytes that aren't a packet
+      {read_once_lines}"en": skipped 5 bytes that aren't a packet
       "en": refused block 0: already recorded
       "en": refused block 1099511627776 and 1 more: past the end of the match
       "en": skipped the last 4 bytes, which aren't a packet
@@ -226,14 +207,6 @@ test "a recorder or a recovery keeps its lock until it ends, and clips can run b
   })
 }
 
-// What `record` says of the files that stand in for the pipes.
-const read_once = """
-  markers: not a pipe, so it's read once
-  en: not a pipe, so it's read once
-  hi: not a pipe, so it's read once
-
-  """
-
 test "record says that a file is read once, and its feed stops if it grows" {
   with_match(() => {
     feed_blocks([0], [0, 1])
@@ -243,7 +216,7 @@ test "record says that a file is read once, and its feed stops if it grows" {
     main_host().edit_disk(disk => disk.files["m/pipes/hi"].extend(packets.encode(2, "hi:2")))
 
     expect recorder.wait_for_exit(5m) == 1
-    expect recorder.stderr().starts_with("recording from block 0\n{read_once}hi: stopped: ")
+    expect recorder.stderr().starts_with("recording from block 0\n{read_once_lines}hi: stopped: ")
     expect recorder.stderr().ends_with("feeds that failed: hi\n")
     expect ledger_of("en") == "#." and ledger_of("hi") == "##"
   })
@@ -251,10 +224,7 @@ test "record says that a file is read once, and its feed stops if it grows" {
 
 test "a match is recorded from files, and reading them again changes nothing" {
   on_empty_disk(() => {
-    write_settings(
-      `"en", "hi"`,
-      `"rate": 6, "channels": 1, "bits": 16, "block_samples": 4, "max_hours": 1`,
-    )
+    write_lettered_settings()
     for name in ["markers.txt", "en.wav", "en.ledger", "hi.wav", "hi.ledger"] {
       write_file("m/{name}", "")
     }
@@ -265,7 +235,9 @@ test "a match is recorded from files, and reading them again changes nothing" {
     write_file("m/pipes/hi", if is_first { stream([(0, "hi0--abk")]) } else { [] })
     write_file("m/pipes/markers", if is_first { "0.1 0 4\n0.2 4 12\n" } else { "0.1 4 8\n0.2 8 1" })
     outcome = run_command("record m")
-    expect outcome.exit_code == 0 and outcome.stdout == "" and outcome.stderr.contains(read_once)
+    expect outcome.exit_code == 0
+      and outcome.stdout == ""
+      and outcome.stderr.contains(read_once_lines)
     recorded = files_in("m")
 
     if is_first {
@@ -278,7 +250,7 @@ test "a match is recorded from files, and reading them again changes nothing" {
       expect run_command("clips m") == CommandResult { stdout: balls }
       again = run_command("record m")
       expect again.exit_code == 0 and again.stderr.contains("already recorded")
-      expect again.stderr.contains(read_once)
+      expect again.stderr.contains(read_once_lines)
       expect run_command("recover m").stdout
         == "restart at block 3 (sample 12)\nen: no silence\nhi: silence in blocks 1-2\n\n{balls}"
     } else {
@@ -406,7 +378,7 @@ test "each marker is saved once, and a ball that's bowled again gets another" {
     for restart in [0, 4] {
       expect run_command("record m").stderr == """
         recording from block {restart}
-        {read_once}markers: refused wide: not a whole `BALL START END` line
+        {read_once_lines}markers: refused wide: not a whole `BALL START END` line
         markers: refused ball 9.9: past the end of the match
         markers: refused "0.2 8 1": not a whole `BALL START END` line
         stopped at block 4
@@ -465,31 +437,6 @@ test "after a crash, each ball is complete in just the languages that have all o
     _ = run_command("record m")
     expect run_command("clips m").stdout.contains("0.2   3      6    complete  complete\n")
   })
-}
-
-fn ledger_of(language: Str) -> Text {
-  shown_ledger(read_file_bytes("m/{language}.ledger") else panic("init makes every ledger"))
-}
-
-// Has each feed send these blocks, whose samples name their language and their place.
-fn feed_blocks(english: [u64], hindi: [u64]) {
-  set_feed("en", english.flat_map(block => packets.encode(block, "en:{block}")))
-  set_feed("hi", hindi.flat_map(block => packets.encode(block, "hi:{block}")))
-}
-
-// Checks that the tracks are level, and that each block is its own sound or declared silence.
-fn expect_in_step() {
-  for language in ["en", "hi"] {
-    marks = ledger_of(language)
-    var expected = ""
-    for block, mark in marks.bytes {
-      expected.add(if mark == '#' { "{language}:{block}" } else { "...." })
-    }
-
-    expect samples_of(language) == expected and not marks.has('?')
-    expect marks.size == ledger_of("en").size
-    expect read_file_bytes("m/{language}.wav")?.le32(4092) == u32(marks.size * 4)
-  }
 }
 
 test "whatever fails while recording, old sound stays, and the rest can be sent again" {
@@ -676,52 +623,6 @@ test "sound that rots on the disk is never called complete" {
   })
 }
 
-// The disk loses or keeps a page of 4,096 bytes at a time, and all the tiny blocks above share one
-// page. Blocks of the default size each have a page of their own, and share two more.
-fn with_full_size_match(scene: fn()) {
-  on_empty_disk(() => {
-    expect run_command("init m en") == CommandResult {}
-    set_feed("markers", "")
-    scene()
-  })
-}
-
-const full_size = 9600
-
-fn full_size_block(letter: Str) -> Text { letter.replace(".", "\0").repeat(full_size) }
-
-// Has the feed send a block that's full of each letter, except where there's a space.
-fn feed_letters(letters: Str) {
-  var bytes = List<u8>()
-  for block, letter in letters.bytes {
-    if letter != ' ' {
-      bytes.extend(packets.encode(u64(block), full_size_block("{Char(letter)}")))
-    }
-  }
-
-  set_feed("en", bytes)
-}
-
-// Shows the letter that fills each block of the track, or ? for a block that's mixed or cut short.
-fn letters_heard() -> Text {
-  var letters = ""
-  track = samples_of("en")
-  for block in track.bytes.chunks(full_size) {
-    letters.push(if block == List.filled(full_size, block[0]) { block[0] } else { '?' })
-  }
-
-  letters
-}
-
-// After a failed sync the program copies the track. If a second fault stops it, the operator has
-// to, and has only the log to go by.
-fn copy_track_if_owed(outcome: CommandResult) {
-  if outcome.stderr.contains("replace the track with a copy")
-      and not outcome.stderr.contains("the copy is made") {
-    main_host().run_function(() => io.copy_file("m/en.wav", "m/en.wav") catch e { panic("{e}") })
-  }
-}
-
 test "whatever fails while recording full-size blocks, those that are sent again are kept" {
   set_time_limit(300s)
   with_full_size_match(() => {
@@ -858,23 +759,10 @@ test "saved settings are read, with their checksum or from before they had one" 
   })
 }
 
-fn write_track(language: Str, samples: Str, checksums: Str) {
-  write_file("m/{language}.wav", ".".repeat(4096) + samples)
-  write_file("m/{language}.ledger", checksums.words().map(sum => "sound  {sum}\n").join(""))
-}
-
-fn write_settings(languages: Str, format: Str) {
-  write_file("m/match.json", `{"languages": [` + languages + `], "format": {` + format + "}}")
-}
-
-// A sample is two letters, and a block four samples. Hindi's block 3 is damaged, and its track ends
-// partway through block 6.
+// Hindi's block 3 is damaged, and its track ends partway through block 6.
 fn with_crashed_match(scene: fn()) {
   on_empty_disk(() => {
-    write_settings(
-      `"en", "hi"`,
-      `"rate": 6, "channels": 1, "bits": 16, "block_samples": 4, "max_hours": 1`,
-    )
+    write_lettered_settings()
     write_track(
       "en",
       "EaEbEcEdEeEfEgEhEiEjEkElEmEnEoEpEqErEsEtEuEvEwExEyEzEAEBECEDEEEF",
@@ -890,15 +778,6 @@ fn with_crashed_match(scene: fn()) {
       "0.1 0 6 4a8f74c9\n0.3 24 34 f3d94d94\n0.2 10 19 d1ebb598\n0.3 17 22 56b40cde\n",
     )
     scene()
-  })
-}
-
-// Returns the name and the bytes of each file in a folder, in the order of their names.
-fn files_in(folder: Str) -> List<(Text, List<u8>)> {
-  main_host().edit_disk(disk => {
-    disk.files.keys().sorted().filter_map(path => {
-      (copy try path.strip_prefix("{folder}/"), copy disk.files[path])
-    })
   })
 }
 
@@ -1161,9 +1040,13 @@ test "export refuses a reel whose size can't be counted" {
 }
 
 type BlockFate = sound | silent | damaged
+
 type Fates = List<BlockFate> where it.size <= 8
+
 type Small = Int where 0 <= it <= 11
+
 type Balls = List<(Small, Small)> where 1 <= it.size <= 6
+
 type Ranges = List<(Small, Small)> where 1 <= it.size <= 3
 
 // The model follows the ticket a sample at a time. A block is 2 stereo samples of 24 bits, and the
@@ -1233,10 +1116,7 @@ fn numbers(from: Int, to: Int) -> List<Int> { List.filled_by(to - from, at => fr
 // A block is 8 bytes. English has five of them, Hindi three, and the last ball ends in block 4.
 fn with_short_match(scene: fn()) {
   on_empty_disk(() => {
-    write_settings(
-      `"en", "hi"`,
-      `"rate": 6, "channels": 1, "bits": 16, "block_samples": 4, "max_hours": 1`,
-    )
+    write_lettered_settings()
     write_track("en", short_english, "3deabc08 9cf24bbd b91d4547 05b2a296 ef7448d7")
     write_track("hi", short_hindi, "5db51c97 fcadeb22 d942e5d8")
     write_file("m/markers.txt", "0.1 0 6 4a8f74c9\n0.2 10 19 d1ebb598\n")
@@ -1245,6 +1125,7 @@ fn with_short_match(scene: fn()) {
 }
 
 const short_english = "EaEbEcEdEeEfEgEhEiEjEkElEmEnEoEpEqErEsEt"
+
 const short_hindi = "HaHbHcHdHeHfHgHhHiHjHkHl"
 
 // Checks that the short match is this long, with these samples and then only declared silence.
@@ -1356,7 +1237,7 @@ test "record starts from the end that --end-at gave" {
 
     feed_blocks([3], [2, 4])
     expect run_command("record m").stderr
-      == "recording from block 3\n{read_once}stopped at block 5\n"
+      == "recording from block 3\n{read_once_lines}stopped at block 5\n"
     expect_in_step()
     expect ledger_of("en") == "#..#." and ledger_of("hi") == ".##.#"
   })

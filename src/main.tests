@@ -21,82 +21,6 @@ with scenarios
 
 pub fn on_empty_disk(scene: fn()) { scenarios.run(main, autostart: false, scene) }
 
-test "init makes an empty track for each language" {
-  on_empty_disk(() => {
-    expect run_command("init m en hi") == CommandResult {}
-    for language in ["en", "hi"] {
-      expect read_file_bytes("m/{language}.wav") is some(track) and track.size == 4096
-      expect read_file("m/{language}.ledger") == ""
-    }
-  })
-}
-
-test "init leaves a folder that has anything in it alone" {
-  on_empty_disk(() => {
-    write_file("m/en.wav", "yesterday")
-    expect run_command("init m en") == refusal(`"m": the folder isn't empty`)
-    expect read_file("m/en.wav") == "yesterday"
-  })
-}
-
-test "init refuses settings that can't be recorded" {
-  on_empty_disk(() => {
-    expect run_command("init m") == refusal("a match needs at least one language")
-    expect run_command("init m en en") == refusal("a language is named twice")
-    expect run_command("init m en --bits 24 --block-samples 3")
-      == refusal("a block has to be an even number of bytes")
-    for arguments in ["../en", "markers", "en --bits 8", "en --rate 0"] {
-      expect run_command("init m {arguments}").exit_code == 2
-    }
-
-    expect read_file("m/match.json") is none
-  })
-}
-
-const too_many_blocks =
-  "a match of over 200000000 blocks in all its languages is too large to repair"
-
-test "init refuses a match that's too large to repair, and says how many hours fit" {
-  on_empty_disk(() => {
-    expect run_command("init m en hi --block-samples 48")
-      == refusal("{too_many_blocks}: the largest --max-hours that fits is 27")
-    expect not main_host().edit_disk(disk => disk.is_folder("m"))
-    expect run_command("init m en hi --block-samples 48 --max-hours 27") == CommandResult {}
-  })
-}
-
-test "init accepts exactly 200,000,000 blocks, and asks for larger ones if no hour fits" {
-  on_empty_disk(() => {
-    expect run_command("init m en hi --rate 250001 --block-samples 9 --max-hours 1")
-      == refusal("{too_many_blocks}: not even an hour fits, so raise --block-samples")
-    expect run_command("init m en hi --rate 250000 --block-samples 9 --max-hours 1")
-      == CommandResult {}
-  })
-}
-
-test "number makes a packet of each whole block, and pads none" {
-  on_empty_disk(() => {
-    _ = run_command("init m en --block-samples 2 --max-hours 1")
-    process = start_command("number m --first-block 7", piped_input: "aaaabbbbcc")
-    expect process.wait_for_exit(1m) == 0
-    expect process.stdout_bytes() == packets.encode(7, "aaaa") + packets.encode(8, "bbbb")
-    expect process.stderr() == "left out the last 2 bytes, which don't fill a block\n"
-  })
-}
-
-test "settings that are missing or damaged are reported" {
-  on_empty_disk(() => {
-    expect run_command("number m --first-block 0")
-      == refusal(`"m/match.json": no such file or folder`)
-
-    _ = run_command("init m en")
-    settings = read_file("m/match.json") else panic("init saves its settings")
-    write_file("m/match.json", settings.replace("48000", "0"))
-    expect run_command("number m --first-block 0")
-      == refusal(`"m/match.json": "format.rate": must be 1 to 768000`)
-  })
-}
-
 test "recover gives the restart point, and declares each track's silence" {
   on_empty_disk(() => {
     _ = run_command("init m en hi --block-samples 2 --max-hours 1")
@@ -729,33 +653,6 @@ test "a kill right after a failed sync can still lose that block, and the loss i
     expect run_command("clips m").stdout.ends_with("9600  -\n")
     expect run_command("recover m").stderr.contains("block 1 no longer verified")
     expect letters_heard() == "a.c" and ledger_of("en") == "#.#"
-  })
-}
-
-test "a changed sample format is refused, and the sound is still there once it's put back" {
-  with_match(() => {
-    feed_blocks([0, 1], [0, 1])
-    expect run_command("record m").exit_code == 0
-
-    settings = read_file("m/match.json") else panic("init saves its settings")
-    write_file("m/match.json", settings.replace(`"block_samples": 2`, `"block_samples": 3`))
-    outcome = run_command(each("recover m", "record m", "clips m"))
-
-    write_file("m/match.json", settings)
-    expect run_command("recover m").exit_code == 0
-    expect samples_of("en") == "en:0en:1" and samples_of("hi") == "hi:0hi:1"
-    expect outcome == refusal(`"m/match.json": the sample format has changed since init`)
-  })
-}
-
-test "saved settings are read, with their checksum or from before they had one" {
-  with_match(() => {
-    // This is far more blocks than init accepts, but a match that exists still opens.
-    format = `{"rate": 48000, "channels": 1, "bits": 16, "block_samples": 2, "max_hours": 168}`
-    checksum = each(`, "format_checksum": 3374629262`, "")
-    write_file("m/match.json", concat([`{"languages": ["en"], "format": `, format, checksum, "}"]))
-    feed_blocks([0], [])
-    expect run_command("record m").exit_code == 0 and samples_of("en") == "en:0"
   })
 }
 

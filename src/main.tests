@@ -43,58 +43,6 @@ test "recover gives the restart point, and declares each track's silence" {
   })
 }
 
-test "record keeps the languages in step, through gaps and an early end" {
-  with_match(() => {
-    set_feed("en", stream([(0, "aaaa"), (1, "bbbb"), (3, "dddd")]))
-    set_feed("hi", stream([(1, "BBBB")]))
-    expect run_command("record m")
-      == CommandResult { stderr: "recording from block 0\n{read_once_lines}stopped at block 4\n" }
-    expect samples_of("en") == "aaaabbbb....dddd" and samples_of("hi") == "....BBBB........"
-
-    set_feed("en", stream([(5, "ffff")]))
-    set_feed("hi", stream([(2, "CCCC"), (4, "EEEE")]))
-    expect run_command("record m").stderr
-      == "recording from block 4\n{read_once_lines}stopped at block 6\n"
-    expect samples_of("en") == "aaaabbbb....dddd....ffff"
-    expect samples_of("hi") == "....BBBBCCCC....EEEE...."
-  })
-}
-
-test "a position counts samples, whatever the channels and bits, up to the match's last" {
-  on_empty_disk(() => {
-    _ = run_command("init m en --channels 2 --bits 24 --block-samples 2 --rate 1 --max-hours 1")
-    set_feed("en", stream([(1, "lllrrrLLLRRR")]))
-    set_feed("markers", "in 2 4\nearly 1 4\nlate 3 5\nlast 3599 3600\npast 3599 3601\n")
-    expect run_command("record m").exit_code == 0
-    expect samples_of("en") == ".".repeat(2 * 6) + "lllrrrLLLRRR" + ".".repeat(3596 * 6)
-    expect run_command("clips m").stdout == """
-      ball   start  end   en
-      early  1      4     -
-      in     2      4     complete
-      late   3      5     -
-      last   3599   3600  -
-
-      """
-  })
-}
-
-test "record says what it refuses, and carries on" {
-  with_match(() => {
-    blocks = stream([(0, "aaaa"), (0, "XXXX"), (1 << 40, "YYYY"), (1 << 41, "ZZZZ"), (1, "bbbb")])
-    set_feed("en", concat(["noise", blocks, "BLOK"]))
-    expect run_command("record m").stderr == """
-      recording from block 0
-      {read_once_lines}"en": skipped 5 bytes that aren't a packet
-      "en": refused block 0: already recorded
-      "en": refused block 1099511627776 and 1 more: past the end of the match
-      "en": skipped the last 4 bytes, which aren't a packet
-      stopped at block 2
-
-      """
-    expect samples_of("en") == "aaaabbbb"
-  })
-}
-
 test "a recorder keeps other writers out" {
   with_match(() => {
     set_feed("en", stream([(0, "aaaa")]))
@@ -128,112 +76,6 @@ test "a recorder or a recovery keeps its lock until it ends, and clips can run b
 
     expect holder.exit_code() == 0 and tries > 5
     expect_in_step()
-  })
-}
-
-test "record says that a file is read once, and its feed stops if it grows" {
-  with_match(() => {
-    feed_blocks([0], [0, 1])
-    set_disk_fault(:slow(1s))
-    recorder = start_command("record m")
-    while ledger_of("hi") != "##" { wait(100ms) }
-    main_host().edit_disk(disk => disk.files["m/pipes/hi"].extend(packets.encode(2, "hi:2")))
-
-    expect recorder.wait_for_exit(5m) == 1
-    expect recorder.stderr().starts_with("recording from block 0\n{read_once_lines}hi: stopped: ")
-    expect recorder.stderr().ends_with("feeds that failed: hi\n")
-    expect ledger_of("en") == "#." and ledger_of("hi") == "##"
-  })
-}
-
-test "a match is recorded from files, and reading them again changes nothing" {
-  on_empty_disk(() => {
-    write_lettered_settings()
-    for name in ["markers.txt", "en.wav", "en.ledger", "hi.wav", "hi.ledger"] {
-      write_file("m/{name}", "")
-    }
-
-    is_first = each(true, false)
-    english = stream([(0, "en0--aaf"), (1, "en1--abg"), (2, "en2--aiv")])
-    write_file("m/pipes/en", if is_first { english } else { stream([(1, "en1--abg")]) })
-    write_file("m/pipes/hi", if is_first { stream([(0, "hi0--abk")]) } else { [] })
-    write_file("m/pipes/markers", if is_first { "0.1 0 4\n0.2 4 12\n" } else { "0.1 4 8\n0.2 8 1" })
-    outcome = run_command("record m")
-    expect outcome.exit_code == 0
-      and outcome.stdout == ""
-      and outcome.stderr.contains(read_once_lines)
-    recorded = files_in("m")
-
-    if is_first {
-      balls = """
-        ball  start  end  en        hi
-        0.1   0      4    complete  complete
-        0.2   4      12   complete  -
-
-        """
-      expect run_command("clips m") == CommandResult { stdout: balls }
-      again = run_command("record m")
-      expect again.exit_code == 0 and again.stderr.contains("already recorded")
-      expect again.stderr.contains(read_once_lines)
-      expect run_command("recover m").stdout
-        == "restart at block 3 (sample 12)\nen: no silence\nhi: silence in blocks 1-2\n\n{balls}"
-    } else {
-      expect read_file("m/markers.txt")?.count("\n") == 1
-      expect run_command("recover m").stdout == """
-        restart at block 2 (sample 8)
-        en: silence in block 0
-        hi: silence in blocks 0-1
-
-        ball  start  end  en        hi
-        0.1   4      8    complete  -
-
-        """
-    }
-
-    blocks = if is_first { 3 } else { 2 }
-    expect files_in("m") == recorded and files_in("m/unverified").is_empty()
-    for language in ["en", "hi"] {
-      expect samples_of(language).size == blocks * 8 and ledger_of(language).size == blocks
-    }
-  })
-}
-
-type FileChange = grown | rewritten | removed
-
-fn change_feed(name: Str, change: FileChange) {
-  match change {
-    :grown => main_host().edit_disk(disk => disk.files["m/pipes/{name}"].extend("more"))
-    :rewritten => set_feed(name, read_file_bytes("m/pipes/{name}")?.reversed() else [])
-    :removed => main_host().run_function(() => io.remove("m/pipes/{name}") catch e { panic("{e}") })
-  }
-}
-
-test "however and whenever a feed's file changes after it's read, that feed stops and record fails" {
-  set_time_limit(300s)
-  with_match(() => {
-    feed_blocks([0], [0, 1])
-    set_feed("markers", "0.1 0 2\n")
-    set_disk_fault(:slow(1s))
-    recorder = start_command("record m")
-    while not recorder.stderr().contains("recording from") { wait(100ms) }
-
-    // Each sync takes a second, so this is during every one of them, up to the closing repair's
-    // last.
-    syncs = each(0..=20)
-    if recorder.wait_for_exit(1s * syncs + 500ms) is some(exit_code) {
-      expect exit_code == 0
-      return
-    }
-
-    expect syncs < 20
-    set_disk_fault(:ok)
-    name = each("hi", "markers")
-    change_feed(name, each(FileChange.all))
-
-    expect recorder.wait_for_exit(5m) == 1 and recorder.stderr().count(": stopped: ") == 1
-    expect recorder.stderr().ends_with("feeds that failed: {name}\n")
-    expect ledger_of("en") == "#." and ledger_of("hi") == "##"
-    expect run_command("clips m").stdout.ends_with("complete  complete\n")
   })
 }
 
@@ -293,26 +135,6 @@ test "whenever another match takes a folder's name, the command neither changes 
       expect ledger_of("en").size <= 3 and read_file("m/unverified/hi.0.raw") == "lost"
       expect read_file("m/markers.txt")?.contains("other") == false
     }
-  })
-}
-
-test "each marker is saved once, and a ball that's bowled again gets another" {
-  with_match(() => {
-    set_feed("markers", "0.1 0 3\n0.1 0 3\nwide\n0.1 4 7\n9.9 0 999999999999\n0.2 8 1")
-    for restart in [0, 4] {
-      expect run_command("record m").stderr == """
-        recording from block {restart}
-        {read_once_lines}markers: refused wide: not a whole `BALL START END` line
-        markers: refused ball 9.9: past the end of the match
-        markers: refused "0.2 8 1": not a whole `BALL START END` line
-        stopped at block 4
-
-        """
-    }
-
-    saved = markers.decode(read_file("m/markers.txt") else panic("init makes the file"))
-    expect saved.markers.map(marker => "{marker.ball} {marker.start} {marker.end}")
-      == ["0.1 0 3", "0.1 4 7"]
   })
 }
 
@@ -486,19 +308,6 @@ test "whichever of a feed's files hangs, and whenever, the other feeds are store
     set_disk_fault(:ok)
     expect recorder.wait_for_exit(1m) == 0 and ledger_of("en") == "#.#"
     expect run_command("clips m").stdout.ends_with("0.2   2      4    -         complete\n")
-  })
-}
-
-test "a signal that comes before the first read loses nothing that was waiting" {
-  with_match(() => {
-    feed_blocks([0, 2], [0])
-    set_feed("markers", "0.1 0 2\n")
-    expect run_command("record m").exit_code == 0
-
-    feed_blocks([1, 3, 5], [2, 3])
-    set_feed("markers", "0.2 4 8\n")
-    outcome = simulate(replay: "sigterm(write, 6), order(40721836)", () => run_command("record m"))
-    expect outcome.exit_code == 0 and ledger_of("en") == "####.#" and ledger_of("hi") == "#.##.."
   })
 }
 

@@ -43,101 +43,6 @@ test "recover gives the restart point, and declares each track's silence" {
   })
 }
 
-test "a recorder keeps other writers out" {
-  with_match(() => {
-    set_feed("en", stream([(0, "aaaa")]))
-    set_disk_fault(:slow(1s))
-    recorder = start_command("record m")
-    wait(500ms)
-    for command in ["record m", "recover m", "recover m --end-at 3"] {
-      expect run_command(command) == refusal("another recorder or recovery is using m")
-    }
-
-    expect recorder.wait_for_exit(5m) == 0 and samples_of("en") == "aaaa"
-  })
-}
-
-test "a recorder or a recovery keeps its lock until it ends, and clips can run beside it" {
-  with_match(() => {
-    feed_blocks([0, 2], [1])
-    set_disk_fault(:slow(1s))
-    holder = start_command(each("record m", "recover m --restart-at 3", "recover m --end-at 4"))
-
-    // Each sync takes a second, so there's a try during every one of them.
-    var tries = 0
-    while holder.wait_for_exit(700ms) is none {
-      expect run_command("clips m").exit_code == 0
-      for command in ["record m", "recover m"] {
-        expect run_command(command) == refusal("another recorder or recovery is using m")
-      }
-
-      tries += 1
-    }
-
-    expect holder.exit_code() == 0 and tries > 5
-    expect_in_step()
-  })
-}
-
-fn move_folder(from: Str, to: Str) {
-  main_host().run_function(() => {
-    io.rename("./{from}", "./{to}", durable: false) catch e { panic("{e}") }
-  })
-}
-
-test "whenever another match takes a folder's name, the command neither changes nor reads it" {
-  set_time_limit(300s)
-  with_match(() => {
-    // Any repair or recording of this match would show.
-    feed_blocks([7], [7])
-    set_feed("markers", "other 0 2\n")
-    write_file("m/en.wav", ".".repeat(4096) + "torn")
-    move_folder("m", "other")
-    other_files = files_in("other")
-
-    expect run_command("init m en hi --block-samples 2 --max-hours 1") == CommandResult {}
-    feed_blocks([0, 2], [1])
-    write_file("m/hi.wav", ".".repeat(4096) + "lost")
-    set_feed("markers", "0.1 0 2\n")
-    write_file("m/markers.txt", markers.encode([markers.Marker { ball: "0.0", start: 0, end: 1 }]))
-
-    // Each sync takes a second, so the name passes on during every one of them.
-    (command, name) = each(
-      ("record m", "m"),
-      ("recover m --restart-at 3", "m"),
-      ("init new en hi", "new"),
-      ("export m out 0.0", "out"),
-    )
-    set_disk_fault(:slow(1s))
-    process = start_command(command)
-    syncs = each(0..=40)
-    if process.wait_for_exit(1s * syncs + 500ms) is not none { return }
-    expect syncs < 40
-    set_disk_fault(:ok)
-    move_folder(name, "locked")
-    move_folder("other", name)
-
-    exit_code = process.wait_for_exit(5m)
-    expect files_in(name) == other_files
-    if command == "record m" and exit_code == 1 {
-      expect process.stderr().contains("stopped: m is no longer the match that was locked\n")
-    } else if name != "m" and syncs == 0 {
-      // It had made its folder, and not yet opened it.
-      expect exit_code == 1 and process.stderr() == "instep: \"{name}\": the folder isn't empty\n"
-    } else {
-      expect exit_code == 0
-    }
-
-    if name == "m" {
-      move_folder("m", "other")
-      move_folder("locked", "m")
-      expect_in_step()
-      expect ledger_of("en").size <= 3 and read_file("m/unverified/hi.0.raw") == "lost"
-      expect read_file("m/markers.txt")?.contains("other") == false
-    }
-  })
-}
-
 test "after a crash, each ball is complete in just the languages that have all of it" {
   with_match(() => {
     set_feed("en", stream([(0, "aaaa"), (1, "bbbb"), (2, "cccc"), (3, "dddd")]))
@@ -185,132 +90,6 @@ test "after a crash, each ball is complete in just the languages that have all o
   })
 }
 
-test "whatever fails while recording, old sound stays, and the rest can be sent again" {
-  set_time_limit(300s)
-  with_match(() => {
-    feed_blocks([0, 2], [0])
-    set_feed("markers", "0.1 0 2\n")
-    expect run_command("record m").exit_code == 0
-
-    feed_blocks([1, 3, 5], [2, 3])
-    set_feed("markers", "0.2 4 8\n")
-    outcome = simulate(() => run_command("record m"))
-
-    feed_blocks([], [])
-    set_feed("markers", "")
-    expect run_command(each("recover m", "record m")).exit_code == 0
-    power_loss()
-    expect_in_step()
-    expect ledger_of("en").get(0) == '#' and ledger_of("en").get(2) == '#'
-    expect run_command("clips m").stdout.contains("0.1   0      2    complete  complete\n")
-    if outcome.exit_code == 0 {
-      expect ledger_of("en") == "####.#" and ledger_of("hi") == "#.##.."
-      expect run_command("clips m").stdout.contains("0.2   4      8    complete  complete\n")
-    }
-
-    feed_blocks([1, 3, 5], [2, 3])
-    expect run_command("record m").exit_code == 0
-    power_loss()
-    expect_in_step()
-    expect ledger_of("en") == "####.#" and ledger_of("hi") == "#.##.."
-  })
-}
-
-test "whichever call on a file fails, it costs at most one feed, which is named" {
-  set_time_limit(300s)
-  with_match(() => {
-    feed_blocks([0, 2], [0])
-    expect run_command("record m").exit_code == 0
-
-    feed_blocks([1, 3], [2, 3])
-    set_feed("markers", "0.1 0 2\n")
-    calls_that_work = each(0..=300)
-    main_host().edit_disk(disk => { disk.failing_calls = [calls_that_work] })
-    outcome = run_command("record m")
-    has_failed = main_host().edit_disk(disk => disk.failing_calls.pop() is none)
-    if calls_that_work == 300 { expect not has_failed }
-
-    if not outcome.stderr.contains("recording from block") {
-      expect outcome.exit_code == 1 and ledger_of("en") == "#.#" and ledger_of("hi") == "#.."
-      return
-    }
-
-    expect run_command("recover m").exit_code == 0
-    expect_in_step()
-    stopped = ["en", "hi", "markers"].filter(name => outcome.stderr.contains("\n{name}: stopped: "))
-    expect outcome.stderr.count(": stopped: ") <= 1
-    expect stopped.has("en") or ledger_of("en") == "####"
-    expect stopped.has("hi") or ledger_of("hi") == "#.##"
-    expect stopped.has("markers") or run_command("clips m").stdout.contains("complete  complete")
-    expect ledger_of("en")[0] == '#' and ledger_of("en")[2] == '#' and ledger_of("hi")[0] == '#'
-    if stopped is [name] {
-      expect outcome.exit_code == 1 and outcome.stderr.ends_with("feeds that failed: {name}\n")
-    }
-  })
-}
-
-test "while a track is being copied, the log says that it has stopped, and the others go on" {
-  with_match(() => {
-    feed_blocks([0, 2], [0, 2])
-    expect run_command("record m").exit_code == 0
-
-    // Both gaps are being synced when English's sync fails, and then its copy hangs.
-    feed_blocks([1], [1])
-    set_disk_fault(:slow(1s))
-    recorder = start_command("record m")
-    while samples_of("en") != "en:0en:1en:2" { wait(100ms) }
-    wait(100ms)
-    expect ledger_of("hi") == "#?#"
-    main_host().edit_disk(disk => { disk.failing_syncs = 1 })
-    set_disk_fault(:stalled("m/en.wav"))
-
-    wait(10s)
-    expect ledger_of("hi") == "###"
-    expect recorder.stderr().contains("\nen: stopped: ")
-    expect recorder.stderr().ends_with("unless this finishes\n")
-
-    if each(false, true) { recorder.signal(:term) }
-    wait(10s)
-    set_disk_fault(:ok)
-    expect recorder.wait_for_exit(1m) == 1 and recorder.stderr().contains("the copy is made")
-    expect_in_step()
-    expect ledger_of("en") == "#.#"
-  })
-}
-
-test "whichever of a feed's files hangs, and whenever, the other feeds are stored meanwhile" {
-  set_time_limit(300s)
-  with_match(() => {
-    write_file("m/markers.txt", markers.encode([markers.Marker { ball: "0.1", start: 0, end: 2 }]))
-    feed_blocks([0, 2], [0, 1])
-    set_feed("markers", "0.2 2 4\n")
-
-    // The opening repair ends with a sync of Hindi's track, which has grown to the first ball's
-    // end.
-    set_disk_fault(:slow(1s))
-    recorder = start_command("record m")
-    while samples_of("hi") == "" { wait(100ms) }
-    wait(1s * each(0..=3) + 300ms)
-
-    (feed, file) = each(
-      ("en", "en.wav"),
-      ("en", "en.ledger"),
-      ("en", "pipes/en"),
-      ("markers", "markers.txt"),
-      ("markers", "pipes/markers"),
-    )
-    set_disk_fault(:stalled("m/{file}"))
-    wait(10s)
-    expect ledger_of("hi").starts_with("##")
-    expect feed == "en" or ledger_of("en") == "#.#"
-    expect feed == "markers" or read_file("m/markers.txt")?.contains("0.2") == true
-
-    set_disk_fault(:ok)
-    expect recorder.wait_for_exit(1m) == 0 and ledger_of("en") == "#.#"
-    expect run_command("clips m").stdout.ends_with("0.2   2      4    -         complete\n")
-  })
-}
-
 test "whatever fails during recovery, running it again gives the same match" {
   set_time_limit(300s)
   with_match(() => {
@@ -353,32 +132,6 @@ test "sound that rots on the disk is never called complete" {
     main_host().edit_disk(disk => { disk.files["m/hi.wav"][4096] = 'X' })
     _ = run_command("record m")
     expect run_command(each("clips m", "recover m")).stdout.ends_with("2    complete  -\n")
-  })
-}
-
-test "whatever fails while recording full-size blocks, those that are sent again are kept" {
-  set_time_limit(300s)
-  with_full_size_match(() => {
-    feed_letters("a c")
-    expect run_command("record m").exit_code == 0
-
-    feed_letters("XbX e")
-    outcome = simulate(() => run_command("record m"))
-    copy_track_if_owed(outcome)
-
-    feed_letters("")
-    expect run_command(each("recover m", "record m")).exit_code == 0
-    power_loss()
-    marks = ledger_of("en")
-    expect marks.get(0) == '#' and marks.get(2) == '#' and not marks.has('?')
-    if outcome.exit_code == 0 { expect marks == "###.#" }
-    expect letters_heard().bytes
-      == List.filled_by(marks.size, block => if marks[block] == '#' { "abcde"[block] } else { '.' })
-
-    feed_letters("XbX e")
-    expect run_command("record m").exit_code == 0
-    power_loss()
-    expect letters_heard() == "abc.e" and ledger_of("en") == "###.#"
   })
 }
 

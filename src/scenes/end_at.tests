@@ -13,7 +13,6 @@ import ./matches {
 with scenarios
 
 const short_english = "EaEbEcEdEeEfEgEhEiEjEkElEmEnEoEpEqErEsEt"
-
 const short_hindi = "HaHbHcHdHeHfHgHhHiHjHkHl"
 
 // A block is 8 bytes. English has five of them, Hindi three, and the last ball ends in block 4.

@@ -3,7 +3,7 @@ import io
 import server/scenarios { CommandResult, main_host, read_file_bytes, run_command, write_file }
 import ../main { on_empty_disk }
 import ../markers
-import ./machine { files_in, refusal }
+import ./machine { files_in, refusal, remove_file }
 import ./matches { write_settings, write_track }
 import ./reels { exported, has_out, two_ball_files, two_balls, with_crashed_match }
 
@@ -48,9 +48,7 @@ test "a range shares what overlaps, and has zeros for what's damaged or not yet 
 
 test "a ball can be replayed, and a language that isn't named needs no track" {
   with_crashed_match(() => {
-    if each(false, true) {
-      main_host().run_function(() => io.remove("m/en.wav") catch e { panic("{e}") })
-    }
+    if each(false, true) { remove_file("m/en.wav") }
 
     sheet = """
       reel of 16 samples (0:00:02.666)

@@ -1,12 +1,11 @@
 // A regular file in place of a pipe is read once, and stops its feed if it changes after that.
-import io
 import server/scenarios {
   CommandResult, main_host, read_file, read_file_bytes, run_command, set_disk_fault, start_command,
   wait, write_file,
 }
 import ../main { on_empty_disk }
 import ../packets
-import ./machine { files_in }
+import ./machine { files_in, remove_file }
 import ./matches {
   feed_blocks, ledger_of, read_once_lines, samples_of, set_feed, stream, with_match,
   write_lettered_settings,
@@ -101,7 +100,7 @@ fn change_feed(name: Str, change: FileChange) {
   match change {
     :grown => main_host().edit_disk(disk => disk.files["m/pipes/{name}"].extend("more"))
     :rewritten => set_feed(name, read_file_bytes("m/pipes/{name}")?.reversed() else [])
-    :removed => main_host().run_function(() => io.remove("m/pipes/{name}") catch e { panic("{e}") })
+    :removed => remove_file("m/pipes/{name}")
   }
 }
 

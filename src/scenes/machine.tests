@@ -1,4 +1,5 @@
 // Helpers for the simulated machine that the scenes run on.
+import io
 import server/scenarios { CommandResult, main_host }
 
 pub fn refusal(message: Str) -> CommandResult {
@@ -12,4 +13,8 @@ pub fn files_in(folder: Str) -> List<(Text, List<u8>)> {
       (copy try path.strip_prefix("{folder}/"), copy disk.files[path])
     })
   })
+}
+
+pub fn remove_file(path: Path) {
+  main_host().run_function(() => io.remove(path) catch e { panic("{e}") })
 }

@@ -1,9 +1,9 @@
 // Helpers that set up a match in the folder m, feed it and show what it holds.
-import io
-import server/scenarios { CommandResult, main_host, read_file_bytes, run_command, write_file }
+import server/scenarios { CommandResult, read_file_bytes, run_command, write_file }
 import ../helpers { shown, shown_ledger }
 import ../main { on_empty_disk }
 import ../packets
+import ./machine { remove_file }
 
 // Two languages, with blocks of 2 samples, which are 4 bytes.
 pub fn with_match(scene: fn()) {
@@ -35,7 +35,7 @@ pub fn write_track(language: Str, samples: Str, checksums: Str) {
 // The simulated disk can't carry bytes through a named pipe, so a file stands in for it. The
 // scripts in test/ use real pipes.
 pub fn set_feed(name: Str, bytes: [u8]) {
-  main_host().run_function(() => io.remove("m/pipes/{name}") catch e { panic("{e}") })
+  remove_file("m/pipes/{name}")
   write_file("m/pipes/{name}", bytes)
 }
 

@@ -3,8 +3,9 @@ import cores
 import error
 import io
 import ./cue_sheet { Dub }
-import ./folder { Folder, Language }
+import ./folder { Folder }
 import ./reel { Reel }
+import ./settings { Language }
 import ./splice
 import ./timeline { Format }
 import ./wav

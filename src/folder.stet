@@ -1,97 +1,12 @@
-// A match's folder: its settings, and where each of its files is.
-import crc
+// A match's folder: setting it up, opening and locking it, and the names of its files.
 import error
-import file_details
 import io
-import json { Json }
-import system
 import unix
+import ./links { Links }
+import ./settings { Feed, Language, Settings }
+import ./size_limit
 import ./timeline { Format }
 import ./wav
-
-// A language names its files and its pipe.
-pub type Language = Text
-  where is_language(it), "has to be lower-case letters, digits and dashes, and not `markers`"
-
-fn is_language(name: Str) -> Bool {
-  name != markers_feed
-    and not name.is_empty()
-    and name.bytes.all(byte => byte is 'a'..='z' | '0'..='9' | '-')
-}
-
-// What comes through one of the match's pipes.
-pub type Feed = markers | language(Language)
-
-const markers_feed = "markers"
-
-// This names its pipe, and its lines in the log.
-pub fn Feed.name(self) -> Str {
-  match self {
-    :markers => markers_feed
-    :language(language) => language
-  }
-}
-
-pub data Settings {
-  languages: List<Language>,
-  format: Format,
-  format_checksum: u32? = none,  // `create` adds this, but older matches have none
-}
-
-pub Settings is Json { is_saved = true }
-
-// Under another format no block would verify, and a recovery would silence the whole match. The
-// match's length is left out, since changing that moves no sample.
-fn checksum(format: Format) -> u32 {
-  crc.crc32(0, "{format.rate} {format.channels} {format.bits} {format.block_samples}")
-}
-
-// Returns why a match can't be recorded with these settings, if it can't.
-fn Settings.problem(self) -> LogLine? {
-  if @languages.is_empty() { return "a match needs at least one language" }
-  if Set.of(@languages).size < @languages.size { return "a language is named twice" }
-  if @format_checksum is some(saved) and saved != checksum(@format) {
-    return "the sample format has changed since init"
-  }
-
-  // WAV would want a byte of padding after an odd number of bytes.
-  if @format.block_bytes() % 2 != 0 { return "a block has to be an even number of bytes" }
-  none
-}
-
-// A repair holds every block of every language in memory, and one marker can reach the last of
-// them.
-const max_total_blocks = 200_000_000
-
-// Returns the most hours that a new match can have, which may be 0.
-fn hours_that_fit(language_count: Size, format: Format) -> Int {
-  require language_count > 0
-  claim every hours: Size {
-    (hours <= result)
-      == (language_count * (hours * 3600 * format.rate / format.block_samples) <= 200_000_000)
-  }
-
-  // A last block that isn't whole doesn't count.
-  most_samples = (max_total_blocks / language_count + 1) * format.block_samples - 1
-  most_samples / (3600 * format.rate)
-}
-
-// Returns why a new match would be too large, if it would. One that already exists still opens.
-fn Settings.size_problem(self) -> LogLine? {
-  require not @languages.is_empty()
-  claim (result is none) == (@languages.size * @format.max_blocks() <= 200_000_000)
-
-  hours = hours_that_fit(@languages.size, @format)
-  if @format.max_hours <= hours { return none }
-
-  advice: LogLine = if hours > 0 {
-    "the largest --max-hours that fits is {hours}"
-  } else {
-    "not even an hour fits, so raise --block-samples"
-  }
-
-  "a match of over {max_total_blocks} blocks in all its languages is too large to repair: {advice}"
-}
 
 // The folder is held open, and its files are reached through `top`. So they're still this match's
 // after `path` has come to lead elsewhere.
@@ -103,26 +18,24 @@ pub type Folder {
   pub readonly format: Format,
 }
 
-const settings_name = "match.json"
-
 // Sets up a new match in a folder that's missing or empty.
-pub fn create(path: Path, settings: Settings) {
+pub fn create(path: Path, wanted: Settings) {
   // Nothing is made for a match that's too large to repair.
   claim before io.Folder.open_or_create(_) {
-    settings.languages.size * settings.format.max_blocks() <= 200_000_000
+    wanted.languages.size * wanted.format.max_blocks() <= 200_000_000
   }
 
   claim before io.Folder.save_new(_, _, _) { io.Folder.open_or_create returned _ }
 
-  if settings.problem() is some(problem) { fail error.other(problem) }
-  if settings.size_problem() is some(problem) { fail error.other(problem) }
+  if wanted.problem() is some(problem) { fail error.other(problem) }
+  if size_limit.problem(wanted) is some(problem) { fail error.other(problem) }
   top = io.Folder.open_or_create(path)
   folder = Folder {
     path,
     top,
-    links: Links {},
-    languages: settings.languages,
-    format: settings.format,
+    links: Links.new(),
+    languages: wanted.languages,
+    format: wanted.format,
   }
 
   _lock = folder.lock()
@@ -137,58 +50,27 @@ pub fn create(path: Path, settings: Settings) {
   folder.make_pipes()
 
   // This comes last, so a folder that has settings has all its other files.
-  saved = Settings { ..settings, format_checksum: checksum(settings.format) }
-  folder.top.save_new(settings_name, json.pretty(json.encode(saved)) + "\n")
+  folder.top.save_new(settings.name_in(path), wanted.encode())
 }
 
 pub fn open_to_read(path: Path) -> Folder {
-  load(path, io.Folder.open_to_read(path) catch e { fail io.error(settings_path(path), e.reason) })
+  load(path, io.Folder.open_to_read(path) catch e { fail settings_error(path, e) })
 }
 
 pub fn open_to_edit(path: Path) -> Folder {
-  load(path, io.Folder.open_to_edit(path) catch e { fail io.error(settings_path(path), e.reason) })
+  load(path, io.Folder.open_to_edit(path) catch e { fail settings_error(path, e) })
 }
 
-fn settings_path(path: Path) -> Path { "{path}/match.json" }
+// A folder that can't be opened is reported by its settings, which are what makes it a match.
+fn settings_error(path: Path, cause: io.Error) -> io.Error {
+  io.error(settings.path_in(path), cause.reason)
+}
 
 fn load(path: Path, take top: io.Folder) -> Folder {
   links = Links.find(path, top)
-  settings = decode_settings(path, top.read(links.follow(settings_name)))
-  Folder { path, top, links, languages: settings.languages, format: settings.format }
+  saved = settings.decode(path, top.read(links.follow(settings.name_in(path))))
+  Folder { path, top, links, languages: saved.languages, format: saved.format }
 }
-
-// This needs no permission to list the folder, which a feed may not have.
-pub fn read_format(path: Path) -> Format {
-  decode_settings(path, io.read(settings_path(path))).format
-}
-
-fn decode_settings(path: Path, bytes: [u8]) -> Settings {
-  shown = settings_path(path).display()
-  settings = json.decode_saved<Settings>(bytes) catch json.Error(e) {
-    fail error.other("{shown}: {e}")
-  }
-
-  if settings.problem() is some(problem) { fail error.other("{shown}: {problem}") }
-  settings
-}
-
-// An open folder follows no links, so those that stay inside it are looked up beforehand.
-type Links { targets: Map<Text, Text> = Map() }
-
-fn Links.find(path: Path, top: io.Folder) -> Links {
-  var links = Links {}
-  for entry in top.list() {
-    if entry.stat.kind != :link { continue }
-
-    // A link that leads out, or nowhere, only fails a command that uses it.
-    target = file_details.resolve_inside_text(path, entry.name, :follow) catch _ { continue }
-    links.targets[entry.name] = target
-  }
-
-  links
-}
-
-fn Links.follow(self, name: Str) -> Text { @targets.get(name) else name }
 
 // Keeps other writers out. The system releases the lock however this process ends.
 pub fn Folder.lock(self) -> io.Lock {

@@ -1,6 +1,7 @@
 // A match with tiny blocks, for the tests.
-import ./folder { Folder, Settings }
+import ./folder { Folder }
 import ./packets { Packet }
+import ./settings { Settings }
 import ./timeline { Format }
 
 // A block is 2 samples, which are 4 bytes, and the match has room for 1,800 blocks.

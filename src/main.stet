@@ -6,7 +6,7 @@ import io
 import sockets
 import unix
 import ./export
-import ./folder { Folder, Language, Settings }
+import ./folder { Folder }
 import ./log_queue
 import ./marker_file
 import ./markers { Marker }
@@ -18,6 +18,7 @@ import ./recorder
 import ./recovery
 import ./reel
 import ./report
+import ./settings { Language, Settings }
 import ./survey
 import ./timeline { Format }
 import ./track
@@ -228,7 +229,7 @@ fn run(command: Command) {
       format = Format { rate, channels, bits, block_samples, max_hours }
       folder.create(dir.path(), Settings { languages, format })
     }
-    :number(dir, options) => number_blocks(folder.read_format(dir.path()), options.first_block)
+    :number(dir, options) => number_blocks(settings.read_format(dir.path()), options.first_block)
     :record(dir) => record(folder.open_to_edit(dir.path()))
     :clips(dir) => list_clips(folder.open_to_read(dir.path()))
     :recover(dir, options) => recover(folder.open_to_edit(dir.path()), options.end())

@@ -3,7 +3,8 @@
 import error
 import system
 import tasks
-import ./folder { Folder, Language }
+import ./folder { Folder }
+import ./settings { Language }
 
 // Waits until every feed has ended or every language has stopped, or until the task is canceled.
 pub fn wait_until_over() { _ = changed.wait_until(forever, () => Feeds.is_over()) }

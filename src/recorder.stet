@@ -5,13 +5,14 @@ import io
 import system
 import tasks
 import ./feed { Follower }
-import ./folder { Feed, Folder }
+import ./folder { Folder }
 import ./inbox { Inbox, Unreadable }
 import ./intake
 import ./log_queue
 import ./marker_file
 import ./pipe_path { PipePath }
 import ./progress { Feeds }
+import ./settings { Feed }
 import ./spent_file { SpentFile }
 import ./track { CopyOwed }
 

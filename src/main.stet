@@ -22,6 +22,7 @@ import ./settings { Language, Settings }
 import ./survey
 import ./timeline { Format }
 import ./track
+import ./track_copy
 
 // Records commentary in several languages, and keeps the tracks in step through a crash.
 type Command =
@@ -71,7 +72,7 @@ claim never uses files except [
   recovery.recover,
   track.open,
   track.Track.store,
-  track.replace_with_copy,
+  track_copy.replace_with_copy,
   marker_file.MarkerFile.open,
   marker_file.append_markers,
   export.save,
@@ -111,7 +112,7 @@ spec fn has_opened_to_change() -> Bool {
 
 // Nothing is repaired until the lock has been taken, or recorded until the match has been repaired.
 claim before recovery.recover(_, _, _) { Folder.lock returned _ }
-claim before track.replace_with_copy(_) { Folder.lock returned _ }
+claim before track_copy.replace_with_copy(_) { Folder.lock returned _ }
 claim before recorder.record(_) { recovery.recover returned _ }
 claim before track.open(_, _) { recovery.recover returned _ }
 claim before marker_file.MarkerFile.open(_) { recovery.recover returned _ }

@@ -15,6 +15,7 @@ import ./progress { Feeds }
 import ./settings { Feed }
 import ./spent_file { SpentFile }
 import ./track { CopyOwed }
+import ./track_copy
 
 // Records until the task is canceled, every feed has ended or every language has stopped. Returns
 // the files that were read in place of pipes. The caller has to hold the folder's lock, and to have
@@ -95,7 +96,7 @@ fn stop_feed(folder: Folder, name: Str, failure: Failure) {
   claim Feeds.note_stop(name) called
 
   log_queue.vital("{system.unquoted_line(name)}: stopped: {failure.reason}")
-  if failure.is_copy_owed { track.replace_with_copy(folder, name) }
+  if failure.is_copy_owed { track_copy.replace_with_copy(folder, name) }
 
   // This may end the recording, so it comes last, and the markers go on during a copy.
   Feeds.note_stop(name)

@@ -10,7 +10,7 @@ import ./markers { Marker }
 import ./repair { Finding, Run }
 import ./survey { Depth, Survey }
 import ./timeline { Format }
-import ./track
+import ./track_copy
 import ./wav
 
 // Where a repair leaves the end of the match.
@@ -254,7 +254,7 @@ fn mend(folder: Folder, found: Survey, restart: Size) {
     io.File.resize,
     io.File.sync,
     io.Folder.save,
-    track.replace_with_copy,
+    track_copy.replace_with_copy,
   ]
   claim before io.Folder.open_to_write(_, name) { name == folder.track(found.language) }
 
@@ -328,7 +328,7 @@ fn mend(folder: Folder, found: Survey, restart: Size) {
   // The tail is cut and not zeroed, since only that frees what a failed sync left there.
   file.resize(wav.offset(format, repair.sound_end(found.findings)))
   file.sync() catch e {
-    if not to_zero.is_empty() { track.replace_with_copy(folder, found.language) }
+    if not to_zero.is_empty() { track_copy.replace_with_copy(folder, found.language) }
     fail e
   }
 

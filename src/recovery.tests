@@ -1,6 +1,7 @@
 import system { FakeDisk, FakeLog }
 import ./folder { open_to_edit }
 import ./helpers { new_match, packet, shown, shown_ledger, tiny }
+import ./track
 
 with Fs, Disk, FileInfo, FileControl = FakeDisk.new(), Log = FakeLog.new()
 

@@ -1,7 +1,7 @@
-import system { FakeDisk, FakeLog }
+import system { FakeDisk }
 import ./helpers { new_match, packet, shown, shown_ledger, tiny }
 
-with Fs, Disk, FileInfo, FileControl = FakeDisk.new(), Log = FakeLog.new()
+with Fs, Disk, FileInfo, FileControl = FakeDisk.new()
 
 fn expect_track(samples: Str, marks: Str) {
   track = io.read("m/en.wav")
@@ -121,16 +121,4 @@ test "blocks that were written out of order before a failure aren't declared sil
   expect track.store(packets_for([2, 0, 4, 1, 3])) fails io.Error { .. }
   expect shown_ledger(io.read("m/en.ledger")) == "###"
   expect shown(io.read("m/en.wav")).starts_with("en:0en:1en:2")
-}
-
-test "a copy that can't fit takes none of the room that the other feeds need" {
-  folder = new_match()
-  (room, fits) = each((1, false), (4095, false), (10_000, true))
-  Disk.free_bytes = room
-  changes_before = Disk.changes_tried
-  replace_with_copy(folder, "en")
-  expect (Disk.changes_tried > changes_before) == fits
-  expect Log.lines.any(line => line.starts_with("replace the track with a copy"))
-  expect Log.lines.last() is some(verdict)
-    and verdict.contains(if fits { "the copy is made" } else { "the copy failed" })
 }

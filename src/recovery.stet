@@ -214,8 +214,8 @@ fn set_aside_unverified(folder: Folder, found: Survey) {
   }
 }
 
-// Whether the bytes from `start` to `end` of a track's file are clear of all its sound.
-spec fn spares_sound(format: Format, findings: [Finding], start: Int, end: Int) -> Bool {
+// Whether the bytes from `start` to `end` of a track's file are clear of all the sound found there.
+spec fn spares_found_sound(format: Format, findings: [Finding], start: Int, end: Int) -> Bool {
   size = format.block_bytes()
   every block, finding in findings {
     if finding is :sound(_) {
@@ -230,7 +230,8 @@ spec fn has_zeroed(format: Format, block: Int) -> Bool {
   }
 }
 
-spec fn is_all_synced() -> Bool {
+// Whether each write and each cut so far has been followed by a sync.
+spec fn has_synced_track() -> Bool {
   (after io.File.write_at(_, _, _) returned _ { io.File.sync returned _ })
     and after io.File.resize(_, _) returned _ { io.File.sync returned _ }
 }
@@ -240,11 +241,11 @@ fn mend(folder: Folder, found: Survey, restart: Size) {
 
   // No cut and no write reaches a byte of verified sound.
   claim before io.File.resize(_, size) {
-    spares_sound(folder.format, found.findings, size, 1 << 63)
+    spares_found_sound(folder.format, found.findings, size, 1 << 63)
   }
 
   claim before io.File.write_at(_, at, bytes) {
-    spares_sound(folder.format, found.findings, at, at + bytes.size)
+    spares_found_sound(folder.format, found.findings, at, at + bytes.size)
   }
 
   // It changes this language's track and ledger, and nothing else.
@@ -300,7 +301,7 @@ fn mend(folder: Folder, found: Survey, restart: Size) {
       and ledger.spells(bytes, repair.repaired_entries(found.findings, restart))
   }
 
-  claim if succeeds { is_all_synced() }
+  claim if succeeds { has_synced_track() }
 
   // A block is entered as unknown before it's zeroed, and no ledger is saved ahead of the track.
   claim before write_zeros(_, _, blocks) {
@@ -309,7 +310,7 @@ fn mend(folder: Folder, found: Survey, restart: Size) {
         and every block in blocks { ledger.entry_in(bytes, block) == :unknown })
   }
 
-  claim before io.Folder.save(_, _, _) { is_all_synced() }
+  claim before io.Folder.save(_, _, _) { has_synced_track() }
 
   // Inserted zeros never sit under a lost block's entry, where they could pass for a quiet feed's.
   claim before io.File.resize(_, size) {

@@ -115,7 +115,7 @@ fn survey(folder: Folder, language: Str, depth: Depth) -> Survey {
     }
   }
 
-  entries = ledger.decode(read_once(folder.top.open(folder.ledger(language))))
+  entries = ledger.decode(read_without_retry(folder.top.open(folder.ledger(language))))
   file = folder.top.open(folder.track(language))
   block_bytes = folder.format.block_bytes()
   sample_bytes = max(file.size() - wav.header_size, 0)
@@ -149,7 +149,7 @@ fn survey(folder: Folder, language: Str, depth: Depth) -> Survey {
 
 // `read_all` gives up on a file that keeps changing in place, as a ledger does while a gap is being
 // filled. A mix of its old and new lines will do, since each stands alone.
-fn read_once(file: io.File) -> List<u8> {
+fn read_without_retry(file: io.File) -> List<u8> {
   claim every contents: List<u8> {
     if succeeds and io.holds(file.name, contents) { result == contents }
   }

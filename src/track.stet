@@ -50,6 +50,12 @@ spec fn is_due(entries: [Entry], max_blocks: Int, arrived: [Packet], index: Int)
     and every earlier in 0..index { arrived[earlier].number != packet.number }
 }
 
+spec fn is_each_once(blocks: [Block]) -> Bool {
+  every index, block in blocks {
+    every earlier in 0..index { blocks[earlier].number != block.number }
+  }
+}
+
 // Picks the packets to store, which is the first one for each block that has no sound yet.
 fn admit(entries: [Entry], max_blocks: Size, take arrived: List<Packet>) -> (List<Block>, Refused) {
   // Nothing is admitted in the place of sound, or past the end.
@@ -74,9 +80,7 @@ fn admit(entries: [Entry], max_blocks: Size, take arrived: List<Packet>) -> (Lis
     }
   }
 
-  claim every index, block in result.0 {
-    every earlier in 0..index { result.0[earlier].number != block.number }
-  }
+  claim is_each_once(result.0)
 
   // Every other packet is reported.
   claim result.0.size + result.1.repeated.size + result.1.past_the_end.size == (old arrived).size
@@ -109,8 +113,15 @@ fn admit(entries: [Entry], max_blocks: Size, take arrived: List<Packet>) -> (Lis
   (admitted, refused)
 }
 
-// Whether a write misses all sound, in a file that has `size` bytes for each block from `start` on.
-spec fn spares_sound(entries: [Entry], start: Int, size: Int, at: Int, bytes: [u8]) -> Bool {
+// Whether a write misses every block that's entered as sound, in a file that has `size` bytes for
+// each block from `start` on.
+spec fn spares_entered_sound(
+  entries: [Entry],
+  start: Int,
+  size: Int,
+  at: Int,
+  bytes: [u8],
+) -> Bool {
   every block, entry in entries {
     if entry is :sound(_) {
       at + bytes.size <= start + block * size or start + block * size + size <= at
@@ -119,7 +130,7 @@ spec fn spares_sound(entries: [Entry], start: Int, size: Int, at: Int, bytes: [u
 }
 
 // Whether each write so far has been followed by a sync of its file.
-spec fn is_all_synced() -> Bool {
+spec fn has_synced_each_file() -> Bool {
   after io.File.write_at(written, _, _) returned _ {
     any io.File.sync(synced) returned _ { synced.name == written.name }
   }
@@ -134,7 +145,15 @@ pub fn Track.store(edit self, take arrived: List<Packet>) -> Refused {
   spec entries = old @entries
   spec sent = old arrived
 
+  // It only writes and syncs, and only within these four steps. So the claims below, which are
+  // about those calls and those steps, cover every change that it makes.
   claim never uses files except [io.File.write_at, io.File.sync]
+  claim never uses files except [
+    Track.withdraw_silence,
+    Track.write_blocks,
+    Track.sync_samples,
+    Track.declare,
+  ]
 
   // Apart from its header, the track only gets packets that are due, each at its own moment.
   claim before Track.write_run(track, run) {
@@ -147,17 +166,11 @@ pub fn Track.store(edit self, take arrived: List<Packet>) -> Refused {
     }
   }
 
-  claim never uses files except [
-    Track.write_run,
-    Track.sync_samples,
-    Track.withdraw_silence,
-    Track.declare,
-  ]
-
   // No write reaches the samples or the ledger's line of a block that already has sound.
   claim before io.File.write_at(file, at, bytes) {
-    (file.name == old @file.name and spares_sound(entries, 4096, format.block_bytes(), at, bytes))
-      or (file.name == old @ledger_file.name and spares_sound(entries, 0, 16, at, bytes))
+    (file.name == old @file.name
+        and spares_entered_sound(entries, 4096, format.block_bytes(), at, bytes))
+      or (file.name == old @ledger_file.name and spares_entered_sound(entries, 0, 16, at, bytes))
   }
 
   claim every block, entry in old @entries {
@@ -193,7 +206,7 @@ pub fn Track.store(edit self, take arrived: List<Packet>) -> Refused {
   // Each step is on the disk before the next begins: silence is withdrawn, the samples are written,
   // and they're entered as sound. That's why a restart can believe the ledger.
   claim before Track.write_blocks(_, blocks) {
-    is_all_synced() and every block in blocks {
+    has_synced_each_file() and every block in blocks {
       block.number >= entries.size or has_entered(old @ledger_file, block.number, :unknown)
     }
   }
@@ -202,16 +215,10 @@ pub fn Track.store(edit self, take arrived: List<Packet>) -> Refused {
     every block in blocks { (old self).has_written(block.number, block.samples) }
   }
 
-  claim before Track.declare(_, _) { is_all_synced() }
-  claim if succeeds { is_all_synced() }
+  claim before Track.declare(_, _) { has_synced_each_file() }
+  claim if succeeds { has_synced_each_file() }
 
-  // Nothing is written outside those steps, or after the last of them.
-  claim never uses files except [
-    Track.withdraw_silence,
-    Track.write_blocks,
-    Track.sync_samples,
-    Track.declare,
-  ]
+  // Nothing is written after the last step.
   claim before Track.withdraw_silence(_, _) { Track.declare never called }
   claim before Track.write_blocks(_, _) { Track.declare never called }
   claim before Track.sync_samples(_, _, _) { Track.declare never called }
@@ -237,27 +244,12 @@ pub fn Track.store(edit self, take arrived: List<Packet>) -> Refused {
   prove failed is not none or not blocks.is_empty()
   if blocks.map(block => block.number).max() is some(last) {
     @sync_samples(first, max(@entries.size, last + 1))
-    prove is_all_synced()  // This too only speeds up that proof.
+    prove has_synced_each_file()  // This too only speeds up that proof.
     @declare(blocks)
   }
 
   if failed is some(write) { fail write.error }
   refused
-}
-
-spec fn is_each_once(blocks: [Block]) -> Bool {
-  every index, block in blocks {
-    every earlier in 0..index { blocks[earlier].number != block.number }
-  }
-}
-
-// Returns the written blocks that can still be entered. The one at `failed` may be partly written,
-// so the ledger can't grow past it, which would declare it silence.
-fn Track.salvage(self, blocks: [Block], failed: Size) -> List<Block> {
-  claim if is_each_once(blocks) { is_each_once(result) }
-
-  end = max(@entries.size, blocks[failed].number)
-  blocks[..failed].filter(block => block.number < end)
 }
 
 // A restart trusts the ledger's silence, so a block stops being silence before samples go into it.
@@ -266,7 +258,7 @@ fn Track.withdraw_silence(self, blocks: [Block]) {
     file.name == @ledger_file.name and ledger.spells(bytes, [:unknown])
   }
 
-  claim if succeeds { is_all_synced() }
+  claim if succeeds { has_synced_each_file() }
   claim every block in blocks {
     if succeeds and block.number < @entries.size {
       has_entered(@ledger_file, block.number, :unknown)
@@ -303,6 +295,9 @@ fn Track.write_blocks(self, blocks: [Block]) -> FailedWrite? {
   proved require every block in blocks {
     block.samples.size == @format.block_bytes() and not ledger.has_sound(@entries, block.number)
   }
+
+  // All its writes go through `write_run`, so what `store` claims of the runs covers every sample.
+  claim never uses files except [Track.write_run]
 
   claim before io.File.write_at(file, at, _) { file.name == @file.name and at >= 4096 }
   claim every index, block in blocks {
@@ -367,7 +362,7 @@ fn Track.write_run(self, run: [Block]) {
   }
 
   claim before io.File.write_at(_, at, bytes) {
-    spares_sound(@entries, 4096, @format.block_bytes(), at, bytes)
+    spares_entered_sound(@entries, 4096, @format.block_bytes(), at, bytes)
   }
 
   claim if succeeds { io.File.write_at returned _ }
@@ -390,6 +385,15 @@ fn Track.write_run(self, run: [Block]) {
   }
 
   @file.write_at(wav.offset(@format, first), samples)
+}
+
+// Returns the written blocks that can still be entered. The one at `failed` may be partly written,
+// so the ledger can't grow past it, which would declare it silence.
+fn Track.salvage(self, blocks: [Block], failed: Size) -> List<Block> {
+  claim if is_each_once(blocks) { is_each_once(result) }
+
+  end = max(@entries.size, blocks[failed].number)
+  blocks[..failed].filter(block => block.number < end)
 }
 
 // Syncs what's been written from the block `first` on, with a header for `length` blocks.
@@ -444,10 +448,10 @@ fn Track.declare(edit self, blocks: [Block]) {
     if succeeds and (old @entries).get(number) != entry { has_entered(@ledger_file, number, entry) }
   }
 
-  claim if succeeds { is_all_synced() }
+  claim if succeeds { has_synced_each_file() }
 
   claim before io.File.write_at(file, at, bytes) {
-    file.name == old @ledger_file.name and spares_sound(old @entries, 0, 16, at, bytes)
+    file.name == old @ledger_file.name and spares_entered_sound(old @entries, 0, 16, at, bytes)
   }
 
   // No line is written that isn't true.

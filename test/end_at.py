@@ -14,8 +14,7 @@ def refusal(end):
     return outcome.stderr
 
 
-run("init", "m", "en", "hi")
-recorder = Recorder("m")
+recorder = record_new("m")
 send("m", "en", packets("en", range(20)))
 send("m", "hi", packets("hi", range(10)))
 assert refusal(45) == "instep: another recorder or recovery is using m\n"

@@ -1,8 +1,6 @@
 #!/usr/bin/env python3
 """Exports reels beside a live recorder, from a track that keeps changing, and past 4 GiB."""
-import multiprocessing
 import re
-import shutil
 
 from rig import *
 
@@ -29,12 +27,6 @@ def check_reels(out, sheet, clips, languages):
     return "silence from" in sheet
 
 
-def in_background(work, *arguments):
-    process = multiprocessing.get_context("fork").Process(target=work, args=arguments, daemon=True)
-    process.start()
-    return process
-
-
 def feed(language, numbers):
     with open(f"m/pipes/{language}", "wb", buffering=0) as pipe:
         for number in numbers:
@@ -52,8 +44,7 @@ def damage_and_mend_forever():
 
 # Hindi's blocks come in any order, so its ledger changes in place.
 CLIPS = [(7, 500_001), (600_003, 1_439_999)]
-run("init", "m", "en", "hi")
-recorder = Recorder("m")
+recorder = record_new("m")
 send("m", "markers", b"0.1 7 500001\n0.2 600003 1000000\n0.3 900000 1439999\n")
 wait_until(lambda: open("m/markers.txt").read().count("\n") == 3)
 assert check_reels("out", run("export", "m", "out", "0.1..0.3"), CLIPS, ["en", "hi"])
@@ -67,8 +58,7 @@ recorder.stop()
 assert not check_reels("out", run("export", "m", "out", "0.1..0.3"), CLIPS, ["en", "hi"])
 
 # A write that fails leaves no file, and so does a sheet that can't be printed.
-small_files = lambda: resource.setrlimit(resource.RLIMIT_FSIZE, (50_000, 50_000))
-failed = export("m", "out", "0.1", preexec_fn=small_files)
+failed = export("m", "out", "0.1", preexec_fn=lambda: limit_files(os.getpid(), 50_000))
 assert (failed.returncode, failed.stdout, os.listdir("out")) == (1, "", []), failed
 with open("/dev/full", "w") as full:
     failed = subprocess.run([PROGRAM, "export", "m", "out", "0.1"], stdout=full, stderr=subprocess.PIPE)
@@ -83,8 +73,7 @@ vandal.kill()
 BLOCKS = 168 * 3600 * 10
 END = BLOCKS * BLOCK_SAMPLES
 LONG = 2**31 + 5
-run("init", "week", "en")
-recorder = Recorder("week")
+recorder = record_new("week", ["en"])
 balls = f"whole 0 {END}\nlong {END - LONG} {END}\nlast {END - BLOCK_SAMPLES} {END}\n"
 send("week", "markers", balls.encode())
 send("week", "en", packets("en", [BLOCKS - 1]))
@@ -105,9 +94,7 @@ for out in ["new", "new/day/1", os.path.abspath("new"), "empty", "empty/new"]:
     assert not os.path.exists("new") and os.listdir("empty") == []
 
 if shutil.disk_usage(".").free < 2 * LONG + 2**20:
-    with open(os.environ["SKIP_FILE"], "w") as reason:
-        reason.write("the disk has no room for a reel of over 4 GiB")
-    raise SystemExit
+    skip("the disk has no room for a reel of over 4 GiB")
 
 assert f"en: silence from 0 to {LONG - BLOCK_SAMPLES}\n" in run("export", "week", "long", "long")
 with open("long/en.incomplete.wav", "rb") as reel:

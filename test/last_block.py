@@ -5,8 +5,7 @@ from rig import *
 BLOCKS = 168 * 3600 * 10
 END = BLOCKS * BLOCK_SAMPLES
 
-run("init", "m", "en")
-recorder = Recorder("m")
+recorder = record_new("m", ["en"])
 send("m", "markers", f"last {END - 1} {END}\nwhole 0 {END}\nlate 0 {END + 1}\n".encode())
 send("m", "en", packets("en", [BLOCKS - 1, BLOCKS]))
 log = recorder.stop()
@@ -19,5 +18,5 @@ with open("m/en.wav", "rb") as track:
     track.seek(4096 + size - BLOCK_BYTES)
     assert track.read() == sound("en", BLOCKS - 1)
 
-rows = [line.split() for line in run("clips", "m").splitlines()[1:]]
-assert [(row[0], row[3]) for row in rows] == [("whole", "-"), ("last", "complete")], rows
+rows = list(verdicts("m").items())
+assert rows == [("whole", ["-"]), ("last", ["complete"])], rows

@@ -1,14 +1,12 @@
 #!/usr/bin/env python3
 """Lists the clips on a match's fifth day, while a feed sends again what the first day lost."""
 import itertools
-import threading
 
 from rig import *
 
 FIFTH_DAY = 4 * 24 * 3600 * 10
 
-run("init", "m", "en")
-recorder = Recorder("m")
+recorder = record_new("m", ["en"])
 send("m", "markers", f"0.1 0 {BLOCK_SAMPLES}\nall 0 {FIFTH_DAY * BLOCK_SAMPLES}\n".encode())
 send("m", "en", packets("en", [0, FIFTH_DAY]))
 wait_until(lambda: os.path.getsize("m/en.ledger") > FIFTH_DAY * 16)
@@ -28,8 +26,8 @@ def send_late_blocks():
 feed = threading.Thread(target=send_late_blocks, daemon=True)
 feed.start()
 for _ in range(8):
-    rows = [line.split() for line in run("clips", "m").splitlines()[1:]]
-    assert [(row[0], row[3]) for row in rows] == [("0.1", "complete"), ("all", "-")], rows
+    rows = list(verdicts("m").items())
+    assert rows == [("0.1", ["complete"]), ("all", ["-"])], rows
 
 enough.set()
 feed.join()

@@ -14,8 +14,7 @@ def end(recorder):
 
 
 # The folder is removed, and a stereo match is recorded in its place.
-run("init", "m", "en")
-old = Recorder("m")
+old = record_new("m", ["en"])
 shutil.rmtree("m")
 run("init", "m", "en", "--channels", "2")
 new = Recorder("m")
@@ -28,8 +27,7 @@ assert contents("m") == before
 assert verdicts("m") == {"0.1": ["complete"], "0.2": ["complete"]}
 
 # The folder is moved while a feed has its pipe open, and that feed then hangs up.
-run("init", "today", "en")
-old = Recorder("today")
+old = record_new("today", ["en"])
 with open("today/pipes/en", "wb", 0) as pipe:
     pipe.write(packets("en", range(10)))
     wait_until(lambda: 9 in stored_blocks("today", "en"))

@@ -1,11 +1,8 @@
 #!/usr/bin/env python3
 """Records through real named pipes, whose writers come, go, stall and die."""
-import signal
-
 from rig import *
 
-run("init", "m", "en", "hi", "ta")
-recorder = Recorder("m")
+recorder = record_new("m", ["en", "hi", "ta"])
 
 # A feed that stalls partway through a packet holds up no other.
 with open("m/pipes/hi", "wb", buffering=0) as stalled:
@@ -33,10 +30,7 @@ with open("m/pipes/en", "wb", buffering=0) as pipe:
     log = recorder.stop(signal.SIGCONT)
 
 assert log.endswith("stopped at block 200\n"), log
-for language, heard in [("en", range(55)), ("hi", [0, *range(3, 200)]), ("ta", [])]:
-    expected = [sound(language, number) if number in heard else SILENCE for number in range(200)]
-    assert blocks_of("m", language) == expected, language
-    assert stored_blocks("m", language) == set(heard), language
+check_tracks("m", 200, en=range(55), hi=[0, *range(3, 200)], ta=[])
 
 # A pipe that's missing, as after a copy of the folder, is made again.
 os.remove("m/pipes/ta")
@@ -47,9 +41,7 @@ assert recorder.stop(signal.SIGINT) == "stopped at block 201\n"
 
 # A file that takes a pipe's place during the recording is read once, like one that was there first.
 recorder = Recorder("m")
-with open("m/pipes/en", "wb"):
-    os.remove("m/pipes/en")
-    send("m", "en", packets("en", [201]))
+remove_pipe("m", "en", then_make=lambda _: send("m", "en", packets("en", [201])))
 wait_until(lambda: 201 in stored_blocks("m", "en"))
 log = recorder.stop()
 assert log == "en: its pipe was removed or replaced\nen: not a pipe, so it's read once\nstopped at block 202\n", log[:200]
@@ -65,26 +57,19 @@ def is_idle(process):
     return ticks() == before
 
 
-def replace_pipe(match, name, make):
-    run("init", match, "en", "hi")
-    recorder = Recorder(match)
-    with open(f"{match}/pipes/{name}", "wb") as pipe:
-        os.remove(pipe.name)
-        make(pipe.name)
-    return recorder
-
-
 for name in ["hi", "markers"]:
     # If a new pipe or a file takes a pipe's place, the recorder comes to rest and the others go on.
     for make in [os.mkfifo, os.mknod]:
         match = f"{name}-{make.__name__}"
-        recorder = replace_pipe(match, name, make)
+        recorder = record_new(match)
+        remove_pipe(match, name, then_make=make)
         assert any(is_idle(recorder.process) for _ in range(25)), match
         send(match, "en", packets("en", [0]))
         read_once = f"{name}: not a pipe, so it's read once\n" if make == os.mknod else ""
         assert recorder.stop() == f"{name}: its pipe was removed or replaced\n{read_once}stopped at block 1\n"
 
     # A link that leaves the match's folder is a failure.
-    recorder = replace_pipe(f"{name}-link", name, lambda path: os.symlink(os.devnull, path))
+    recorder = record_new(f"{name}-link")
+    remove_pipe(f"{name}-link", name, then_make=link_outside)
     assert f'pipes/{name}": access is denied' in recorder.wait_for(f"{name}: stopped: ")
     recorder.stop(code=1)

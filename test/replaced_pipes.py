@@ -4,14 +4,8 @@ from concurrent.futures import ThreadPoolExecutor
 
 from rig import *
 
-
-def start(match):
-    run("init", match, "en", "hi")
-    return Recorder(match)
-
-
 # A pipe that has no writer is made again.
-recorder = start("remade")
+recorder = record_new("remade")
 send("remade", "hi", packets("hi", [0]))
 wait_until(lambda: stored_blocks("remade", "hi"))
 os.remove("remade/pipes/hi")
@@ -22,7 +16,7 @@ recorder.stop()
 check_tracks("remade", 10, en=[], hi=range(10))
 
 # It's removed, and its feed then makes a regular file.
-recorder = start("removed")
+recorder = record_new("removed")
 send("removed", "hi", packets("hi", [0]))
 wait_until(lambda: stored_blocks("removed", "hi"))
 time.sleep(0.2)
@@ -55,18 +49,10 @@ def send_soon(match, name, data):
     os.close(pipe)
 
 
-def put_in_place(path, make):
-    if make:
-        make(f"{path}.new")
-        os.replace(f"{path}.new", path)
-    else:
-        os.remove(path)
-
-
-def replace(name, writer, make):
+def check_replacement(name, writer, make):
     match = f"{name}-{writer}-{make.__name__ if make else 'nothing'}"
     path = f"{match}/pipes/{name}"
-    recorder = start(match)
+    recorder = record_new(match)
     expected, rest = set(), item(name, 1)
     if writer in ["gone", "back", "partway"]:
         send(match, name, item(name, 0))
@@ -77,13 +63,13 @@ def replace(name, writer, make):
         rest = rest[9:]
     time.sleep(0.3)
 
-    put_in_place(path, make)
+    replace_pipe(match, name, make)
     recorder.wait_for(f"{name}: its pipe was removed or replaced", seconds=2)
 
     # A new pipe is recorded, even beside the old one, and so is the next after that.
     if make == os.mkfifo:
         send_soon(match, name, item(name, 2))
-        put_in_place(path, make)
+        replace_pipe(match, name, make)
         send_soon(match, name, item(name, 3))
         expected |= {2, 3}
 
@@ -98,7 +84,7 @@ def replace(name, writer, make):
     if stops:
         recorder.wait_for(f"{name}: stopped: ", seconds=2)
         for _ in range(2):
-            put_in_place(path, os.mkfifo)
+            replace_pipe(match, name, os.mkfifo)
             send_soon(match, name, item(name, 4))
 
     send(match, "en", packets("en", range(5)))
@@ -111,18 +97,18 @@ def replace(name, writer, make):
 for name in ["hi", "markers"]:
     for writer in ["never", "gone", "silent", "back", "partway"]:
         with ThreadPoolExecutor() as pool:
-            list(pool.map(lambda make: replace(name, writer, make), [None, os.mkfifo, os.mknod]))
+            list(pool.map(lambda make: check_replacement(name, writer, make), [None, os.mkfifo, os.mknod]))
 
 # That holds even if the signal comes straight away.
 for make in [None, os.mknod]:
     match = f"last-{make is None}"
-    recorder = start(match)
+    recorder = record_new(match)
     time.sleep(0.3)
-    put_in_place(f"{match}/pipes/hi", make)
+    replace_pipe(match, "hi", make)
     assert recorder.stop(code=1).endswith("instep: feeds that failed: hi\n")
 
 # A recorder whose feeds are all idle notices that its whole folder has gone.
-recorder = start("idle")
+recorder = record_new("idle")
 time.sleep(0.3)
 os.rename("idle", "elsewhere")
 recorder.wait_for("hi: stopped: idle is no longer the match that was locked", seconds=2)
@@ -153,10 +139,10 @@ for name in ["hi", "markers"]:
 
 # So does a feed whose file gives way to a pipe, and that pipe's writer isn't blocked.
 run("init", "piped", "en", "hi")
-put_in_place("piped/pipes/hi", os.mknod)
+replace_pipe("piped", "hi", os.mknod)
 recorder = Recorder("piped")
 recorder.wait_for("hi: not a pipe")
-put_in_place("piped/pipes/hi", os.mkfifo)
+replace_pipe("piped", "hi", os.mkfifo)
 send_soon("piped", "hi", item("hi", 0))
 recorder.wait_for("hi: stopped: ", seconds=2)
 recorder.stop(code=1)
@@ -164,13 +150,12 @@ recorder.stop(code=1)
 
 def replace_after_hang_up(delay):
     match = f"reopened-{delay}"
-    run("init", match, "en", "hi")
-    recorder = Recorder(match, slowed("openat2", "100ms"))
+    recorder = record_new(match, under=slowed("openat2", "100ms"))
     with open(f"{match}/pipes/hi", "wb", 0) as pipe:
         pipe.write(item("hi", 0))
         wait_until(lambda: stored_blocks(match, "hi"))
     time.sleep(delay / 1000)
-    put_in_place(f"{match}/pipes/hi", os.mkfifo)
+    replace_pipe(match, "hi", os.mkfifo)
     send(match, "hi", item("hi", 1))
     recorder.stop()
     check_tracks(match, 2, en=[], hi=[0, 1])

@@ -1,5 +1,7 @@
 """What the scripts share: a feed and a WAV reader that owe nothing to the program's own."""
 import atexit
+import json
+import multiprocessing
 import os
 import random
 import resource
@@ -25,6 +27,19 @@ def give_up(*_):
 # Opening a pipe that nobody reads would wait forever.
 signal.signal(signal.SIGALRM, give_up)
 signal.alarm(300)
+
+
+def skip(why):
+    """Ends the script, and reports that the rest of it can't run on this machine."""
+    with open(os.environ["SKIP_FILE"], "w") as reason:
+        reason.write(why)
+    raise SystemExit
+
+
+def in_background(work, *arguments):
+    process = multiprocessing.get_context("fork").Process(target=work, args=arguments, daemon=True)
+    process.start()
+    return process
 
 
 def run(*arguments):
@@ -56,14 +71,31 @@ def item(name, number):
     return marker.encode() if name == "markers" else packets(name, [number])
 
 
-def remove_pipe(match, name, last_words=b""):
+def remove_pipe(match, name, last_words=b"", then_make=None):
+    """Removes a pipe while a writer holds it. That writer hangs up last, after `then_make(path)`."""
     with open(f"{match}/pipes/{name}", "wb") as pipe:
         pipe.write(last_words)
         os.remove(pipe.name)
+        if then_make:
+            then_make(pipe.name)
 
 
-def limit_files(process, size):
-    resource.prlimit(process.pid, resource.RLIMIT_FSIZE, (size, size))
+def replace_pipe(match, name, make):
+    """Puts what `make(path)` makes in a pipe's place, or nothing, in one step and with no writer."""
+    path = f"{match}/pipes/{name}"
+    if make:
+        make(f"{path}.new")
+        os.replace(f"{path}.new", path)
+    else:
+        os.remove(path)
+
+
+def link_outside(path):
+    os.symlink(os.devnull, path)
+
+
+def limit_files(pid, size):
+    resource.prlimit(pid, resource.RLIMIT_FSIZE, (size, size))
 
 
 def blocks_of(match, language):
@@ -86,10 +118,14 @@ def wait_until(condition):
         time.sleep(0.01)
 
 
-def verdicts(match):
-    """What `clips` says of each ball, with a word for each language."""
-    rows = [line.split() for line in run("clips", match).splitlines()[1:]]
-    return {row[0]: row[3:] for row in rows}
+def verdicts(match, table=None):
+    """What a table of balls says of each, with a word for each language. By default it's from `clips`."""
+    heading, *rows = [line.split() for line in (table or run("clips", match)).splitlines()]
+    with open(f"{match}/match.json") as settings:
+        assert heading[3:] == json.load(settings)["languages"], heading
+    balls = {row[0]: row[3:] for row in rows}
+    assert len(balls) == len(rows), "a ball is listed twice"
+    return balls
 
 
 def check_tracks(match, length, **heard):
@@ -104,9 +140,7 @@ def check_tracks(match, length, **heard):
 def slowed(calls, delay, path=None):
     """The start of a command that delays these system calls, on one file or on all."""
     if not shutil.which("strace"):
-        with open(os.environ["SKIP_FILE"], "w") as reason:
-            reason.write("it needs strace, to stand in for a slow disk")
-        raise SystemExit
+        skip("it needs strace, to stand in for a slow disk")
     only = ["-P", os.path.abspath(path)] if path else []
     options = ["-e", f"trace={calls}", "-e", f"inject={calls}:delay_enter={delay}"]
     return ["strace", "-D", "-f", "--seccomp-bpf", "-o", os.devnull, *only, *options]
@@ -137,3 +171,9 @@ class Recorder:
 
         # The runtime of a development build has its own line on a failed write, in no fixed place.
         return log.replace("Disk.write_at failed: too_large (said once an hour)\n", "")
+
+
+def record_new(match, languages=("en", "hi"), under=()):
+    """Sets up a match, and starts a recorder on it."""
+    run("init", match, *languages)
+    return Recorder(match, under)

@@ -5,8 +5,7 @@ from rig import *
 SYNCS = "fsync,fdatasync"
 
 # Each block has a writer of its own.
-run("init", "m", "en")
-recorder = Recorder("m", slowed(SYNCS, "500ms"))
+recorder = record_new("m", ["en"], under=slowed(SYNCS, "500ms"))
 for number in range(200):
     send("m", "en", packets("en", [number]))
     time.sleep(0.02)
@@ -18,8 +17,8 @@ assert verdicts("m") == {"0.1": ["complete"]}
 
 # However a feed is divided among writers, what arrives during one sync shares the next. There are
 # more writers than there's time for syncs, and some break off, or send nothing.
-run("init", "drawn", "en")
-recorder = Recorder("drawn", slowed(SYNCS, "2s", "drawn/en.wav") + ["-P", os.path.abspath("drawn/markers.txt")])
+slow_files = slowed(SYNCS, "2s", "drawn/en.wav") + ["-P", os.path.abspath("drawn/markers.txt")]
+recorder = record_new("drawn", ["en"], under=slow_files)
 draw = random.Random(2)
 blocks, balls, unfinished = [], [], []
 for writer in range(600):

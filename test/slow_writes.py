@@ -9,8 +9,7 @@ FEEDS = ["en", "hi", "markers"]
 
 def record_with_slow(file, slow_feed):
     match = f"slow-{file}"
-    run("init", match, "en", "hi")
-    recorder = Recorder(match, slowed("pwrite64", "5s", f"{match}/{file}"))
+    recorder = record_new(match, under=slowed("pwrite64", "5s", f"{match}/{file}"))
     pipes = {name: open(f"{match}/pipes/{name}", "wb", 0) for name in FEEDS}
     pipes[slow_feed].write(item(slow_feed, 0))
     time.sleep(0.5)

@@ -2,14 +2,8 @@
 """Makes one feed fail, and checks that the others are still recorded."""
 from rig import *
 
-
-def start(match):
-    run("init", match, "en", "hi")
-    return Recorder(match)
-
-
 # A language's pipe is removed. The next recorder takes what that language missed.
-recorder = start("m")
+recorder = record_new("m")
 send("m", "en", packets("en", range(10)))
 remove_pipe("m", "hi", packets("hi", range(10)))
 recorder.wait_for("hi: stopped: ")
@@ -26,8 +20,8 @@ assert verdicts("m")["0.2"] == ["complete", "complete"]
 
 # A track can't grow, and one program writes to both pipes.
 for match in ["signaled", "all-stopped"]:
-    recorder = start(match)
-    limit_files(recorder.process, 1_000_000)
+    recorder = record_new(match)
+    limit_files(recorder.process.pid, 1_000_000)
     with open(f"{match}/pipes/hi", "wb", 0) as hi, open(f"{match}/pipes/en", "wb", 0) as en:
         hi.write(packets("hi", range(10)))
         en.write(packets("en", range(10)))
@@ -47,7 +41,7 @@ for match in ["signaled", "all-stopped"]:
     check_tracks(match, 100, en=range(100), hi=range(10))
 
 # The markers' pipe is removed.
-recorder = start("unmarked")
+recorder = record_new("unmarked")
 remove_pipe("unmarked", "markers", b"0.1 0 48000\n")
 recorder.wait_for("markers: stopped: ")
 for language in ["en", "hi"]:
@@ -56,18 +50,12 @@ recorder.stop(code=1)
 assert verdicts("unmarked") == {"0.1": ["complete", "complete"]}
 
 
-def replace_pipe(match, name, make):
-    with open(f"{match}/pipes/{name}", "wb") as pipe:
-        os.remove(pipe.name)
-        make(pipe.name)
-
-
-def link_outside(match, name):
-    replace_pipe(match, name, lambda path: os.symlink(os.devnull, path))
+def put_link(match, name):
+    remove_pipe(match, name, then_make=link_outside)
 
 
 def put_folder(match, name):
-    replace_pipe(match, name, os.mkdir)
+    remove_pipe(match, name, then_make=os.mkdir)
 
 
 def overfill(match, name):
@@ -78,10 +66,10 @@ def overfill(match, name):
 # However any feed fails, a program that writes to every pipe loses nothing in the other feeds.
 FEEDS = ["en", "hi", "markers"]
 for broken in FEEDS:
-    for harm in [remove_pipe, link_outside, put_folder, overfill]:
+    for harm in [remove_pipe, put_link, put_folder, overfill]:
         match = f"{broken}-{harm.__name__}"
-        recorder = start(match)
-        limit_files(recorder.process, 1_000_000)
+        recorder = record_new(match)
+        limit_files(recorder.process.pid, 1_000_000)
         harm(match, broken)
         recorder.wait_for(f"{broken}: stopped: ")
 

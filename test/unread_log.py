@@ -8,7 +8,7 @@ import termios
 from rig import *
 
 
-def start(match, log):
+def record_to_log(match, log):
     process = subprocess.Popen([PROGRAM, "record", match], stderr=log)
     atexit.register(process.kill)
     os.close(log)
@@ -22,7 +22,7 @@ def stop(process):
 
 run("init", "m", "en", "hi")
 _, log = os.pipe()
-recorder = start("m", log)
+recorder = record_to_log("m", log)
 send("m", "markers", b"bad\n" * 3000 + b"0.1 0 480000\n")
 wait_until(lambda: verdicts("m"))
 send("m", "en", packets("en", range(100)))
@@ -68,7 +68,7 @@ def record_with_everything_to_say(make_log, ending):
         with open(f"{match}/{name}", "ab") as file:
             file.write(b"torn")
 
-    recorder = start(match, make_log())
+    recorder = record_to_log(match, make_log())
     remove_pipe(match, "hi", packets("hi", [0]))
     send(match, "markers", b"bad\nlate 0 999999999999\n0.1 0 4800\n")
     send(match, "en", b"noise" + packets("en", [0, 1 << 40, *range(20)]) + b"BLOK")
@@ -76,7 +76,7 @@ def record_with_everything_to_say(make_log, ending):
     wait_until(lambda: verdicts(match) == {"0.1": ["complete", "complete"]})
 
     if ending == "all-stopped":
-        limit_files(recorder, 1_000_000)
+        limit_files(recorder.pid, 1_000_000)
         send(match, "en", packets("en", [500]))
         assert recorder.wait(30) == 1
     elif ending == "signal":
@@ -99,7 +99,7 @@ FLOOD = 100_000
 
 def flood(match, log):
     run("init", match, "en", "hi")
-    recorder = start(match, log)
+    recorder = record_to_log(match, log)
     remove_pipe(match, "markers", b"bad\nlate 0 999999999999\n" * (FLOOD // 2) + b"0.1 0 1\n")
     wait_until(lambda: verdicts(match))
     return recorder

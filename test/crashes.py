@@ -1,5 +1,5 @@
 #!/usr/bin/env python3
-"""Kills the recorder while six feeds and a scorer write to it, and has a file refuse to grow."""
+"""Kills the recorder while six feeds and a scorer write to it."""
 from rig import *
 
 LANGUAGES = ["en", "hi", "ta", "te", "kn", "bn"]
@@ -67,13 +67,3 @@ for spell in range(3):
         for language in LANGUAGES
         if all(number in stored[language] for number in clip)
     }
-
-# When one track can't be written, its language stops, and the recorder fails once it's told to end.
-recorder = record_new("full")
-send("full", "hi", packets("hi", [0]))
-limit_files(recorder.process.pid, 50_000)
-send("full", "en", packets("en", [100]))
-assert "en.wav" in recorder.wait_for("en: stopped: ")
-recorder.stop(code=1)
-run("recover", "full")
-check_tracks("full", 1, en=[], hi=[0])

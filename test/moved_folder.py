@@ -56,6 +56,13 @@ new.stop()
 check_tracks("first", 0, en=[])
 check_tracks("second", 30, en=range(30))
 
+# A recorder whose feeds are all idle notices that its whole folder has gone.
+recorder = record_new("idle")
+time.sleep(0.3)
+os.rename("idle", "elsewhere")
+recorder.wait_for("hi: stopped: idle is no longer the match that was locked", seconds=2)
+assert recorder.process.wait(30) == 1
+
 # Links that stay inside the match are still followed.
 run("init", "linked", "en")
 os.mkdir("linked/disk")

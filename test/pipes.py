@@ -38,38 +38,3 @@ recorder = Recorder("m")
 assert recorder.restart == 200
 send("m", "ta", packets("ta", [200]))
 assert recorder.stop(signal.SIGINT) == "stopped at block 201\n"
-
-# A file that takes a pipe's place during the recording is read once, like one that was there first.
-recorder = Recorder("m")
-remove_pipe("m", "en", then_make=lambda _: send("m", "en", packets("en", [201])))
-wait_until(lambda: 201 in stored_blocks("m", "en"))
-log = recorder.stop()
-assert log == "en: its pipe was removed or replaced\nen: not a pipe, so it's read once\nstopped at block 202\n", log[:200]
-
-
-def is_idle(process):
-    def ticks():
-        with open(f"/proc/{process.pid}/stat") as stat:
-            return stat.read().split()[13:15]
-
-    before = ticks()
-    time.sleep(0.2)
-    return ticks() == before
-
-
-for name in ["hi", "markers"]:
-    # If a new pipe or a file takes a pipe's place, the recorder comes to rest and the others go on.
-    for make in [os.mkfifo, os.mknod]:
-        match = f"{name}-{make.__name__}"
-        recorder = record_new(match)
-        remove_pipe(match, name, then_make=make)
-        assert any(is_idle(recorder.process) for _ in range(25)), match
-        send(match, "en", packets("en", [0]))
-        read_once = f"{name}: not a pipe, so it's read once\n" if make == os.mknod else ""
-        assert recorder.stop() == f"{name}: its pipe was removed or replaced\n{read_once}stopped at block 1\n"
-
-    # A link that leaves the match's folder is a failure.
-    recorder = record_new(f"{name}-link")
-    remove_pipe(f"{name}-link", name, then_make=link_outside)
-    assert f'pipes/{name}": access is denied' in recorder.wait_for(f"{name}: stopped: ")
-    recorder.stop(code=1)

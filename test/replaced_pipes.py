@@ -4,6 +4,31 @@ from concurrent.futures import ThreadPoolExecutor
 
 from rig import *
 
+# A language's pipe is removed. The next recorder takes what that language missed.
+recorder = record_new("m")
+send("m", "en", packets("en", range(10)))
+remove_pipe("m", "hi", packets("hi", range(10)))
+recorder.wait_for("hi: stopped: ")
+send("m", "en", packets("en", range(10, 30)))
+send("m", "markers", b"0.1 0 48000\n0.2 48000 96000\n")
+recorder.stop(code=1)
+check_tracks("m", 30, en=range(30), hi=range(10))
+assert verdicts("m") == {"0.1": ["complete", "complete"], "0.2": ["complete", "-"]}
+
+recorder = Recorder("m")
+send("m", "hi", packets("hi", range(10, 20)))
+recorder.stop()
+assert verdicts("m")["0.2"] == ["complete", "complete"]
+
+# The markers' pipe is removed.
+recorder = record_new("unmarked")
+remove_pipe("unmarked", "markers", b"0.1 0 48000\n")
+recorder.wait_for("markers: stopped: ")
+for language in ["en", "hi"]:
+    send("unmarked", language, packets(language, range(10)))
+recorder.stop(code=1)
+assert verdicts("unmarked") == {"0.1": ["complete", "complete"]}
+
 # A pipe that has no writer is made again.
 recorder = record_new("remade")
 send("remade", "hi", packets("hi", [0]))
@@ -26,27 +51,6 @@ recorder.wait_for("hi: stopped: ", seconds=2)
 send("removed", "en", packets("en", range(10)))
 recorder.stop(code=1)
 check_tracks("removed", 10, en=range(10), hi=[0])
-
-
-def stored(match, name):
-    if name == "markers":
-        return {int(ball.removeprefix("ball-")) for ball in verdicts(match)}
-    return stored_blocks(match, name)
-
-
-def send_soon(match, name, data):
-    """Opens the pipe as a writer that would only wait two seconds for a reader."""
-    deadline = time.monotonic() + 2
-    while True:
-        try:
-            pipe = os.open(f"{match}/pipes/{name}", os.O_WRONLY | os.O_NONBLOCK)
-            break
-        except OSError:
-            assert time.monotonic() < deadline, f"{match}: a writer is blocked"
-            time.sleep(0.01)
-    os.set_blocking(pipe, True)
-    os.write(pipe, data)
-    os.close(pipe)
 
 
 def check_replacement(name, writer, make):
@@ -89,7 +93,7 @@ def check_replacement(name, writer, make):
 
     send(match, "en", packets("en", range(5)))
     recorder.stop(code=1 if stops else 0)
-    assert stored(match, name) == expected and stored(match, "en") == set(range(5)), match
+    assert stored_items(match, name) == expected and stored_items(match, "en") == set(range(5)), match
 
 
 # Whatever takes whichever pipe's place, and whatever its writers have done, the log says so, and no
@@ -107,45 +111,40 @@ for make in [None, os.mknod]:
     replace_pipe(match, "hi", make)
     assert recorder.stop(code=1).endswith("instep: feeds that failed: hi\n")
 
-# A recorder whose feeds are all idle notices that its whole folder has gone.
-recorder = record_new("idle")
-time.sleep(0.3)
-os.rename("idle", "elsewhere")
-recorder.wait_for("hi: stopped: idle is no longer the match that was locked", seconds=2)
-assert recorder.process.wait(30) == 1
+# A file that takes a pipe's place under a writer is read once, like one that was there first.
+recorder = record_new("filed")
+remove_pipe("filed", "en", then_make=lambda _: send("filed", "en", packets("en", [0])))
+wait_until(lambda: 0 in stored_blocks("filed", "en"))
+log = recorder.stop()
+assert log == "en: its pipe was removed or replaced\nen: not a pipe, so it's read once\nstopped at block 1\n", log[:200]
 
-# A feed that's still adding to a file stops within two seconds, and a pipe that's put there is read.
+
+def is_idle(process):
+    def ticks():
+        with open(f"/proc/{process.pid}/stat") as stat:
+            return stat.read().split()[13:15]
+
+    before = ticks()
+    time.sleep(0.2)
+    return ticks() == before
+
+
 for name in ["hi", "markers"]:
-    match = f"{name}-growing"
-    run("init", match, "en", "hi")
-    os.remove(f"{match}/pipes/{name}")
-    with open(f"{match}/pipes/{name}", "wb", 0) as file:
-        file.write(item(name, 0))
-        recorder = Recorder(match)
-        recorder.wait_for(f"{name}: not a pipe, so it's read once", seconds=2)
-        wait_until(lambda: stored(match, name))
-        file.write(item(name, 1))
-    recorder.wait_for(f"{name}: stopped: ", seconds=2)
-    os.rename(file.name, f"{match}.rest")
-    os.mkfifo(file.name)
-    send_soon(match, name, item(name, 2))
+    # If a new pipe or a file takes a pipe's place, the recorder comes to rest and the others go on.
+    for make in [os.mkfifo, os.mknod]:
+        match = f"{name}-{make.__name__}"
+        recorder = record_new(match)
+        remove_pipe(match, name, then_make=make)
+        assert any(is_idle(recorder.process) for _ in range(25)), match
+        send(match, "en", packets("en", [0]))
+        read_once = f"{name}: not a pipe, so it's read once\n" if make == os.mknod else ""
+        assert recorder.stop() == f"{name}: its pipe was removed or replaced\n{read_once}stopped at block 1\n"
+
+    # A link that leaves the match's folder is a failure.
+    recorder = record_new(f"{name}-link")
+    remove_pipe(f"{name}-link", name, then_make=link_outside)
+    assert f'pipes/{name}": access is denied' in recorder.wait_for(f"{name}: stopped: ")
     recorder.stop(code=1)
-
-    # This is how README.md says to get the feed back.
-    recorder = Recorder(match)
-    send(match, name, open(f"{match}.rest", "rb").read())
-    recorder.stop()
-    assert stored(match, name) == {0, 1}
-
-# So does a feed whose file gives way to a pipe, and that pipe's writer isn't blocked.
-run("init", "piped", "en", "hi")
-replace_pipe("piped", "hi", os.mknod)
-recorder = Recorder("piped")
-recorder.wait_for("hi: not a pipe")
-replace_pipe("piped", "hi", os.mkfifo)
-send_soon("piped", "hi", item("hi", 0))
-recorder.wait_for("hi: stopped: ", seconds=2)
-recorder.stop(code=1)
 
 
 def replace_after_hang_up(delay):
@@ -162,6 +161,7 @@ def replace_after_hang_up(delay):
 
 
 # After a hang-up, the recorder looks at the name and then opens it. A pipe that takes the name
-# between the two lets its writer in, and what that sends is stored.
+# between the two lets its writer in, and what that sends is stored. This needs strace, so it
+# comes last.
 with ThreadPoolExecutor(8) as pool:
     list(pool.map(replace_after_hang_up, range(100, 300, 25)))

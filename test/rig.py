@@ -65,6 +65,21 @@ def send(match, name, data):
         pipe.write(data)
 
 
+def send_soon(match, name, data):
+    """Opens the pipe as a writer that would only wait two seconds for a reader."""
+    deadline = time.monotonic() + 2
+    while True:
+        try:
+            pipe = os.open(f"{match}/pipes/{name}", os.O_WRONLY | os.O_NONBLOCK)
+            break
+        except OSError:
+            assert time.monotonic() < deadline, f"{match}: a writer is blocked"
+            time.sleep(0.01)
+    os.set_blocking(pipe, True)
+    os.write(pipe, data)
+    os.close(pipe)
+
+
 def item(name, number):
     """A block, or the marker of a ball that lasts for that block."""
     marker = f"ball-{number} {number * BLOCK_SAMPLES} {(number + 1) * BLOCK_SAMPLES}\n"
@@ -126,6 +141,13 @@ def verdicts(match, table=None):
     balls = {row[0]: row[3:] for row in rows}
     assert len(balls) == len(rows), "a ball is listed twice"
     return balls
+
+
+def stored_items(match, name):
+    """The numbers of a feed's items that have been stored."""
+    if name == "markers":
+        return {int(ball.removeprefix("ball-")) for ball in verdicts(match)}
+    return stored_blocks(match, name)
 
 
 def check_tracks(match, length, **heard):

@@ -2,21 +2,15 @@
 """Makes one feed fail, and checks that the others are still recorded."""
 from rig import *
 
-# A language's pipe is removed. The next recorder takes what that language missed.
-recorder = record_new("m")
-send("m", "en", packets("en", range(10)))
-remove_pipe("m", "hi", packets("hi", range(10)))
-recorder.wait_for("hi: stopped: ")
-send("m", "en", packets("en", range(10, 30)))
-send("m", "markers", b"0.1 0 48000\n0.2 48000 96000\n")
+# When one track can't be written, its language stops, and the recorder fails once it's told to end.
+recorder = record_new("full")
+send("full", "hi", packets("hi", [0]))
+limit_files(recorder.process.pid, 50_000)
+send("full", "en", packets("en", [100]))
+assert "en.wav" in recorder.wait_for("en: stopped: ")
 recorder.stop(code=1)
-check_tracks("m", 30, en=range(30), hi=range(10))
-assert verdicts("m") == {"0.1": ["complete", "complete"], "0.2": ["complete", "-"]}
-
-recorder = Recorder("m")
-send("m", "hi", packets("hi", range(10, 20)))
-recorder.stop()
-assert verdicts("m")["0.2"] == ["complete", "complete"]
+run("recover", "full")
+check_tracks("full", 1, en=[], hi=[0])
 
 # A track can't grow, and one program writes to both pipes.
 for match in ["signaled", "all-stopped"]:
@@ -39,15 +33,6 @@ for match in ["signaled", "all-stopped"]:
             assert recorder.process.wait(60) == 1
 
     check_tracks(match, 100, en=range(100), hi=range(10))
-
-# The markers' pipe is removed.
-recorder = record_new("unmarked")
-remove_pipe("unmarked", "markers", b"0.1 0 48000\n")
-recorder.wait_for("markers: stopped: ")
-for language in ["en", "hi"]:
-    send("unmarked", language, packets(language, range(10)))
-recorder.stop(code=1)
-assert verdicts("unmarked") == {"0.1": ["complete", "complete"]}
 
 
 def put_link(match, name):

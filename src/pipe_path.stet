@@ -42,9 +42,13 @@ pub fn PipePath.open(self) -> Opened {
     ours = @folder.top.stat(name)
     file = io.open(@path())
 
-    // The path may have led elsewhere for just that moment.
+    // The path may have led elsewhere for just that moment. But a pipe that has only just taken the
+    // name is ours too, and may have let a writer in.
     stat = file.stat()
-    if not is_same_file(ours, stat) { fail file.error(:changed) }
+    if not is_same_file(ours, stat) and not is_same_file(@folder.top.stat(name), stat) {
+      fail file.error(:changed)
+    }
+
     Opened { file, stat }
   })
 }

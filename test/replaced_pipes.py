@@ -160,8 +160,19 @@ def replace_after_hang_up(delay):
     check_tracks(match, 2, en=[], hi=[0, 1])
 
 
-# After a hang-up, the recorder looks at the name and then opens it. A pipe that takes the name
-# between the two lets its writer in, and what that sends is stored. This needs strace, so it
-# comes last.
+def replace_after_stop(delay):
+    match = f"stopped-{delay}"
+    recorder = record_new(match, under=slowed("openat2", "100ms"))
+    remove_pipe(match, "hi")
+    recorder.wait_for("hi: stopped: ")
+    time.sleep(delay / 1000)
+    replace_pipe(match, "hi", os.mkfifo)
+    send(match, "hi", bytes(1 << 20))
+    recorder.stop(code=1)
+
+
+# The recorder looks at a name and then opens it. A pipe that takes the name between the two lets
+# its writer in, and what that sends is read. This needs strace, so it comes last.
 with ThreadPoolExecutor(8) as pool:
     list(pool.map(replace_after_hang_up, range(100, 300, 25)))
+    list(pool.map(replace_after_stop, range(500, 900, 50)))

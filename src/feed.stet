@@ -73,6 +73,7 @@ fn Follower.read_pipes(edit self, pace: Pace) {
 // Brings the pipes up to date with what has the feed's name. If that isn't a pipe, it's opened and
 // returned once no pipe is left.
 fn Follower.look(edit self) -> Opened? {
+  // These close as this returns, once what has the name has been opened for good.
   _held_open = @take_successors()
 
   // A name that can't be looked up fails when it's opened, after any writer that's left has hung
